@@ -1,0 +1,52 @@
+# Notes
+
+## Open questions
+The brief leaves these open. Each has the answer that the app gives today.
+
+- **How does a crew of several pick one action?** Each picks, and the rope moves once more than half agree. After 20 seconds, anyone whose pick has as many hands as any other may haul on it, so a tie or an absent friend can't stall the descent.
+- **What may the crew know on the way down?** What arrived, what they did, how many ledges the rope has passed, and whether a turn was a bump. They aren't told what was hit.
+- **Why would anyone hold, and why not hold whenever in doubt?** Bats bump an explorer who doesn't hold, and loose rock bumps one who does. The lamp also lasts only so many turns, and every turn in the dark is a bump. Bumps are still the only way to lose.
+- **Must the explorer send a pattern from the code?** No, any four tugs will do.
+
+## Rules that always hold
+
+### Who may see and do what
+Nobody is in charge of the whole site. Friends play in a *party*, and each party has one host.
+
+| Who | May see | May do |
+|-|-|-|
+| A visitor | How to play | Create an account, and sign in |
+| Anyone signed in | Their own parties, and the name, host and size of one whose invitation they have | Start a party, and join one by its invitation |
+| A member of a party | Its people, invitation, code, talk and logbook | Change the code in camp, talk, call off a descent, and leave |
+| The host | No more than any member | Name the explorer, choose the cave, begin a descent, and remove a member |
+| The explorer, underground | The ledges nearby, what they sent, and what the crew did | Send one pattern each turn |
+| The crew, during a descent | What arrived, each other's picks, the depth and the bumps | Pick an action each turn |
+
+### The game
+1. A descent has exactly one explorer, whom the host named, and everyone else in the party is its crew. There's always at least one of them.
+2. The code locks when the descent begins, and so do the explorer and the cave.
+3. The crew sees neither the shaft nor the original signals until the descent ends.
+4. A received pattern always has four tugs, and differs from the sent one in at most one place.
+5. Only the explorer sends a pattern, and only the crew picks an action. A pattern can't be taken back, and each leads to one action.
+6. The party wins by reaching the bottom with fewer than three bumps. The third bump ends the descent, even at the bottom.
+7. Every shaft can be descended without a bump.
+8. The rope is the only way to reach the crew: underground, the explorer can't read or write the party's talk.
+9. Nobody rewrites a descent, either on the way down or in the logbook.
+
+### The party
+10. Nobody outside a party sees or changes anything in it.
+11. Only the host names the explorer, chooses the cave, begins a descent or removes someone.
+12. Nobody is put in a party, or quoted in its talk, by someone else.
+13. Nobody is shown another person's email address.
+
+## Other rules that a player would notice
+- A party has up to 8 people, and a person can be in up to 30 parties.
+- A new party's four patterns are all the same, so that the code is theirs to invent. A descent can't begin until all four differ.
+- A descent doesn't begin if the code, the explorer or the cave has changed since the host saw it.
+- A pattern or a pick that arrives after its turn is refused, and never counts for a later one.
+- The explorer learns what arrived only when the descent ends.
+- Anyone in the party may call a descent off, so that nobody is left waiting for a friend who has gone. It goes in the logbook with their name.
+- Someone who joins during a descent joins the crew. If one of the crew leaves, the rest pick again for that turn. The explorer and the last of the crew can't leave until it ends.
+- Removing someone changes the invitation, so that they can't come back by the old one.
+- If the host leaves, the member who has been there longest takes over. When the last one leaves, the party is deleted with its talk and its logbook.
+- The talk shows its latest 100 messages, and the logbook its latest 200 descents.
