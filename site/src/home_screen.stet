@@ -1,0 +1,43 @@
+// The first screen lists this person's parties, and lets them start another.
+import avatar { Avatar }
+import ../../src/parties { ListedParty }
+import ./layout { Field, Shell }
+
+view HomeScreen() at "/" in Shell {
+  live listed = await Server.parties.mine()
+
+  <main class="flow">
+    <header><h1>"Your parties"</h1></header>
+    if @listed.is_empty() {
+      <p class="empty">"You aren't in a party yet. Start one, and invite at least one friend."</p>
+    }
+    <ul class="parties">
+      for party in @listed { <PartyCard party={party}/> }
+    </ul>
+    <StartForm/>
+  </main>
+}
+
+view PartyCard(party: ListedParty) {
+  <li class="card stack">
+    <h3>{party.name}</h3>
+    <div class="faces">
+      for i, name in party.member_names key i { <Avatar name={name}/> }
+    </div>
+    <p class="muted">{party.member_names.join(", ")}</p>
+  </li>
+}
+
+view StartForm() {
+  <form
+    class="card"
+    on.submit={
+      _ = await Server.parties.start(form)
+      form.reset()
+    }
+  >
+    <h2>"Host a party"</h2>
+    <Field label="Party name" name="name" placeholder="The Damp Moles" required autocomplete="off"/>
+    <button class="primary">"Start a party"</button>
+  </form>
+}
