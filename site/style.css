@@ -9,6 +9,7 @@
 }
 
 .account { display: flex; align-items: center; gap: 0.5rem; color: inherit; text-decoration: none }
+.eyebrow { color: var(--primary-text); font-size: 0.75rem; font-weight: 700; letter-spacing: 0.12em; text-transform: uppercase }
 .faces { display: flex; flex-wrap: wrap; gap: 0.25rem }
 
 .sign-in { width: 100%; max-width: 24rem; margin-inline: auto }

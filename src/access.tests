@@ -6,7 +6,14 @@ import ./main { play }
 // This fails if a user can see or change what's another's. It finds each export by itself.
 test "each route keeps users apart" with scenarios {
   set_time_limit(5m)
-  access_test.run(play, set_up_users, [:shared("/_calls/account/join"), :shared("/_calls/reset/*")])
+  access_test.run(play, set_up_users, [
+    :shared("/_calls/account/join"),
+    :shared("/_calls/reset/*"),
+
+    // An invitation works for whoever has it.
+    :shared("/_calls/roster/preview"),
+    :shared("/_calls/roster/join"),
+  ])
 }
 
 // This is called for each of two users, on one server.

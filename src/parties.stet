@@ -1,14 +1,25 @@
-// Starting a party, and listing one's own.
+// Starting a party, and seeing one's own.
 import calls
-import server/backend { Tx, User }
+import server/backend { After, Tx, User }
 import ./access
 import ./account
+import ./invitation
 import ./party { Party }
 import ./state { State }
 
 pub type PartyName = party.PartyName
 
 pub data ListedParty { key id: Text, name: Text, member_names: List<Text> }
+pub data Member { key id: Text, name: Text, is_host: Bool, is_me: Bool }
+
+pub data ShownParty {
+  id: Text,
+  name: Text,
+  invitation: Text,
+  members: List<Member>,
+  am_host: Bool,
+  is_full: Bool,
+}
 
 const max_parties = 30
 
@@ -20,15 +31,41 @@ export query mine(user: User, db: State) -> List<ListedParty> {
   })
 }
 
-// Returns the new party's id.
-export mutation start(user: User, edit db: State, edit tx: Tx, name: PartyName) -> Text {
-  check_has_room_for_another(db, user)
-  id = tx.new_id()
-  db.parties.insert(id, Party { name, host_id: user.id, member_ids: [user.id] })
-  id
+export query one(user: User, db: State, party_id: Text) -> ShownParty {
+  saved = access.as_member(db, user, party_id)
+  ShownParty {
+    id: party_id,
+    name: saved.name,
+    invitation: saved.invitation,
+    members: saved.member_ids.map(id => Member {
+      id,
+      name: account.name_of(db, id),
+      is_host: id == saved.host_id,
+      is_me: id == user.id,
+    }),
+    am_host: access.is_host(saved, user),
+    is_full: saved.is_full(),
+  }
 }
 
-fn check_has_room_for_another(db: State, user: User) {
+// Returns the new party's id. A transaction can't draw random numbers, so that's done first.
+export mutation start(_user: User, name: PartyName) -> After<NewParty, Text> {
+  After(NewParty { name, invitation: invitation.random() })
+}
+
+data NewParty { name: PartyName, invitation: Text }
+
+NewParty is backend.Change {
+  fn save(self, user: User, edit db: State, edit tx: Tx) -> Text {
+    check_may_add_party(db, user)
+    id = tx.new_id()
+    party = Party { name: @name, invitation: @invitation, host_id: user.id, member_ids: [user.id] }
+    db.parties.insert(id, party)
+    id
+  }
+}
+
+pub fn check_may_add_party(db: State, user: User) {
   if access.own_parties(db, user).size >= max_parties {
     fail calls.invalid("You're in {max_parties} parties already. Leave one of them first.")
   }

@@ -13,6 +13,8 @@ test "a newcomer starts a party, which only they can see" with test_tabs {
     for name in ["Moles", "Bats"] {
       tab.type("Party name", name)
       tab.click("Start a party")
+      expect tab.texts(css("h1")) == [name]
+      tab.click("Tugs on the Rope")
     }
 
     expect tab.texts(css(".parties h3")) == ["Bats", "Moles"]

@@ -5,7 +5,21 @@ pub const max_members = 8
 pub type PartyName = Text
   where not it.is_blank() and it.char_count() <= 40, "Enter a name of up to 40 characters."
 
-// `member_ids` is in the order that they joined.
-pub data Party { name: PartyName, host_id: Text, member_ids: List<Text> }
+// `member_ids` is in the order that they joined. Whoever knows `invitation` may join.
+pub data Party { name: PartyName, invitation: Text, host_id: Text, member_ids: List<Text> }
 
 pub fn Party.has(self, user_id: Str) -> Bool { @member_ids.has(user_id) }
+
+pub fn Party.is_full(self) -> Bool { @member_ids.size >= max_members }
+
+pub fn Party.with_member(self, user_id: Str) -> Party {
+  Party { ..self, member_ids: @member_ids + [Text(user_id)] }
+}
+
+// Returns none if nobody is left. A host is replaced by whoever has been there longest.
+pub fn Party.without_member(self, user_id: Str) -> Party? {
+  member_ids = @member_ids.filter(id => id != user_id)
+  longest_there = try member_ids.first()
+  host_id = if @host_id == user_id { copy longest_there } else { @host_id }
+  Party { ..self, host_id, member_ids }
+}

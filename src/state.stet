@@ -9,10 +9,11 @@ import ./party { Party }
 pub type UserName = Text
   where not it.is_blank() and it.char_count() <= 40, "Enter a name of up to 40 characters."
 
-pub data PartyIndexes { member: store.Index<Text> }
+pub data PartyIndexes { member: store.Index<Text>, invitation: store.Index<Text> }
 
 pub PartyIndexes is store.Indexes<Text, Party> {
   fn add_keys(edit self, _id: Text, party: Party) {
+    @invitation.add_unique(party.invitation)
     for member_id in party.member_ids { @member.add(member_id) }
   }
 }
@@ -44,7 +45,35 @@ pub State is saved_state.Stored {
     only_own_name = names.all_changes(before.names, (member_id, _, _) => member_id == tx.user_id)
     tx.guard_rule("nobody sets someone else's name", only_own_name)
 
-    only_members = parties.all_old_rows(before.parties, party => party.has(tx.user_id))
-    tx.guard_rule("nobody outside a party changes it", only_members)
+    only_members = parties.all_changes(before.parties, (_, old_party, new_party) => {
+      was = old_party else return true
+      was.has(tx.user_id) or new_party == was.with_member(tx.user_id)
+    })
+
+    tx.guard_rule("nobody outside a party changes it, except by joining", only_members)
+
+    only_by_choice = parties.all_changes(before.parties, (_, old_party, new_party) => {
+      party = new_party else return true
+      party.member_ids.all(id => id == tx.user_id or (old_party is some(was) and was.has(id)))
+    })
+
+    tx.guard_rule("nobody is put in a party by someone else", only_by_choice)
+
+    only_host_removes = parties.all_changes(before.parties, (_, old_party, new_party) => {
+      was = old_party else return true
+      was.host_id == tx.user_id
+        or was.member_ids.all(
+          id => id == tx.user_id or (new_party is some(party) and party.has(id))
+        )
+    })
+
+    tx.guard_rule("only the host removes someone else", only_host_removes)
+
+    host_stays = parties.all_changes(before.parties, (_, old_party, new_party) => {
+      (some(was), some(party)) = (old_party, new_party) else return true
+      was.host_id == tx.user_id or party.host_id == was.host_id
+    })
+
+    tx.guard_rule("nobody takes the host's place", host_stays)
   }
 }

@@ -6,6 +6,7 @@ fn in_camp() -> State {
   var sample = State {}
   sample.parties.insert("moles", Party {
     name: "Moles",
+    invitation: "K7QM-2X9D",
     host_id: "ann",
     member_ids: ["ann", "bo", "cy"],
   })
@@ -33,8 +34,26 @@ test "nobody sets someone else's name" {
   expect not is_allowed(in_camp(), "bo", current => current.names.put("ann", "Ann"))
 }
 
-test "nobody outside a party changes it" {
+test "nobody outside a party changes it, except by joining" {
   expect may_edit_party(in_camp(), "ann", moles => { moles.name = "Bats" })
   expect not may_edit_party(in_camp(), "mal", moles => { moles.name = "Bats" })
   expect not is_allowed(in_camp(), "mal", current => current.parties.remove("moles"))
+  expect may_edit_party(in_camp(), "mal", moles => moles.member_ids.push("mal"))
+}
+
+test "nobody is put in a party by someone else" {
+  expect not may_edit_party(in_camp(), "ann", moles => moles.member_ids.push("mal"))
+}
+
+test "only the host removes someone else" {
+  for (user_id, is_expected) in [("ann", true), ("bo", false), ("cy", true)] {
+    expect may_edit_party(in_camp(), user_id, moles => moles.member_ids.truncate(2)) == is_expected
+  }
+
+  expect not is_allowed(in_camp(), "bo", current => current.parties.remove("moles"))
+}
+
+test "nobody takes the host's place" {
+  expect may_edit_party(in_camp(), "ann", moles => { moles.host_id = "bo" })
+  expect not may_edit_party(in_camp(), "bo", moles => { moles.host_id = "bo" })
 }

@@ -4,6 +4,8 @@ import site
 import ./layout { FormLayout }
 import ./account_screen
 import ./home_screen
+import ./invitation_screen
+import ./party_screen
 import ./reset_screens
 import ./sign_in { SignInForm }
 

@@ -1,6 +1,8 @@
-// The first screen lists this person's parties, and lets them start another.
+// The first screen lists this person's parties, and lets them start or join another.
 import avatar { Avatar }
+import router
 import ../../src/parties { ListedParty }
+import ../../src/roster
 import ./layout { Field, Shell }
 
 view HomeScreen() at "/" in Shell {
@@ -14,13 +16,13 @@ view HomeScreen() at "/" in Shell {
     <ul class="parties">
       for party in @listed { <PartyCard party={party}/> }
     </ul>
-    <StartForm/>
+    <div class="columns"><StartForm/><JoinForm/></div>
   </main>
 }
 
 view PartyCard(party: ListedParty) {
   <li class="card stack">
-    <h3>{party.name}</h3>
+    <h3><a href="/parties/{party.id}">{party.name}</a></h3>
     <div class="faces">
       for i, name in party.member_names key i { <Avatar name={name}/> }
     </div>
@@ -32,12 +34,28 @@ view StartForm() {
   <form
     class="card"
     on.submit={
-      _ = await Server.parties.start(form)
+      id = await Server.parties.start(form)
       form.reset()
+      router.push("/parties/{id}")
     }
   >
     <h2>"Host a party"</h2>
     <Field label="Party name" name="name" placeholder="The Damp Moles" required autocomplete="off"/>
     <button class="primary">"Start a party"</button>
+  </form>
+}
+
+view JoinForm() {
+  <form
+    class="card"
+    on.submit={
+      id = await Server.roster.join(form)
+      form.reset()
+      router.push("/parties/{id}")
+    }
+  >
+    <h2>"Join your friends"</h2>
+    <Field label="Invitation" name="code" placeholder="K7QM-2X9D" required autocomplete="off"/>
+    <button>"Join a party"</button>
   </form>
 }

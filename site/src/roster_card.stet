@@ -1,0 +1,95 @@
+// Who is in the party, and how to invite another.
+import avatar { Avatar }
+import browser
+import icons { Icon }
+import router
+import widgets/dialog
+import widgets/toasts
+import ../../src/parties { Member, ShownParty }
+import ../../src/roster
+
+pub view RosterCard(party: ShownParty) {
+  <section class="card stack" aria-label="The party">
+    <h2>"The party"</h2>
+    <ul class="members" tabindex="-1">
+      for member in party.members { <MemberRow party={party} member={member}/> }
+    </ul>
+    if not party.is_full { <Invitation code={party.invitation}/> }
+    <LeaveButton party={party}/>
+  </section>
+}
+
+view MemberRow(party: ShownParty, member: Member) {
+  <li>
+    <Avatar name={member.name}/>
+    <div>
+      <span class="member-name">{member.name}</span>
+      <small class="muted">{standing(member)}</small>
+    </div>
+    if party.am_host and not member.is_me {
+      <button
+        class="ghost icon small"
+        aria-label="Remove {member.name}"
+        on.click={
+          detail = "The invitation will change, so that they can't come back with it."
+          question = "Remove {member.name}?"
+          if await dialog.confirm(question, detail, accept: "Remove", is_destructive: true) {
+            await Server.roster.remove(party.id, member.id)
+          }
+        }
+      >
+        <Icon name={icons.x}/>
+      </button>
+    }
+  </li>
+}
+
+fn standing(member: Member) -> Text {
+  var words = List<Text>()
+  if member.is_host { words.push("host") }
+  if member.is_me { words.push("you") }
+  words.join(" · ")
+}
+
+view Invitation(code: Str) {
+  <div class="invitation">
+    <div><small class="muted">"Invitation"</small><code>{code}</code></div>
+    <button class="small" on.click={await copy_link(code)}>
+      <Icon name={icons.link}/>
+      "Copy link"
+    </button>
+  </div>
+}
+
+fn copy_link(code: Str) {
+  if await Clipboard.write("{window.location.origin}/join/{code}") {
+    toasts.show("Link copied. Send it to your friends.", kind: :success)
+  } else {
+    toasts.show("This browser wouldn't copy it. Tell your friends {code} instead.", kind: :warning)
+  }
+}
+
+view LeaveButton(party: ShownParty) {
+  live detail = if party.members.size == 1 {
+    "You're its last member, so it will be deleted."
+  } else {
+    "You'll need an invitation to come back."
+  }
+
+  <button
+    class="ghost small leave"
+    on.click={
+      if await dialog.confirm(
+        "Leave {party.name}?",
+        @detail,
+        accept: "Leave",
+        is_destructive: true,
+      ) {
+        await Server.roster.leave(party.id)
+        router.push("/")
+      }
+    }
+  >
+    "Leave the party"
+  </button>
+}

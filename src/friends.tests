@@ -1,0 +1,29 @@
+// The people whom the scenes start from.
+import server/scenarios { TestClient }
+import ./account { joined }
+import ./parties
+import ./roster
+
+// Ann hosts a party called Moles, which Bo and then Cy have joined.
+pub data Friends { party_id: Text, ann: TestClient, bo: TestClient, cy: TestClient }
+
+pub fn gather() -> Friends {
+  (ann, bo, cy) = (joined("Ann"), joined("Bo"), joined("Cy"))
+  friends = Friends { party_id: ann.send(Server.parties.start("Moles")), ann, bo, cy }
+  friends.let_in(friends.bo)
+  friends.let_in(friends.cy)
+  friends
+}
+
+pub fn Friends.let_in(self, newcomer: TestClient) {
+  _ = newcomer.send(Server.roster.join(@party().invitation))
+}
+
+// The party as Ann sees it.
+pub fn Friends.party(self) -> parties.ShownParty { @ann.send(Server.parties.one(@party_id)) }
+
+pub fn Friends.address(self) -> Text { "/parties/{@party_id}" }
+
+pub fn Friends.id_of(self, name: Str) -> Text {
+  copy (@party().members.first_where(member => member.name == name) else panic("not a member")).id
+}

@@ -1,0 +1,62 @@
+// Joining a party, leaving one, and being removed from one.
+import calls
+import server/backend { After, Tx, User }
+import ./access
+import ./account
+import ./invitation
+import ./parties
+import ./party { max_members, Party }
+import ./state { State }
+
+// What someone is told before they accept. `joined_id` is the party's id, if they're in it already.
+pub data Preview { name: Text, host_name: Text, member_count: Int, joined_id: Text? }
+
+export query preview(user: User, db: State, code: Text) -> Preview {
+  (id, saved) = access.as_invited(db, code)
+  Preview {
+    name: saved.name,
+    host_name: account.name_of(db, saved.host_id),
+    member_count: saved.member_ids.size,
+    joined_id: if saved.has(user.id) { id } else { none },
+  }
+}
+
+// Returns the party's id.
+export mutation join(user: User, edit db: State, code: Text) -> Text {
+  (id, _) = access.as_invited(db, code)
+  saved = db.parties.get(id) else panic("the index has just found it")
+  if saved.has(user.id) { return id }
+  if saved.is_full() {
+    fail calls.invalid("That party is full. A rope takes {max_members} people.")
+  }
+
+  parties.check_may_add_party(db, user)
+  db.parties.put(id, saved.with_member(user.id))
+  id
+}
+
+export mutation leave(user: User, edit db: State, party_id: Text) {
+  let_go(edit db, party_id, access.as_member(db, user, party_id), user.id)
+}
+
+// The invitation changes too, or the person could come straight back.
+export mutation remove(_user: User, party_id: Text, member_id: Text) -> After<Removal, ()> {
+  After(Removal { party_id, member_id, new_invitation: invitation.random() })
+}
+
+data Removal { party_id: Text, member_id: Text, new_invitation: Text }
+
+Removal is backend.Change {
+  fn save(self, user: User, edit db: State, edit _tx: Tx) {
+    saved = access.as_host(db, user, @party_id)
+    if not saved.has(@member_id) { fail calls.invalid("They've already left the party.") }
+    let_go(edit db, @party_id, Party { ..saved, invitation: @new_invitation }, @member_id)
+  }
+}
+
+fn let_go(edit db: State, party_id: Str, saved: Party, member_id: Str) {
+  match saved.without_member(member_id) {
+    some(rest) => db.parties.put(party_id, rest)
+    none => db.parties.remove(party_id)
+  }
+}

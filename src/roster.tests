@@ -1,0 +1,99 @@
+import tasks
+import test_tabs { css, open_tab }
+import server/scenarios { becomes_true, wait }
+import ./account { join_by_form, joined }
+import ./friends { gather }
+import ./main { play }
+
+with scenarios
+
+test "a friend follows the link, makes an account and appears on the host's screen" with test_tabs {
+  play(() => {
+    friends = gather()
+    host = friends.ann.open_tab(friends.address())
+    host.click("Copy link")
+    link = "/join/{friends.party().invitation}"
+    expect host.copied() is some(copied) and copied.ends_with(link)
+
+    guest = open_tab(link)
+    join_by_form(guest, "Di")
+    expect guest.is_visible("Ann hosts this party of 3.")
+    guest.click("Join the party")
+    expect guest.address() == friends.address()
+    expect becomes_true(1s, () => host.texts(css(".member-name")) == ["Ann", "Bo", "Cy", "Di"])
+  })
+}
+
+test "an invitation can be typed carelessly, and a wrong one is explained" with test_tabs {
+  play(() => {
+    friends = gather()
+    tab = joined("Di").open_tab("/")
+    tab.type("Invitation", "AAAA-AAAA")
+    tab.click("Join a party")
+    expect tab.is_visible("No party has that invitation. Check it, or ask for a new one.")
+    tab.type("Invitation", friends.party().invitation.lower_ascii().replace("-", " "))
+    tab.click("Join a party")
+    expect tab.address() == friends.address()
+  })
+}
+
+test "joining twice takes one place" {
+  play(() => {
+    friends = gather()
+    friends.let_in(friends.bo)
+    expect friends.party().members.size == 3
+  })
+}
+
+test "seven people race for the last five places, and exactly five get in" {
+  play(() => {
+    friends = gather()
+    join = Server.roster.join(friends.party().invitation)
+    late = ["Di", "Ed", "Flo", "Gus", "Hal", "Ivy", "Jo"].map(name => joined(name))
+    replies = tasks.map_index(late.size, i => late[i].post_call(join))
+    expect replies.count(reply => reply.status() == 200) == 5
+    expect replies.count(reply => reply.contains("That party is full")) == 2
+  })
+}
+
+test "someone whom the host removes is shut out, even with the old invitation" with test_tabs {
+  play(() => {
+    friends = gather()
+    old_invitation = friends.party().invitation
+    (host, bo) = (friends.ann.open_tab(friends.address()), friends.bo.open_tab(friends.address()))
+    expect not bo.is_visible("Remove Cy")
+    host.click("Remove Bo")
+    host.click("Remove")
+    expect becomes_true(1s, () => bo.has_text(css("body"), "You aren't in this party."))
+    expect friends.bo.send(Server.roster.join(old_invitation)) fails e and e.kind is :not_found
+  })
+}
+
+test "only the host can remove someone, and only someone who is there" {
+  play(() => {
+    friends = gather()
+    remove_cy = Server.roster.remove(friends.party_id, friends.id_of("Cy"))
+    expect friends.bo.send(remove_cy) fails e and e.message == "Only the host can do that."
+    expect joined("Mal").send(remove_cy) fails e and e.kind is :not_found
+    friends.ann.send(remove_cy)
+    expect friends.ann.send(remove_cy) fails e and e.message == "They've already left the party."
+  })
+}
+
+test "the longest member takes over from a host, and the last one out ends the party"
+    with test_tabs {
+  play(() => {
+    friends = gather()
+    invitation = friends.party().invitation
+    tab = friends.ann.open_tab(friends.address())
+    tab.click("Leave the party")
+    tab.click("Leave")
+    expect tab.address() == "/" and tab.has_text(css(".empty"), "You aren't in a party yet")
+    expect friends.bo.send(Server.parties.one(friends.party_id)).am_host
+    expect not friends.cy.send(Server.parties.one(friends.party_id)).am_host
+
+    friends.bo.send(Server.roster.leave(friends.party_id))
+    friends.cy.send(Server.roster.leave(friends.party_id))
+    expect friends.cy.send(Server.roster.join(invitation)) fails e and e.kind is :not_found
+  })
+}
