@@ -4,8 +4,16 @@
 @palette { color: #f5b041; gray: cool }
 
 :root {
+  --rope: #ecd9b0;
+  --water: #6fd3f2;
   --radius: 0.75rem;
   --font-heading: "Iowan Old Style", "Palatino Linotype", Palatino, Georgia, serif;
+}
+
+.main-and-side { display: grid; grid-template-columns: minmax(0, 1fr) 21rem; align-items: start; gap: 1rem }
+
+@media (width < 56rem) {
+  .main-and-side { grid-template-columns: minmax(0, 1fr) }
 }
 
 .account { display: flex; align-items: center; gap: 0.5rem; color: inherit; text-decoration: none }

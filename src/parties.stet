@@ -4,7 +4,7 @@ import server/backend { After, Tx, User }
 import ./access
 import ./account
 import ./invitation
-import ./party { Party }
+import ./party { Party, Plan }
 import ./state { State }
 
 pub type PartyName = party.PartyName
@@ -17,6 +17,7 @@ pub data ShownParty {
   name: Text,
   invitation: Text,
   members: List<Member>,
+  plan: Plan,
   am_host: Bool,
   is_full: Bool,
 }
@@ -43,6 +44,7 @@ export query one(user: User, db: State, party_id: Text) -> ShownParty {
       is_host: id == saved.host_id,
       is_me: id == user.id,
     }),
+    plan: saved.plan,
     am_host: access.is_host(saved, user),
     is_full: saved.is_full(),
   }

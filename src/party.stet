@@ -1,12 +1,22 @@
 // A party is a group of friends who play together.
+import ../share/code { Code }
 
 pub const max_members = 8
 
 pub type PartyName = Text
   where not it.is_blank() and it.char_count() <= 40, "Enter a name of up to 40 characters."
 
+// What the party has settled for its next descent.
+pub data Plan { code: Code = Code {} }
+
 // `member_ids` is in the order that they joined. Whoever knows `invitation` may join.
-pub data Party { name: PartyName, invitation: Text, host_id: Text, member_ids: List<Text> }
+pub data Party {
+  name: PartyName,
+  invitation: Text,
+  host_id: Text,
+  member_ids: List<Text>,
+  plan: Plan = Plan {},
+}
 
 pub fn Party.has(self, user_id: Str) -> Bool { @member_ids.has(user_id) }
 

@@ -1,5 +1,6 @@
 // A party's own screen.
 import ../../src/parties
+import ./code_board { CodeBoard }
 import ./layout { Shell }
 import ./roster_card { RosterCard }
 
@@ -9,6 +10,9 @@ view PartyScreen(id: Text) at "/parties/{id}" in Shell {
   <title>{@party.name}</title>
   <main class="flow">
     <header><h1>{@party.name}</h1></header>
-    <RosterCard party={@party}/>
+    <div class="main-and-side">
+      <div class="stack"><CodeBoard party_id={id} saved={@party.plan.code}/></div>
+      <div class="stack"><RosterCard party={@party}/></div>
+    </div>
   </main>
 }

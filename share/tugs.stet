@@ -1,0 +1,31 @@
+// Tugs, and the patterns that they make.
+
+pub type Tug = short | long
+pub type Pattern = [Tug; 4]
+
+// Which of a pattern's four tugs, counting from 0.
+pub type Place = Int where 0 <= it <= 3
+
+pub const all_short: Pattern = [:short, :short, :short, :short]
+
+pub table Tug.flipped(self) -> Tug {
+  :short => :long
+  :long  => :short
+}
+
+// Reads a pattern as it's written on paper, such as "..-." for short, short, long, short.
+pub fn written(marks: Str) -> Pattern {
+  require marks.size == 4
+
+  var pattern = all_short
+  for place in 0..4 {
+    if marks[place] == '-' { pattern[place] = :long }
+  }
+
+  pattern
+}
+
+// How a pattern is read out, as in "short short long short".
+pub fn spoken(pattern: [Tug]) -> Text { pattern.map(tug => Text(tug.name)).join(" ") }
+
+expect spoken(written("..-.")) == "short short long short"

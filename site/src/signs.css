@@ -1,0 +1,30 @@
+/* These are sized in ems, so that a pattern is as large as the text around it. */
+.marks { display: inline-flex; align-items: center; gap: 0.3em; min-height: 1em; vertical-align: middle }
+
+.tug {
+  display: inline-block;
+  width: 0.5em;
+  height: 0.5em;
+  border-radius: 1em;
+  background: currentColor;
+  transition: width 120ms;
+}
+
+.tug.long { width: 1.3em }
+
+.action-name { display: inline-flex; align-items: center; gap: 0.5em; font-weight: 600; white-space: nowrap }
+
+.action-icon {
+  display: inline-grid;
+  flex: none;
+  place-items: center;
+  width: 1.7em;
+  height: 1.7em;
+  border-radius: 0.5em;
+  background: color-mix(in srgb, currentColor 18%, transparent);
+}
+
+.lower { color: #7ddc9a }
+.hold { color: #f7c873 }
+.left { color: #c3a6ff }
+.right { color: #ff9ec1 }

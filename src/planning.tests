@@ -1,0 +1,57 @@
+import tasks
+import test_tabs { css }
+import server/scenarios { becomes_true, wait }
+import ../share/code { Code }
+import ../share/tugs { written }
+import ./account { joined }
+import ./friends { gather }
+import ./main { play }
+
+with scenarios
+
+test "two friends work on the code, and each sees the other's tugs" with test_tabs {
+  play(() => {
+    friends = gather()
+    (bo, cy) = (friends.bo.open_tab(friends.address()), friends.cy.open_tab(friends.address()))
+    bo.click("Hold, tug 2: short")
+    cy.click("Swing left, tug 4: short")
+    expect becomes_true(1s, () => cy.is_visible("Hold, tug 2: long"))
+    expect becomes_true(1s, () => bo.is_visible("Swing left, tug 4: long"))
+    expect friends.party().plan.code == Code { hold: written(".-.."), left: written("...-") }
+
+    cy.click("Hold, tug 2: long")
+    expect friends.party().plan.code == Code { left: written("...-") }
+  })
+}
+
+test "tugs of one pattern that are set at the same moment are all kept" {
+  play(() => {
+    friends = gather()
+    people = [copy friends.ann, copy friends.bo, copy friends.cy]
+    _ = tasks.map_index(3, i => {
+      people[i].post_call(Server.planning.set_tug(friends.party_id, :right, i, :long))
+    })
+
+    expect friends.party().plan.code.right == written("---.")
+  })
+}
+
+test "a tug shows at once, and goes back if it can't be saved" with test_tabs {
+  play(() => {
+    friends = gather()
+    tab = friends.bo.open_tab(friends.address())
+    tab.set_network(:offline)
+    tab.click("Lower, tug 1: short")
+    expect tab.is_visible("Lower, tug 1: long")
+    wait(1m)
+    expect tab.is_visible("Lower, tug 1: short")
+    expect tab.has_text(css("body"), "The server can't be reached")
+  })
+}
+
+test "a stranger can't change the code" {
+  play(() => {
+    change = Server.planning.set_tug(gather().party_id, :hold, 0, :long)
+    expect joined("Mal").send(change) fails e and e.kind is :not_found
+  })
+}
