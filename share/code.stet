@@ -1,5 +1,5 @@
 // A party's code gives each of the four actions a pattern of tugs.
-import ./tugs { all_short, Pattern, Place, Tug }
+import ./tugs { all_short, distance, Pattern, Place, Tug }
 
 pub table Action | label: Str {
   lower          | "Lower"
@@ -32,4 +32,47 @@ pub fn Code.set_tug(edit self, meaning: Action, place: Place, tug: Tug) {
     :left => @left[place] = tug
     :right => @right[place] = tug
   }
+}
+
+// The actions that the explorer may have meant if this arrives, with any exact match first.
+pub fn Code.could_mean(self, heard: Pattern) -> List<Action> {
+  var meanings = Action.all.filter(meaning => distance(@pattern_for(meaning), heard) <= 1)
+  meanings.sort_by(meaning => distance(@pattern_for(meaning), heard))
+  meanings
+}
+
+// Returns two actions that have the same pattern, if any do.
+pub fn Code.twins(self) -> (Action, Action)? {
+  for first in Action.all {
+    for second in Action.all {
+      if first != second and @pattern_for(first) == @pattern_for(second) { return (first, second) }
+    }
+  }
+
+  none
+}
+
+// What one flipped tug does to a signal. It's `clear` if it can still only mean what was sent, and
+// `misleading` if it has become another action's pattern.
+pub type Damage = clear | doubtful | misleading
+
+// Of the 16 ways to flip one of a code's tugs, at most this many are clear if none is misleading. A
+// code can have more by taking that risk.
+pub const most_clear_flips = 8
+
+// What each of those 16 flips would do.
+pub fn Code.damages(self) -> List<Damage> {
+  var damages = List<Damage>()
+  for meaning in Action.all {
+    for place in 0..4 {
+      damages.push(@damage(tugs.flipped_at(@pattern_for(meaning), place)))
+    }
+  }
+
+  damages
+}
+
+fn Code.damage(self, garbled: Pattern) -> Damage {
+  if Action.all.any(meaning => @pattern_for(meaning) == garbled) { return :misleading }
+  if @could_mean(garbled).size == 1 { :clear } else { :doubtful }
 }

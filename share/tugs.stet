@@ -13,6 +13,19 @@ pub table Tug.flipped(self) -> Tug {
   :long  => :short
 }
 
+pub fn flipped_at(pattern: Pattern, place: Place) -> Pattern {
+  var changed = copy pattern
+  changed[place] = pattern[place].flipped()
+  changed
+}
+
+// In how many places two patterns differ.
+pub fn distance(a: Pattern, b: Pattern) -> Int {
+  claim result == range_list(0, 4).count(place => a[place] != b[place])
+
+  Int(a[0] != b[0]) + Int(a[1] != b[1]) + Int(a[2] != b[2]) + Int(a[3] != b[3])
+}
+
 // Reads a pattern as it's written on paper, such as "..-." for short, short, long, short.
 pub fn written(marks: Str) -> Pattern {
   require marks.size == 4
@@ -29,3 +42,5 @@ pub fn written(marks: Str) -> Pattern {
 pub fn spoken(pattern: [Tug]) -> Text { pattern.map(tug => Text(tug.name)).join(" ") }
 
 expect spoken(written("..-.")) == "short short long short"
+expect flipped_at(written("..-."), 2) == all_short
+expect distance(written("..--"), written(".-.-")) == 2

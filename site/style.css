@@ -6,6 +6,7 @@
 :root {
   --rope: #ecd9b0;
   --water: #6fd3f2;
+  --bump: #ff7a6b;
   --radius: 0.75rem;
   --font-heading: "Iowan Old Style", "Palatino Linotype", Palatino, Georgia, serif;
 }

@@ -1,7 +1,9 @@
 // The people whom the scenes start from.
 import server/scenarios { TestClient }
+import ../share/code { Action, Code }
 import ./account { joined }
 import ./parties
+import ./planning
 import ./roster
 
 // Ann hosts a party called Moles, which Bo and then Cy have joined.
@@ -26,4 +28,12 @@ pub fn Friends.address(self) -> Text { "/parties/{@party_id}" }
 
 pub fn Friends.id_of(self, name: Str) -> Text {
   copy (@party().members.first_where(member => member.name == name) else panic("not a member")).id
+}
+
+pub fn Friends.agree_on(self, code: Code) {
+  for meaning in Action.all {
+    for place, tug in code.pattern_for(meaning) {
+      @ann.send(Server.planning.set_tug(@party_id, meaning, place, tug))
+    }
+  }
 }

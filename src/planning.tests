@@ -1,7 +1,7 @@
 import tasks
 import test_tabs { css }
 import server/scenarios { becomes_true, wait }
-import ../share/code { Code }
+import ../share/code { careless_code, Code, sturdy_code }
 import ../share/tugs { written }
 import ./account { joined }
 import ./friends { gather }
@@ -53,5 +53,33 @@ test "a stranger can't change the code" {
   play(() => {
     change = Server.planning.set_tug(gather().party_id, :hold, 0, :long)
     expect joined("Mal").send(change) fails e and e.kind is :not_found
+  })
+}
+
+test "the forecast says what the waterfall would do to the code" with test_tabs {
+  play(() => {
+    friends = gather()
+    tab = friends.bo.open_tab(friends.address())
+    expect tab.is_visible("Give each action a pattern of its own, and see how the code holds up.")
+
+    friends.agree_on(careless_code())
+    wait(1s)
+
+    // Lower and Swing left meet at "..-.", and each is one flip from Hold.
+    expect tab.texts(css(".damages .count")) == ["10", "2", "4"]
+    expect tab.has_text(css(".verdict"), "the crew can be fooled")
+    tab.click("Every pattern that could arrive")
+    expect tab.texts(css(".map small"))[..4] == [
+      "Lower, or Hold garbled",
+      "Hold, or Lower garbled, or Swing left garbled",
+      "Swing left, or Hold garbled",
+      "Lower garbled, or Swing left garbled",
+    ]
+
+    friends.agree_on(sturdy_code())
+    wait(1s)
+    expect tab.texts(css(".damages .count")) == ["8", "8", "0"]
+    expect tab.has_text(css(".verdict"), "no such code leaves less to guess")
+    expect tab.count(css(".map .exact")) == 4 and tab.count(css(".map .doubtful")) == 4
   })
 }

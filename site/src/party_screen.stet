@@ -1,6 +1,7 @@
 // A party's own screen.
 import ../../src/parties
 import ./code_board { CodeBoard }
+import ./forecast_card { ForecastCard }
 import ./layout { Shell }
 import ./roster_card { RosterCard }
 
@@ -11,7 +12,9 @@ view PartyScreen(id: Text) at "/parties/{id}" in Shell {
   <main class="flow">
     <header><h1>{@party.name}</h1></header>
     <div class="main-and-side">
-      <div class="stack"><CodeBoard party_id={id} saved={@party.plan.code}/></div>
+      <div class="stack">
+        <CodeBoard party_id={id} saved={@party.plan.code}/><ForecastCard code={@party.plan.code}/>
+      </div>
       <div class="stack"><RosterCard party={@party}/></div>
     </div>
   </main>
