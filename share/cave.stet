@@ -8,6 +8,9 @@ pub table Cave | title: Str      | ledges: Int | flips_one_in: Int | lamp: Int {
   maelstrom    | "The Maelstrom" | 8           | 2                 | 28
 }
 
+// This many bumps end a descent.
+pub const bump_limit = 3
+
 // A place across the shaft, counting from the left wall.
 pub type Lane = Int where 0 <= it <= 4
 

@@ -1,0 +1,98 @@
+// One descent, from the first tug to the last. Who may make each move is up to access.stet.
+import calls
+import ../share/cave { bump_limit, Cave, Ledge, Move, Spot }
+import ../share/code { Action }
+import ../share/tugs { Pattern }
+import ./picks { Pick }
+import ./waterfall { Signal, Surge }
+
+// How long a crew has to agree, before one of them may haul without a majority.
+pub const patience = 20s
+
+// A signal that the crew hasn't acted on yet.
+pub data Pull { signal: Signal, arrived: Moment, picks: List<Pick> = [] }
+
+pub data Turn { signal: Signal, taken: Action, move: Move }
+
+// `number` counts the party's descents from 1. It's the explorer's move while `pull` is none.
+pub data Descent {
+  number: Int,
+  cave: Cave,
+  shaft: List<Ledge>,
+  turns: List<Turn> = [],
+  pull: Pull? = none,
+}
+
+pub type Outcome = reached_bottom | too_many_bumps
+
+pub fn Descent.spot(self) -> Spot { @turns.last()?.move.to else Spot {} }
+
+pub fn Descent.bumps(self) -> Int { @turns.count(turn => turn.move.bump is not none) }
+
+pub fn Descent.lamp_left(self) -> Int { max(0, @cave.lamp - @turns.size) }
+
+// Returns none while the descent goes on.
+pub fn Descent.outcome(self) -> Outcome? {
+  spec bumps = @turns.count(turn => turn.move.bump is not none)
+  spec is_at_bottom = @spot().depth >= @cave.ledges
+  claim (result == some(:reached_bottom)) == (is_at_bottom and bumps < 3)
+  claim (result == some(:too_many_bumps)) == (bumps >= 3)
+
+  if @bumps() >= bump_limit { return :too_many_bumps }
+  if @spot().depth >= @cave.ledges { :reached_bottom } else { none }
+}
+
+pub fn Descent.send(edit self, pattern: Pattern, surge: Surge, now: Moment) {
+  if @pull is not none {
+    fail calls.invalid("You've already sent this turn's pattern.")
+  }
+
+  @pull = Pull { signal: waterfall.carry(pattern, @cave, surge), arrived: now }
+}
+
+// The rope moves as soon as more than half of the crew agree.
+pub fn Descent.pick(edit self, pick: Pick, crew_size: Int) {
+  var pull = @waiting_pull()
+  pull.picks = picks.with_pick(pull.picks, pick)
+  if picks.has_majority(pull.picks, pick.choice, crew_size) {
+    @act(pull.signal, pick.choice)
+  } else {
+    @pull = pull
+  }
+}
+
+// The action that this person could take now without a majority, if any.
+pub fn Descent.haulable(self, member_id: Str, now: Moment) -> Action? {
+  pull = try @pull
+  if now - pull.arrived < patience { return none }
+  picks.leading_pick(pull.picks, member_id)
+}
+
+pub fn Descent.haul(edit self, pick: Pick, now: Moment) {
+  pull = @waiting_pull()
+  if now - pull.arrived < patience {
+    fail calls.invalid("Give the crew a little longer to agree.")
+  }
+
+  if @haulable(pick.member_id, now) != some(pick.choice) {
+    fail calls.invalid("You can only haul on your own pick, and not if another has more hands.")
+  }
+
+  @act(pull.signal, pick.choice)
+}
+
+// When someone leaves, a majority is no longer what it was.
+pub fn Descent.forget_picks(edit self) {
+  if edit @pull is some(pull) { pull.picks.clear() }
+}
+
+fn Descent.waiting_pull(self) -> Pull {
+  @pull else fail calls.invalid("Nothing has come up the rope yet.")
+}
+
+fn Descent.act(edit self, signal: Signal, taken: Action) {
+  spot = @spot()
+  move = cave.move(@shaft[spot.depth], spot, taken, is_lit: @lamp_left() > 0)
+  @turns.push(Turn { signal, taken, move })
+  @pull = none
+}
