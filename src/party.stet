@@ -1,4 +1,5 @@
 // A party is a group of friends who play together.
+import ../share/cave { Cave }
 import ../share/code { Code }
 
 pub const max_members = 8
@@ -7,7 +8,7 @@ pub type PartyName = Text
   where not it.is_blank() and it.char_count() <= 40, "Enter a name of up to 40 characters."
 
 // What the party has settled for its next descent.
-pub data Plan { code: Code = Code {} }
+pub data Plan { code: Code = Code {}, explorer_id: Text? = none, cave: Cave = :dripstone }
 
 // `member_ids` is in the order that they joined. Whoever knows `invitation` may join.
 pub data Party {
@@ -20,6 +21,8 @@ pub data Party {
 
 pub fn Party.has(self, user_id: Str) -> Bool { @member_ids.has(user_id) }
 
+pub fn Party.is_explorer(self, user_id: Str) -> Bool { @plan.explorer_id == some(user_id) }
+
 pub fn Party.is_full(self) -> Bool { @member_ids.size >= max_members }
 
 pub fn Party.with_member(self, user_id: Str) -> Party {
@@ -31,5 +34,6 @@ pub fn Party.without_member(self, user_id: Str) -> Party? {
   member_ids = @member_ids.filter(id => id != user_id)
   longest_there = try member_ids.first()
   host_id = if @host_id == user_id { copy longest_there } else { @host_id }
-  Party { ..self, host_id, member_ids }
+  explorer_id = if @is_explorer(user_id) { none } else { @plan.explorer_id }
+  Party { ..self, host_id, member_ids, plan: Plan { ..@plan, explorer_id } }
 }

@@ -1,5 +1,7 @@
 // What a party settles in camp, before a descent.
+import calls
 import server/backend { User }
+import ../share/cave { Cave }
 import ../share/code { Action }
 import ../share/tugs { Place, Tug }
 import ./access
@@ -16,5 +18,18 @@ export mutation set_tug(
 ) {
   var saved = access.as_member(db, user, party_id)
   saved.plan.code.set_tug(meaning, place, tug)
+  db.parties.put(party_id, saved)
+}
+
+export mutation name_explorer(user: User, edit db: State, party_id: Text, member_id: Text) {
+  var saved = access.as_host(db, user, party_id)
+  if not saved.has(member_id) { fail calls.invalid("They aren't in the party any more.") }
+  saved.plan.explorer_id = member_id
+  db.parties.put(party_id, saved)
+}
+
+export mutation choose_cave(user: User, edit db: State, party_id: Text, chosen: Cave) {
+  var saved = access.as_host(db, user, party_id)
+  saved.plan.cave = chosen
   db.parties.put(party_id, saved)
 }

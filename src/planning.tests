@@ -6,6 +6,7 @@ import ../share/tugs { written }
 import ./account { joined }
 import ./friends { gather }
 import ./main { play }
+import ./roster
 
 with scenarios
 
@@ -81,5 +82,33 @@ test "the forecast says what the waterfall would do to the code" with test_tabs 
     expect tab.texts(css(".damages .count")) == ["8", "8", "0"]
     expect tab.has_text(css(".verdict"), "no such code leaves less to guess")
     expect tab.count(css(".map .exact")) == 4 and tab.count(css(".map .doubtful")) == 4
+  })
+}
+
+test "the host names the explorer and chooses the cave, while the others watch" with test_tabs {
+  play(() => {
+    friends = gather()
+    (ann, bo) = (friends.ann.open_tab(friends.address()), friends.bo.open_tab(friends.address()))
+    ann.click("Cy explores")
+    ann.click("Thunder Well")
+    wait(1s)
+    expect bo.texts(css("[aria-pressed=true] strong")) == ["Cy", "Thunder Well"]
+    expect bo.texts(css(".explorers small")) == ["Rope crew", "Rope crew", "Explorer"]
+    expect bo.is_disabled("Bo explores") and bo.is_disabled("The Maelstrom")
+  })
+}
+
+test "nobody else can, and the explorer has to be in the party" {
+  play(() => {
+    friends = gather()
+    name_cy = Server.planning.name_explorer(friends.party_id, friends.id_of("Cy"))
+    for call in [copy name_cy, Server.planning.choose_cave(friends.party_id, :thunder)] {
+      expect friends.bo.send(call) fails e and e.message == "Only the host can do that."
+    }
+
+    friends.ann.send(name_cy)
+    friends.cy.send(Server.roster.leave(friends.party_id))
+    expect friends.party().plan.explorer_id is none
+    expect friends.ann.send(name_cy) fails e and e.message == "They aren't in the party any more."
   })
 }

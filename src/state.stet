@@ -75,5 +75,14 @@ pub State is saved_state.Stored {
     })
 
     tx.guard_rule("nobody takes the host's place", host_stays)
+
+    only_host_plans = parties.all_changes(before.parties, (_, old_party, new_party) => {
+      (some(was), some(party)) = (old_party, new_party) else return true
+      keeps_explorer = party.plan.explorer_id == was.plan.explorer_id
+        or (was.is_explorer(tx.user_id) and party.plan.explorer_id is none)
+      was.host_id == tx.user_id or (keeps_explorer and party.plan.cave == was.plan.cave)
+    })
+
+    tx.guard_rule("only the host names the explorer and chooses the cave", only_host_plans)
   }
 }

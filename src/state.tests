@@ -57,3 +57,10 @@ test "nobody takes the host's place" {
   expect may_edit_party(in_camp(), "ann", moles => { moles.host_id = "bo" })
   expect not may_edit_party(in_camp(), "bo", moles => { moles.host_id = "bo" })
 }
+
+test "only the host names the explorer and chooses the cave" {
+  user_id = each("ann", "bo")
+  is_host = user_id == "ann"
+  expect may_edit_party(in_camp(), user_id, moles => { moles.plan.explorer_id = "bo" }) == is_host
+  expect may_edit_party(in_camp(), user_id, moles => { moles.plan.cave = :thunder }) == is_host
+}

@@ -1,6 +1,7 @@
 // A party's own screen.
 import ../../src/parties
 import ./code_board { CodeBoard }
+import ./expedition_card { ExpeditionCard }
 import ./forecast_card { ForecastCard }
 import ./layout { Shell }
 import ./roster_card { RosterCard }
@@ -14,6 +15,7 @@ view PartyScreen(id: Text) at "/parties/{id}" in Shell {
     <div class="main-and-side">
       <div class="stack">
         <CodeBoard party_id={id} saved={@party.plan.code}/><ForecastCard code={@party.plan.code}/>
+        <ExpeditionCard party={@party}/>
       </div>
       <div class="stack"><RosterCard party={@party}/></div>
     </div>

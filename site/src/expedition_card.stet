@@ -1,0 +1,65 @@
+// Who goes down, and into which cave. Only the host can change them.
+import avatar { Avatar }
+import ../../share/cave { Cave }
+import ../../src/parties { ShownParty }
+import ../../src/planning
+
+pub view ExpeditionCard(party: ShownParty) {
+  <section class="card stack" aria-label="The descent">
+    <hgroup>
+      <h2>"The descent"</h2>
+      <p>
+        if party.am_host {
+          "Name one explorer. Everyone else works the rope."
+        } else {
+          "The host names the explorer and chooses the cave."
+        }
+      </p>
+    </hgroup>
+    <ExplorerChoice party={party}/>
+    <CaveChoice party={party}/>
+  </section>
+}
+
+view ExplorerChoice(party: ShownParty) {
+  <div class="explorers" role="group" aria-label="Explorer">
+    for member in party.members {
+      is_explorer = party.plan.explorer_id == some(member.id)
+      <button
+        class="plain choice"
+        aria-label="{member.name} explores"
+        aria-pressed={is_explorer}
+        disabled={not party.am_host}
+        on.click={await Server.planning.name_explorer(party.id, member.id)}
+      >
+        <Avatar name={member.name}/>
+        <span>
+          <strong>{member.name}</strong>
+          <small>
+            if is_explorer { "Explorer" } else { "Rope crew" }
+          </small>
+        </span>
+      </button>
+    }
+  </div>
+}
+
+view CaveChoice(party: ShownParty) {
+  <div class="caves" role="group" aria-label="Cave">
+    for option in Cave.all {
+      <button
+        class="plain choice"
+        aria-label={option.title}
+        aria-pressed={party.plan.cave == option}
+        disabled={not party.am_host}
+        on.click={await Server.planning.choose_cave(party.id, option)}
+      >
+        <span>
+          <strong>{option.title}</strong>
+          <small>"{option.ledges} ledges, {option.lamp} turns of lamp"</small>
+          <small class="water">"Garbles 1 signal in {option.flips_one_in}"</small>
+        </span>
+      </button>
+    }
+  </div>
+}
