@@ -1,10 +1,11 @@
 // The people whom the scenes start from.
 import server/scenarios { TestClient }
-import ../share/code { Action, Code }
+import ../share/code { Action, Code, sturdy_code }
 import ./account { joined }
 import ./parties
 import ./planning
 import ./roster
+import ./underground
 
 // Ann hosts a party called Moles, which Bo and then Cy have joined.
 pub data Friends { party_id: Text, ann: TestClient, bo: TestClient, cy: TestClient }
@@ -15,6 +16,25 @@ pub fn gather() -> Friends {
   friends.let_in(friends.bo)
   friends.let_in(friends.cy)
   friends
+}
+
+// They've also agreed on the sturdy code, and Cy is the explorer.
+pub fn ready() -> Friends {
+  friends = gather()
+  friends.agree_on(sturdy_code())
+  friends.ann.send(Server.planning.name_explorer(friends.party_id, friends.id_of("Cy")))
+  friends
+}
+
+// They've also begun a descent of Dripstone Pot.
+pub fn set_off() -> Friends {
+  friends = ready()
+  friends.begin()
+  friends
+}
+
+pub fn Friends.begin(self) {
+  @ann.send(Server.underground.begin(@party_id, @party().plan))
 }
 
 pub fn Friends.let_in(self, newcomer: TestClient) {

@@ -18,6 +18,7 @@ pub data ShownParty {
   invitation: Text,
   members: List<Member>,
   plan: Plan,
+  hitch: Text?,
   am_host: Bool,
   is_full: Bool,
 }
@@ -45,6 +46,7 @@ export query one(user: User, db: State, party_id: Text) -> ShownParty {
       is_me: id == user.id,
     }),
     plan: saved.plan,
+    hitch: saved.hitch(),
     am_host: access.is_host(saved, user),
     is_full: saved.is_full(),
   }

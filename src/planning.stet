@@ -17,12 +17,14 @@ export mutation set_tug(
   tug: Tug,
 ) {
   var saved = access.as_member(db, user, party_id)
+  check_in_camp(db, party_id)
   saved.plan.code.set_tug(meaning, place, tug)
   db.parties.put(party_id, saved)
 }
 
 export mutation name_explorer(user: User, edit db: State, party_id: Text, member_id: Text) {
   var saved = access.as_host(db, user, party_id)
+  check_in_camp(db, party_id)
   if not saved.has(member_id) { fail calls.invalid("They aren't in the party any more.") }
   saved.plan.explorer_id = member_id
   db.parties.put(party_id, saved)
@@ -30,6 +32,13 @@ export mutation name_explorer(user: User, edit db: State, party_id: Text, member
 
 export mutation choose_cave(user: User, edit db: State, party_id: Text, chosen: Cave) {
   var saved = access.as_host(db, user, party_id)
+  check_in_camp(db, party_id)
   saved.plan.cave = chosen
   db.parties.put(party_id, saved)
+}
+
+fn check_in_camp(db: State, party_id: Str) {
+  if db.underway.has(party_id) {
+    fail calls.invalid("The descent has begun, so that's locked until it ends.")
+  }
 }

@@ -55,7 +55,12 @@ Removal is backend.Change {
 }
 
 fn let_go(edit db: State, party_id: Str, saved: Party, member_id: Str) {
-  match saved.without_member(member_id) {
+  remaining = saved.without_member(member_id)
+  if db.underway.has(party_id) and remaining?.can_work_a_rope() != true {
+    fail calls.invalid("The explorer is still on the rope. Call off the descent first.")
+  }
+
+  match remaining {
     some(rest) => db.parties.put(party_id, rest)
     none => db.parties.remove(party_id)
   }

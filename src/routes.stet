@@ -8,6 +8,7 @@ import ./planning
 import ./reset
 import ./roster
 import ./state { database }
+import ./underground
 
 // To keep one user from filling the server, add `calls_per_tenant` (`stet doc OVERLOAD`).
 pub fn config() -> http.Config {
@@ -23,6 +24,7 @@ pub fn add(edit router: backend.Router) {
   planning.add_routes(edit router)
   reset.add_routes(edit router)
   roster.add_routes(edit router)
+  underground.add_routes(edit router)
   backend.add_sign_out(edit router, database)
   router.background(() => account_mail.send_codes(database))
   router.background(() => account_mail.send_links(database))

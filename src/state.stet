@@ -1,8 +1,10 @@
 // What the server saves, and the rules that it follows. Rows are held in memory, and each change is
 // synced to a log on disk before the reply is sent.
 import server/members
+import server/private_rows { Private }
 import server/saved_state
 import server/store
+import ./descent { Descent }
 import ./party { Party }
 
 // A form shows the message that follows each `where`.
@@ -22,6 +24,9 @@ pub type State {
   // By user id. Show these to others, and not email addresses.
   pub names: store.Table<Text, UserName> = store.Table(),
   pub parties: store.Table<Text, Party, store.InMemory, PartyIndexes> = store.Table(),  // by id
+
+  // The descent that each party is on, if any, by the party's id. Its owner is its explorer.
+  pub underway: store.Table<Text, Private<Descent>> = store.Table(),
 }
 
 pub State is store.Tables
@@ -40,7 +45,7 @@ pub State is saved_state.Stored {
   // This runs after every change, whichever mutation, job or sign-up made it. If a rule is broken,
   // nothing is saved. state.tests breaks each one on purpose.
   fn rules(before: State, after: State, edit tx: saved_state.Tx) {
-    State { names, parties } = after
+    State { names, parties, underway } = after
 
     only_own_name = names.all_changes(before.names, (member_id, _, _) => member_id == tx.user_id)
     tx.guard_rule("nobody sets someone else's name", only_own_name)
@@ -84,5 +89,27 @@ pub State is saved_state.Stored {
     })
 
     tx.guard_rule("only the host names the explorer and chooses the cave", only_host_plans)
+
+    plan_is_locked = parties.all_changes(before.parties, (id, old_party, new_party) => {
+      not underway.has(id) or new_party?.plan == old_party?.plan
+    })
+
+    tx.guard_rule("the code, the explorer and the cave lock when a descent begins", plan_is_locked)
+
+    only_host_begins = underway.all_changes(before.underway, (id, old_row, _) => {
+      old_row is not none or before.parties.get(id)?.host_id == some(tx.user_id)
+    })
+
+    tx.guard_rule("only the host begins a descent", only_host_begins)
+
+    is_staffed = underway.all_changes(before.underway, (id, _, _) => after.has_rope_team(id))
+      and parties.all_changes(before.parties, (id, _, _) => after.has_rope_team(id))
+    tx.guard_rule("a descent has the explorer who was named, and a crew", is_staffed)
   }
+}
+
+// This is true of a party that's in camp.
+fn State.has_rope_team(self, party_id: Str) -> Bool {
+  row = @underway.get(party_id) else return true
+  @parties.get(party_id) is some(party) and party.is_explorer(row.owner) and party.can_work_a_rope()
 }

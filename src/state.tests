@@ -1,7 +1,9 @@
 // These tests break each rule in `State.rules` on purpose. The mutations never do, so nothing else
 // would notice if a rule were weakened or removed.
+import ./descent { straight_down }
+import ./party { Plan }
 
-// Ann hosts a party, which Bo and Cy are in. Mal is a stranger.
+// Ann hosts a party, which Bo and Cy are in. Cy is its explorer, and Mal is a stranger.
 fn in_camp() -> State {
   var sample = State {}
   sample.parties.insert("moles", Party {
@@ -9,8 +11,15 @@ fn in_camp() -> State {
     invitation: "K7QM-2X9D",
     host_id: "ann",
     member_ids: ["ann", "bo", "cy"],
+    plan: Plan { explorer_id: "cy" },
   })
 
+  sample
+}
+
+fn on_rope(descent: Descent = straight_down()) -> State {
+  var sample = in_camp()
+  sample.underway.put("moles", Private("cy", descent))
   sample
 }
 
@@ -63,4 +72,24 @@ test "only the host names the explorer and chooses the cave" {
   is_host = user_id == "ann"
   expect may_edit_party(in_camp(), user_id, moles => { moles.plan.explorer_id = "bo" }) == is_host
   expect may_edit_party(in_camp(), user_id, moles => { moles.plan.cave = :thunder }) == is_host
+}
+
+test "the code, the explorer and the cave lock when a descent begins" {
+  expect may_edit_party(in_camp(), "bo", moles => moles.plan.code.set_tug(:hold, 0, :long))
+  expect not may_edit_party(on_rope(), "bo", moles => moles.plan.code.set_tug(:hold, 0, :long))
+  expect not may_edit_party(on_rope(), "ann", moles => { moles.plan.cave = :thunder })
+}
+
+test "only the host begins a descent" {
+  row = Private("cy", straight_down())
+  expect is_allowed(in_camp(), "ann", current => current.underway.put("moles", row))
+  expect not is_allowed(in_camp(), each("bo", "mal"), current => current.underway.put("moles", row))
+}
+
+test "a descent has the explorer who was named, and a crew" {
+  row = Private("bo", straight_down())
+  expect not is_allowed(in_camp(), "ann", current => current.underway.put("moles", row))
+  expect may_edit_party(on_rope(), "ann", moles => { moles.member_ids = ["ann", "cy"] })
+  expect not may_edit_party(on_rope(), "ann", moles => { moles.member_ids = ["ann", "bo"] })
+  expect not may_edit_party(on_rope(), "ann", moles => { moles.member_ids = ["cy"] })
 }

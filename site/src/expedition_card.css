@@ -5,6 +5,7 @@
 .choice {
   display: flex;
   align-items: center;
+  justify-content: start;
   gap: 0.625rem;
   padding: 0.625rem 0.75rem;
   border: 1px solid var(--border);

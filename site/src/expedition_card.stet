@@ -1,8 +1,10 @@
 // Who goes down, and into which cave. Only the host can change them.
 import avatar { Avatar }
+import icons { Icon }
 import ../../share/cave { Cave }
 import ../../src/parties { ShownParty }
 import ../../src/planning
+import ../../src/underground
 
 pub view ExpeditionCard(party: ShownParty) {
   <section class="card stack" aria-label="The descent">
@@ -18,6 +20,7 @@ pub view ExpeditionCard(party: ShownParty) {
     </hgroup>
     <ExplorerChoice party={party}/>
     <CaveChoice party={party}/>
+    <SetOff party={party}/>
   </section>
 }
 
@@ -61,5 +64,27 @@ view CaveChoice(party: ShownParty) {
         </span>
       </button>
     }
+  </div>
+}
+
+view SetOff(party: ShownParty) {
+  <div class="row">
+    if party.am_host {
+      <button
+        class="primary"
+        disabled={party.hitch is not none}
+        on.click={await Server.underground.begin(party.id, party.plan)}
+      >
+        <Icon name={icons.lock}/>
+        "Begin the descent"
+      </button>
+    }
+    <p class="muted" role="status">
+      match party.hitch {
+        some(reason) => "{reason}"
+        none if party.am_host => "This locks the code."
+        none => "Everything is ready. The code locks when the host begins."
+      }
+    </p>
   </div>
 }

@@ -1,0 +1,33 @@
+// Beginning a descent.
+import calls
+import server/backend { After, Tx, User }
+import server/private_rows { Private }
+import ./access
+import ./descent { Descent }
+import ./party { Plan }
+import ./shaft
+import ./state { State }
+
+// `shown` is the plan on the host's screen, so that they can't lock in a code that they haven't
+// seen.
+export mutation begin(_user: User, party_id: Text, shown: Plan) -> After<Beginning, ()> {
+  After(Beginning { party_id, shown, seed: Random.bytes(8).load_le64(0) })
+}
+
+data Beginning { party_id: Text, shown: Plan, seed: u64 }
+
+Beginning is backend.Change {
+  fn save(self, user: User, edit db: State, edit _tx: Tx) {
+    party = access.as_host(db, user, @party_id)
+    if db.underway.has(@party_id) { fail calls.invalid("The descent has already begun.") }
+    if party.plan != @shown {
+      fail calls.invalid("The plan has just changed. Look it over, and begin again.")
+    }
+
+    if party.hitch() is some(reason) { fail calls.invalid(reason) }
+    explorer_id = party.plan.explorer_id else panic("that would have been a hitch")
+    cave = party.plan.cave
+    descent = Descent { number: 1, cave, shaft: shaft.carve(cave, @seed) }
+    db.underway.put(@party_id, Private(explorer_id, descent))
+  }
+}

@@ -1,0 +1,80 @@
+import test_tabs { css }
+import server/scenarios { wait }
+import ../share/code { Code, sturdy_code }
+import ./account { joined }
+import ./friends { gather, ready, set_off }
+import ./main { play }
+import ./planning
+import ./roster
+import ./parties
+
+with scenarios
+
+test "a descent needs a crew, four different patterns and an explorer" {
+  play(() => {
+    ann = joined("Solo")
+    alone = ann.send(Server.parties.start("Just me"))
+    expect ann.send(Server.underground.begin(alone, Plan {})) fails e
+      and e.message == "Invite at least one friend, so that there's someone to hold the rope."
+
+    friends = gather()
+    friends.agree_on(Code { ..sturdy_code(), right: sturdy_code().hold })
+    expect friends.begin() fails e and e.message == "Hold and Swing right have the same pattern."
+    friends.agree_on(sturdy_code())
+    expect friends.begin() fails e and e.message == "Nobody has been named as the explorer yet."
+  })
+}
+
+test "only the host begins a descent, and only once" {
+  play(() => {
+    friends = ready()
+    call = Server.underground.begin(friends.party_id, friends.party().plan)
+    expect friends.cy.send(call) fails e and e.message == "Only the host can do that."
+    friends.ann.send(call)
+    expect friends.ann.send(call) fails e and e.message == "The descent has already begun."
+  })
+}
+
+test "a host doesn't lock in a tug that was changed while their press was on its way"
+    with test_tabs {
+  play(() => {
+    friends = ready()
+    tab = friends.ann.open_tab(friends.address())
+    tab.set_network(:late_request(2s))
+    tab.click("Begin the descent")
+    friends.bo.send(Server.planning.set_tug(friends.party_id, :hold, 0, :long))
+    wait(3s)
+    expect tab.has_text(css("body"), "The plan has just changed.")
+    friends.bo.send(Server.planning.set_tug(friends.party_id, :hold, 0, :short))
+  })
+}
+
+test "the code, the explorer and the cave lock when the descent begins" {
+  play(() => {
+    friends = set_off()
+    (id, plan) = (friends.party_id, friends.party().plan)
+    for call in [
+      Server.planning.set_tug(id, :lower, 0, :long),
+      Server.planning.name_explorer(id, friends.id_of("Bo")),
+      Server.planning.choose_cave(id, :maelstrom),
+    ] {
+      expect friends.ann.send(call) fails e
+        and e.message == "The descent has begun, so that's locked until it ends."
+    }
+
+    expect friends.party().plan == plan
+  })
+}
+
+test "neither the explorer nor the last of the crew can leave during a descent" {
+  play(() => {
+    friends = set_off()
+    leave = Server.roster.leave(friends.party_id)
+    stranded = "The explorer is still on the rope. Call off the descent first."
+    expect friends.cy.send(leave) fails e and e.message == stranded
+    expect friends.ann.send(Server.roster.remove(friends.party_id, friends.id_of("Cy"))) fails e
+      and e.message == stranded
+    friends.bo.send(leave)
+    expect friends.ann.send(leave) fails e and e.message == stranded
+  })
+}
