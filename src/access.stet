@@ -2,8 +2,10 @@
 // test the user themselves.
 import calls
 import server/backend { User }
+import server/private_rows
 import ./invitation
 import ./party { Party }
+import ./sight { Sight }
 import ./state { State }
 
 // Returns the user's parties with their ids, newest first.
@@ -31,4 +33,18 @@ pub fn as_host(db: State, user: User, party_id: Str) -> Party {
 pub fn as_invited(db: State, typed: Str) -> (Text, Party) {
   db.parties.find(it => it.invitation, invitation.tidied(typed))
     else fail calls.not_found("No party has that invitation. Check it, or ask for a new one.")
+}
+
+// All that the user may know of the descent that their party is on.
+pub fn sight_of(db: State, user: User, party_id: Str, now: Moment) -> Sight {
+  claim if succeeds and result is :explorer(_) { db.underway.row(party_id)?.owner == some(user.id) }
+
+  _ = as_member(db, user, party_id)
+  row = db.underway.get(party_id) else return :in_camp
+  descent = row.read(private_rows.read_as(row.owner)) else panic("that's its owner")
+  if row.owner == user.id {
+    :explorer(sight.for_explorer(descent))
+  } else {
+    :crew(sight.for_crew(descent, user.id, now))
+  }
 }

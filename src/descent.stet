@@ -23,6 +23,11 @@ pub data Descent {
   pull: Pull? = none,
 }
 
+// A move names its turn, so that one that's late can't count for another.
+pub data TurnId { descent: Int, number: Int }
+
+pub fn Descent.turn_id(self) -> TurnId { TurnId { descent: @number, number: @turns.size + 1 } }
+
 pub type Outcome = reached_bottom | too_many_bumps
 
 pub fn Descent.spot(self) -> Spot { @turns.last()?.move.to else Spot {} }

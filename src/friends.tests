@@ -5,6 +5,7 @@ import ./account { joined }
 import ./parties
 import ./planning
 import ./roster
+import ./sight { CrewSight, ExplorerSight }
 import ./underground
 
 // Ann hosts a party called Moles, which Bo and then Cy have joined.
@@ -56,4 +57,14 @@ pub fn Friends.agree_on(self, code: Code) {
       @ann.send(Server.planning.set_tug(@party_id, meaning, place, tug))
     }
   }
+}
+
+pub fn Friends.explorer_sight(self) -> ExplorerSight {
+  :explorer(seen) = @cy.send(Server.underground.look(@party_id)) else panic("Cy isn't exploring")
+  seen
+}
+
+pub fn Friends.crew_sight(self) -> CrewSight {
+  :crew(seen) = @bo.send(Server.underground.look(@party_id)) else panic("Bo isn't in the crew")
+  seen
 }

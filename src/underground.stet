@@ -1,12 +1,17 @@
-// Beginning a descent.
+// Beginning a descent, and following it.
 import calls
-import server/backend { After, Tx, User }
+import server/backend { After, Now, Tx, User }
 import server/private_rows { Private }
 import ./access
 import ./descent { Descent }
 import ./party { Plan }
 import ./shaft
+import ./sight { Sight }
 import ./state { State }
+
+export query look(user: User, db: State, now: Now, party_id: Text) -> Sight {
+  access.sight_of(db, user, party_id, now)
+}
 
 // `shown` is the plan on the host's screen, so that they can't lock in a code that they haven't
 // seen.

@@ -78,3 +78,16 @@ test "neither the explorer nor the last of the crew can leave during a descent" 
     expect friends.ann.send(leave) fails e and e.message == stranded
   })
 }
+
+test "only the explorer is sent the shaft, and a latecomer joins the crew" {
+  play(() => {
+    friends = set_off()
+    (look, di) = (Server.underground.look(friends.party_id), joined("Di"))
+    expect di.send(look) fails e and e.kind is :not_found
+    friends.let_in(di)
+    expect friends.cy.post_call(look).contains("gaps")
+    for member in [copy friends.ann, copy friends.bo, di] {
+      expect member.send(look) is :crew(_) and not member.post_call(look).contains("gaps")
+    }
+  })
+}
