@@ -2,11 +2,12 @@
 // test the user themselves.
 import calls
 import server/backend { User }
-import server/private_rows
+import server/private_rows { Private }
+import ./descent { Descent }
 import ./invitation
 import ./party { Party }
 import ./sight { Sight }
-import ./state { State }
+import ./state { Entry, State }
 
 // Returns the user's parties with their ids, newest first.
 pub fn own_parties(db: State, user: User) -> List<(Text, Party)> {
@@ -29,6 +30,18 @@ pub fn as_host(db: State, user: User, party_id: Str) -> Party {
   party
 }
 
+pub fn as_explorer(db: State, user: User, party_id: Str) -> Party {
+  party = as_member(db, user, party_id)
+  if not party.is_explorer(user.id) { fail calls.forbidden("Only the explorer can tug the rope.") }
+  party
+}
+
+pub fn as_crew(db: State, user: User, party_id: Str) -> Party {
+  party = as_member(db, user, party_id)
+  if party.is_explorer(user.id) { fail calls.forbidden("Only the crew can work the rope.") }
+  party
+}
+
 // Returns the party that an invitation is to, and its id.
 pub fn as_invited(db: State, typed: Str) -> (Text, Party) {
   db.parties.find(it => it.invitation, invitation.tidied(typed))
@@ -47,4 +60,31 @@ pub fn sight_of(db: State, user: User, party_id: Str, now: Moment) -> Sight {
   } else {
     :crew(sight.for_crew(descent, user.id, now))
   }
+}
+
+// Changes the descent that a party is on. If that ends it, it moves to the logbook, which is the
+// only way that its secrets get out.
+pub fn change_descent<E>(
+  edit db: State,
+  party_id: Str,
+  now: Moment,
+  change: fn(edit Descent) fails E,
+) {
+  row = db.underway.get(party_id) else fail calls.invalid("The descent is over.")
+  var descent = copy (row.read(private_rows.read_as(row.owner)) else panic("that's its owner"))
+  change(edit descent)
+  if descent.outcome() is none {
+    db.underway.put(party_id, Private(row.owner, descent))
+    return
+  }
+
+  party = db.parties.get(party_id) else panic("a party outlasts its descent")
+  db.underway.remove(party_id)
+  db.logbook.insert((party_id, descent.number), Entry {
+    descent,
+    code: party.plan.code,
+    explorer_id: row.owner,
+    crew_ids: party.crew_ids(),
+    ended: now,
+  })
 }

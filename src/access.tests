@@ -1,7 +1,12 @@
 import server/access_test { Customer }
-import server/scenarios
+import server/scenarios { wait }
 import ./account { joined }
+import ./friends { Friends }
 import ./main { play }
+import ./parties
+import ./roster
+import ./rope
+import ./underground
 
 // This fails if a user can see or change what's another's. It finds each export by itself.
 test "each route keeps users apart" with scenarios {
@@ -20,5 +25,28 @@ test "each route keeps users apart" with scenarios {
 fn set_up_users(name: Str) -> Customer {
   (user, signed_out) = (joined(name), joined("old-{name}"))
   expect signed_out.post("/_calls/sign_out", "").status() == 204
-  Customer { people: [user], refused: [(signed_out, "/_calls/account/my_name")] }
+  (explorer, mate, leaver) = (joined("cy-{name}"), joined("bo-{name}"), joined("left-{name}"))
+  party_id = user.send(Server.parties.start("The {name} party"))
+  friends = Friends { party_id, ann: copy user, bo: copy mate, cy: copy explorer }
+  for newcomer in [copy explorer, mate, copy leaver] { friends.let_in(newcomer) }
+  friends.plan_for("cy-{name}")
+  play_every_move(friends)
+  remove = Server.roster.remove(party_id, friends.id_of("left-{name}"))
+  Customer {
+    people: [copy user, explorer],
+    refused: [(signed_out, "/_calls/account/my_name")],
+    leavers: [(leaver, user.new_call(remove))],
+  }
+}
+
+// This leaves one descent in the logbook, and another waiting for the crew.
+fn play_every_move(friends: Friends) {
+  friends.begin()
+  friends.signal(:hold)
+  friends.ann.send(Server.rope.pick(friends.party_id, friends.turn(), :hold))
+  wait(20s)
+  friends.ann.send(Server.rope.haul(friends.party_id, friends.turn(), :hold))
+  friends.ann.send(Server.underground.call_off(friends.party_id, 1))
+  friends.begin()
+  friends.signal(:lower)
 }

@@ -21,6 +21,7 @@ pub data Descent {
   shaft: List<Ledge>,
   turns: List<Turn> = [],
   pull: Pull? = none,
+  called_off_by: Text? = none,
 }
 
 // A move names its turn, so that one that's late can't count for another.
@@ -28,7 +29,7 @@ pub data TurnId { descent: Int, number: Int }
 
 pub fn Descent.turn_id(self) -> TurnId { TurnId { descent: @number, number: @turns.size + 1 } }
 
-pub type Outcome = reached_bottom | too_many_bumps
+pub type Outcome = reached_bottom | too_many_bumps | called_off
 
 pub fn Descent.spot(self) -> Spot { @turns.last()?.move.to else Spot {} }
 
@@ -44,7 +45,14 @@ pub fn Descent.outcome(self) -> Outcome? {
   claim (result == some(:too_many_bumps)) == (bumps >= 3)
 
   if @bumps() >= bump_limit { return :too_many_bumps }
-  if @spot().depth >= @cave.ledges { :reached_bottom } else { none }
+  if @spot().depth >= @cave.ledges { return :reached_bottom }
+  if @called_off_by is none { none } else { :called_off }
+}
+
+pub fn Descent.check_turn(self, shown: TurnId) {
+  if shown != @turn_id() {
+    fail calls.invalid("The rope has already moved, so that was too late.")
+  }
 }
 
 pub fn Descent.send(edit self, pattern: Pattern, surge: Surge, now: Moment) {
@@ -84,6 +92,14 @@ pub fn Descent.haul(edit self, pick: Pick, now: Moment) {
   }
 
   @act(pull.signal, pick.choice)
+}
+
+pub fn Descent.call_off(edit self, number: Int, member_id: Str) {
+  if number != @number {
+    fail calls.invalid("That descent is over, and another has begun.")
+  }
+
+  @called_off_by = Text(member_id)
 }
 
 // When someone leaves, a majority is no longer what it was.

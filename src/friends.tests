@@ -2,8 +2,10 @@
 import server/scenarios { TestClient }
 import ../share/code { Action, Code, sturdy_code }
 import ./account { joined }
+import ./descent { TurnId }
 import ./parties
 import ./planning
+import ./rope
 import ./roster
 import ./sight { CrewSight, ExplorerSight }
 import ./underground
@@ -22,8 +24,7 @@ pub fn gather() -> Friends {
 // They've also agreed on the sturdy code, and Cy is the explorer.
 pub fn ready() -> Friends {
   friends = gather()
-  friends.agree_on(sturdy_code())
-  friends.ann.send(Server.planning.name_explorer(friends.party_id, friends.id_of("Cy")))
+  friends.plan_for("Cy")
   friends
 }
 
@@ -32,6 +33,11 @@ pub fn set_off() -> Friends {
   friends = ready()
   friends.begin()
   friends
+}
+
+pub fn Friends.plan_for(self, explorer: Str) {
+  @agree_on(sturdy_code())
+  @ann.send(Server.planning.name_explorer(@party_id, @id_of(explorer)))
 }
 
 pub fn Friends.begin(self) {
@@ -67,4 +73,43 @@ pub fn Friends.explorer_sight(self) -> ExplorerSight {
 pub fn Friends.crew_sight(self) -> CrewSight {
   :crew(seen) = @bo.send(Server.underground.look(@party_id)) else panic("Bo isn't in the crew")
   seen
+}
+
+pub fn Friends.turn(self) -> TurnId { @crew_sight().progress.turn }
+
+pub fn Friends.is_in_camp(self) -> Bool {
+  @ann.send(Server.underground.look(@party_id)) is :in_camp
+}
+
+pub fn Friends.signal(self, meaning: Action) {
+  @cy.send(Server.rope.send(@party_id, @turn(), sturdy_code().pattern_for(meaning)))
+}
+
+// Cy signals an action, and Ann and Bo take it, whatever arrives.
+pub fn Friends.play_turn(self, meaning: Action) {
+  @signal(meaning)
+  pick = Server.rope.pick(@party_id, @turn(), meaning)
+  @ann.send(pick)
+  @bo.send(pick)
+}
+
+// What a careful explorer would ask for.
+pub fn Friends.safe_action(self) -> Action {
+  seen = @explorer_sight()
+  (spot, ledge) = (seen.spot, seen.ledges[seen.spot.depth])
+  if spot.is_new and ledge.hazard == some(:bats) { return :hold }
+  gap = ledge.gaps.min_by(lane => (lane - spot.lane).abs()) else panic("a ledge has a gap")
+  if gap < spot.lane { :left } else if gap > spot.lane { :right } else { :lower }
+}
+
+// Returns the actions that it took.
+pub fn Friends.play_to_the_bottom(self) -> List<Action> {
+  var taken = List<Action>()
+  while not @is_in_camp() {
+    meaning = @safe_action()
+    @play_turn(meaning)
+    taken.push(meaning)
+  }
+
+  taken
 }

@@ -17,7 +17,7 @@ import ./routes
 import ./state { database }
 
 // Only these can look inside a descent that's under way.
-claim never uses private_rows.read_as except [access.sight_of]
+claim never uses private_rows.read_as except [access.sight_of, access.change_descent]
 
 fn main() {
   system.private_file_modes()  // so that this machine's other users can't read what it saves

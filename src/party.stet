@@ -23,6 +23,8 @@ pub fn Party.has(self, user_id: Str) -> Bool { @member_ids.has(user_id) }
 
 pub fn Party.is_explorer(self, user_id: Str) -> Bool { @plan.explorer_id == some(user_id) }
 
+pub fn Party.crew_ids(self) -> List<Text> { @member_ids.filter(id => not @is_explorer(id)) }
+
 pub fn Party.is_full(self) -> Bool { @member_ids.size >= max_members }
 
 pub fn Party.with_member(self, user_id: Str) -> Party {

@@ -35,8 +35,8 @@ export mutation join(user: User, edit db: State, code: Text) -> Text {
   id
 }
 
-export mutation leave(user: User, edit db: State, party_id: Text) {
-  let_go(edit db, party_id, access.as_member(db, user, party_id), user.id)
+export mutation leave(user: User, edit db: State, edit tx: Tx, party_id: Text) {
+  let_go(edit db, party_id, access.as_member(db, user, party_id), user.id, tx.now)
 }
 
 // The invitation changes too, or the person could come straight back.
@@ -47,21 +47,30 @@ export mutation remove(_user: User, party_id: Text, member_id: Text) -> After<Re
 data Removal { party_id: Text, member_id: Text, new_invitation: Text }
 
 Removal is backend.Change {
-  fn save(self, user: User, edit db: State, edit _tx: Tx) {
+  fn save(self, user: User, edit db: State, edit tx: Tx) {
     saved = access.as_host(db, user, @party_id)
     if not saved.has(@member_id) { fail calls.invalid("They've already left the party.") }
-    let_go(edit db, @party_id, Party { ..saved, invitation: @new_invitation }, @member_id)
+    let_go(edit db, @party_id, Party { ..saved, invitation: @new_invitation }, @member_id, tx.now)
   }
 }
 
-fn let_go(edit db: State, party_id: Str, saved: Party, member_id: Str) {
+fn let_go(edit db: State, party_id: Str, saved: Party, member_id: Str, now: Moment) {
   remaining = saved.without_member(member_id)
-  if db.underway.has(party_id) and remaining?.can_work_a_rope() != true {
-    fail calls.invalid("The explorer is still on the rope. Call off the descent first.")
+  if db.underway.has(party_id) {
+    if remaining?.can_work_a_rope() != true {
+      fail calls.invalid("The explorer is still on the rope. Call off the descent first.")
+    }
+
+    access.change_descent(edit db, party_id, now, descent => descent.forget_picks())
   }
 
   match remaining {
     some(rest) => db.parties.put(party_id, rest)
-    none => db.parties.remove(party_id)
+    none => delete_party(edit db, party_id)
   }
+}
+
+fn delete_party(edit db: State, party_id: Str) {
+  db.parties.remove(party_id)
+  for key in db.logbook.all().under(party_id).keys() { db.logbook.remove(key) }
 }

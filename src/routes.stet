@@ -6,6 +6,7 @@ import ./account_mail
 import ./parties
 import ./planning
 import ./reset
+import ./rope
 import ./roster
 import ./state { database }
 import ./underground
@@ -23,6 +24,7 @@ pub fn add(edit router: backend.Router) {
   parties.add_routes(edit router)
   planning.add_routes(edit router)
   reset.add_routes(edit router)
+  rope.add_routes(edit router)
   roster.add_routes(edit router)
   underground.add_routes(edit router)
   backend.add_sign_out(edit router, database)

@@ -4,6 +4,7 @@ import server/members
 import server/private_rows { Private }
 import server/saved_state
 import server/store
+import ../share/code { Code }
 import ./descent { Descent }
 import ./party { Party }
 
@@ -20,6 +21,15 @@ pub PartyIndexes is store.Indexes<Text, Party> {
   }
 }
 
+// A descent that has ended, which the whole party may see.
+pub data Entry {
+  descent: Descent,
+  code: Code,
+  explorer_id: Text,
+  crew_ids: List<Text>,
+  ended: Moment,
+}
+
 pub type State {
   // By user id. Show these to others, and not email addresses.
   pub names: store.Table<Text, UserName> = store.Table(),
@@ -27,6 +37,7 @@ pub type State {
 
   // The descent that each party is on, if any, by the party's id. Its owner is its explorer.
   pub underway: store.Table<Text, Private<Descent>> = store.Table(),
+  pub logbook: store.Table<(Text, Int), Entry> = store.Table(),  // by party id and number
 }
 
 pub State is store.Tables
@@ -45,7 +56,7 @@ pub State is saved_state.Stored {
   // This runs after every change, whichever mutation, job or sign-up made it. If a rule is broken,
   // nothing is saved. state.tests breaks each one on purpose.
   fn rules(before: State, after: State, edit tx: saved_state.Tx) {
-    State { names, parties, underway } = after
+    State { names, parties, underway, logbook: _ } = after
 
     only_own_name = names.all_changes(before.names, (member_id, _, _) => member_id == tx.user_id)
     tx.guard_rule("nobody sets someone else's name", only_own_name)

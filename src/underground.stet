@@ -1,4 +1,4 @@
-// Beginning a descent, and following it.
+// Beginning a descent, following it, and calling it off. rope.stet has the moves in between.
 import calls
 import server/backend { After, Now, Tx, User }
 import server/private_rows { Private }
@@ -32,7 +32,13 @@ Beginning is backend.Change {
     if party.hitch() is some(reason) { fail calls.invalid(reason) }
     explorer_id = party.plan.explorer_id else panic("that would have been a hitch")
     cave = party.plan.cave
-    descent = Descent { number: 1, cave, shaft: shaft.carve(cave, @seed) }
+    number = db.logbook.count_under(@party_id) + 1
+    descent = Descent { number, cave, shaft: shaft.carve(cave, @seed) }
     db.underway.put(@party_id, Private(explorer_id, descent))
   }
+}
+
+export mutation call_off(user: User, edit db: State, edit tx: Tx, party_id: Text, number: Int) {
+  _ = access.as_member(db, user, party_id)
+  access.change_descent(edit db, party_id, tx.now, descent => descent.call_off(number, user.id))
 }

@@ -91,3 +91,18 @@ test "only the explorer is sent the shaft, and a latecomer joins the crew" {
     }
   })
 }
+
+test "anyone in the party can call off a descent, which unlocks the code" {
+  play(() => {
+    friends = set_off()
+    call_off = Server.underground.call_off(friends.party_id, 1)
+    expect joined("Mal").send(call_off) fails e and e.kind is :not_found
+    friends.bo.send(call_off)
+    expect friends.cy.send(call_off) fails e and e.message == "The descent is over."
+    friends.agree_on(sturdy_code())
+
+    friends.begin()
+    expect friends.cy.send(call_off) fails e
+      and e.message == "That descent is over, and another has begun."
+  })
+}

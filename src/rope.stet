@@ -1,0 +1,61 @@
+// The moves of a turn. The explorer sends a pattern, and then the crew works the rope.
+import server/backend { After, Tx, User }
+import ../share/code { Action }
+import ../share/tugs { Pattern }
+import ./access
+import ./descent { TurnId }
+import ./picks { Pick }
+import ./state { State }
+import ./waterfall { Surge }
+
+export mutation send(
+  _user: User,
+  party_id: Text,
+  turn: TurnId,
+  pattern: Pattern,
+) -> After<Sending, ()> {
+  After(Sending { party_id, turn, pattern, surge: waterfall.random_surge() })
+}
+
+data Sending { party_id: Text, turn: TurnId, pattern: Pattern, surge: Surge }
+
+Sending is backend.Change {
+  fn save(self, user: User, edit db: State, edit tx: Tx) {
+    _ = access.as_explorer(db, user, @party_id)
+    access.change_descent(edit db, @party_id, tx.now, descent => {
+      descent.check_turn(@turn)
+      descent.send(@pattern, @surge, tx.now)
+    })
+  }
+}
+
+export mutation pick(
+  user: User,
+  edit db: State,
+  edit tx: Tx,
+  party_id: Text,
+  turn: TurnId,
+  choice: Action,
+) {
+  crew_size = access.as_crew(db, user, party_id).crew_ids().size
+  access.change_descent(edit db, party_id, tx.now, descent => {
+    descent.check_turn(turn)
+    descent.pick(Pick { member_id: user.id, choice }, crew_size)
+  })
+}
+
+// Takes an action without a majority, once the crew has had its time.
+export mutation haul(
+  user: User,
+  edit db: State,
+  edit tx: Tx,
+  party_id: Text,
+  turn: TurnId,
+  choice: Action,
+) {
+  _ = access.as_crew(db, user, party_id)
+  access.change_descent(edit db, party_id, tx.now, descent => {
+    descent.check_turn(turn)
+    descent.haul(Pick { member_id: user.id, choice }, tx.now)
+  })
+}
