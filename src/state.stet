@@ -7,6 +7,7 @@ import server/store
 import ../share/code { Code }
 import ./descent { Descent }
 import ./party { Party }
+import ./party_rules
 
 // A form shows the message that follows each `where`.
 pub type UserName = Text
@@ -54,73 +55,62 @@ pub State is saved_state.Stored {
   keeps_jobs = true
 
   // This runs after every change, whichever mutation, job or sign-up made it. If a rule is broken,
-  // nothing is saved. state.tests breaks each one on purpose.
+  // nothing is saved, and `stet prove` shows that no mutation can break one. state.tests breaks
+  // each on purpose.
   fn rules(before: State, after: State, edit tx: saved_state.Tx) {
-    State { names, parties, underway, logbook: _ } = after
+    State { names, parties: _, underway: _, logbook: _ } = after
+    user_id = tx.user_id
 
-    only_own_name = names.all_changes(before.names, (member_id, _, _) => member_id == tx.user_id)
-    tx.guard_rule("nobody sets someone else's name", only_own_name)
+    only_own_name = tx.keeps_rule(
+      "nobody sets someone else's name",
+      names.all_changes(before.names, (id, _, _) => id == user_id),
+    )
+    proved require only_own_name
 
-    only_members = parties.all_changes(before.parties, (_, old_party, new_party) => {
-      was = old_party else return true
-      was.has(tx.user_id) or new_party == was.with_member(tx.user_id)
-    })
+    only_members_change = tx.keeps_rule(
+      "nobody outside a party changes it, except by joining",
+      party_rules.only_members_change(before, after, user_id),
+    )
+    proved require only_members_change
 
-    tx.guard_rule("nobody outside a party changes it, except by joining", only_members)
+    people_join_by_choice = tx.keeps_rule(
+      "nobody is put in a party by someone else",
+      party_rules.people_join_by_choice(before, after, user_id),
+    )
+    proved require people_join_by_choice
 
-    only_by_choice = parties.all_changes(before.parties, (_, old_party, new_party) => {
-      party = new_party else return true
-      party.member_ids.all(id => id == tx.user_id or (old_party is some(was) and was.has(id)))
-    })
+    only_host_removes = tx.keeps_rule(
+      "only the host removes someone else",
+      party_rules.only_host_removes(before, after, user_id),
+    )
+    proved require only_host_removes
 
-    tx.guard_rule("nobody is put in a party by someone else", only_by_choice)
+    host_stays =
+      tx.keeps_rule("nobody takes the host's place", party_rules.host_stays(before, after, user_id))
+    proved require host_stays
 
-    only_host_removes = parties.all_changes(before.parties, (_, old_party, new_party) => {
-      was = old_party else return true
-      was.host_id == tx.user_id
-        or was.member_ids.all(
-          id => id == tx.user_id or (new_party is some(party) and party.has(id))
-        )
-    })
+    only_host_plans = tx.keeps_rule(
+      "only the host names the explorer and chooses the cave",
+      party_rules.only_host_plans(before, after, user_id),
+    )
+    proved require only_host_plans
 
-    tx.guard_rule("only the host removes someone else", only_host_removes)
+    plan_is_locked = tx.keeps_rule(
+      "the code, the explorer and the cave lock when a descent begins",
+      party_rules.plan_is_locked(before, after),
+    )
+    proved require plan_is_locked
 
-    host_stays = parties.all_changes(before.parties, (_, old_party, new_party) => {
-      (some(was), some(party)) = (old_party, new_party) else return true
-      was.host_id == tx.user_id or party.host_id == was.host_id
-    })
+    only_host_begins = tx.keeps_rule(
+      "only the host begins a descent",
+      party_rules.only_host_begins(before, after, user_id),
+    )
+    proved require only_host_begins
 
-    tx.guard_rule("nobody takes the host's place", host_stays)
-
-    only_host_plans = parties.all_changes(before.parties, (_, old_party, new_party) => {
-      (some(was), some(party)) = (old_party, new_party) else return true
-      keeps_explorer = party.plan.explorer_id == was.plan.explorer_id
-        or (was.is_explorer(tx.user_id) and party.plan.explorer_id is none)
-      was.host_id == tx.user_id or (keeps_explorer and party.plan.cave == was.plan.cave)
-    })
-
-    tx.guard_rule("only the host names the explorer and chooses the cave", only_host_plans)
-
-    plan_is_locked = parties.all_changes(before.parties, (id, old_party, new_party) => {
-      not underway.has(id) or new_party?.plan == old_party?.plan
-    })
-
-    tx.guard_rule("the code, the explorer and the cave lock when a descent begins", plan_is_locked)
-
-    only_host_begins = underway.all_changes(before.underway, (id, old_row, _) => {
-      old_row is not none or before.parties.get(id)?.host_id == some(tx.user_id)
-    })
-
-    tx.guard_rule("only the host begins a descent", only_host_begins)
-
-    is_staffed = underway.all_changes(before.underway, (id, _, _) => after.has_rope_team(id))
-      and parties.all_changes(before.parties, (id, _, _) => after.has_rope_team(id))
-    tx.guard_rule("a descent has the explorer who was named, and a crew", is_staffed)
+    descents_have_teams = tx.keeps_rule(
+      "a descent has the explorer who was named, and a crew",
+      party_rules.descents_have_teams(before, after),
+    )
+    proved require descents_have_teams
   }
-}
-
-// This is true of a party that's in camp.
-fn State.has_rope_team(self, party_id: Str) -> Bool {
-  row = @underway.get(party_id) else return true
-  @parties.get(party_id) is some(party) and party.is_explorer(row.owner) and party.can_work_a_rope()
 }

@@ -1,0 +1,72 @@
+// How a party may change. `State.rules` asks each of these after every change.
+import ./state { State }
+
+pub fn only_members_change(before: State, after: State, user_id: Str) -> Bool {
+  after.parties.all_changes(before.parties, (_, old_party, new_party) => {
+    was = old_party else return true
+    was.has(user_id) or new_party == was.with_member(user_id)
+  })
+}
+
+pub fn people_join_by_choice(before: State, after: State, user_id: Str) -> Bool {
+  after.parties.all_changes(before.parties, (_, old_party, new_party) => {
+    party = new_party else return true
+    party.member_ids.all(id => id == user_id or (old_party is some(was) and was.has(id)))
+  })
+}
+
+pub fn only_host_removes(before: State, after: State, user_id: Str) -> Bool {
+  after.parties.all_changes(before.parties, (_, old_party, new_party) => {
+    was = old_party else return true
+    was.host_id == user_id
+      or was.member_ids.all(id => id == user_id or (new_party is some(party) and party.has(id)))
+  })
+}
+
+pub fn host_stays(before: State, after: State, user_id: Str) -> Bool {
+  after.parties.all_changes(before.parties, (_, old_party, new_party) => {
+    (some(was), some(party)) = (old_party, new_party) else return true
+    was.host_id == user_id or party.host_id == was.host_id
+  })
+}
+
+// An explorer who leaves does take their name off the plan.
+pub fn only_host_plans(before: State, after: State, user_id: Str) -> Bool {
+  after.parties.all_changes(before.parties, (_, old_party, new_party) => {
+    (some(was), some(party)) = (old_party, new_party) else return true
+    keeps_explorer = party.plan.explorer_id == was.plan.explorer_id
+      or (was.is_explorer(user_id) and party.plan.explorer_id is none)
+    was.host_id == user_id or (keeps_explorer and party.plan.cave == was.plan.cave)
+  })
+}
+
+pub fn plan_is_locked(before: State, after: State) -> Bool {
+  after.parties.all_changes(before.parties, (id, old_party, new_party) => {
+    was = old_party else return true
+    is_in_camp = not before.underway.has(id) and not after.underway.has(id)
+    is_in_camp or new_party?.plan == some(was.plan)
+  })
+}
+
+pub fn only_host_begins(before: State, after: State, user_id: Str) -> Bool {
+  after.underway.all_changes(before.underway, (id, old_row, _) => {
+    old_row is not none or before.parties.get(id)?.host_id == some(user_id)
+  })
+}
+
+pub fn descents_have_teams(before: State, after: State) -> Bool {
+  after.underway.all_changes(before.underway, (id, old_row, new_row) => {
+    new_row?.owner == old_row?.owner or has_team(after, id)
+  })
+    and after.parties.all_changes(before.parties, (id, _, _) => {
+      has_team(after, id) or not has_team(before, id)
+    })
+}
+
+// This is true of a party that's in camp.
+fn has_team(db: State, party_id: Str) -> Bool {
+  row = db.underway.get(party_id) else return true
+  db.parties.get(party_id) is some(party)
+    and party.is_explorer(row.owner)
+    and party.can_work_a_rope()
+}
