@@ -30,15 +30,25 @@ pub fn as_host(db: State, user: User, party_id: Str) -> Party {
   party
 }
 
+fn saved_descent(db: State, party_id: Str) -> Private<Descent> {
+  db.underway.get(party_id) else fail calls.invalid("The descent is over.")
+}
+
 pub fn as_explorer(db: State, user: User, party_id: Str) -> Party {
   party = as_member(db, user, party_id)
-  if not party.is_explorer(user.id) { fail calls.forbidden("Only the explorer can tug the rope.") }
+  if saved_descent(db, party_id).owner != user.id {
+    fail calls.forbidden("Only the explorer can tug the rope.")
+  }
+
   party
 }
 
 pub fn as_crew(db: State, user: User, party_id: Str) -> Party {
   party = as_member(db, user, party_id)
-  if party.is_explorer(user.id) { fail calls.forbidden("Only the crew can work the rope.") }
+  if saved_descent(db, party_id).owner == user.id {
+    fail calls.forbidden("Only the crew can work the rope.")
+  }
+
   party
 }
 
@@ -70,7 +80,7 @@ pub fn change_descent<E>(
   now: Moment,
   change: fn(edit Descent) fails E,
 ) {
-  row = db.underway.get(party_id) else fail calls.invalid("The descent is over.")
+  row = saved_descent(db, party_id)
   var descent = copy (row.read(private_rows.read_as(row.owner)) else panic("that's its owner"))
   change(edit descent)
   if descent.outcome() is none {

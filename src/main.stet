@@ -17,7 +17,11 @@ import ./routes
 import ./state { database }
 
 // Only these can look inside a descent that's under way.
-claim never uses private_rows.read_as except [access.sight_of, access.change_descent]
+claim never uses private_rows.read_as except [
+  access.sight_of,
+  access.change_descent,
+  state.State.rules,
+]
 
 fn main() {
   system.private_file_modes()  // so that this machine's other users can't read what it saves

@@ -6,6 +6,7 @@ import server/saved_state
 import server/store
 import ../share/code { Code }
 import ./descent { Descent }
+import ./descent_rules
 import ./party { Party }
 import ./party_rules
 
@@ -112,5 +113,27 @@ pub State is saved_state.Stored {
       party_rules.descents_have_teams(before, after),
     )
     proved require descents_have_teams
+
+    never_rewritten = tx.keeps_rule(
+      "nobody rewrites a descent",
+      descent_rules.never_rewritten(before, after, private_rows.read_as),
+    )
+    proved require never_rewritten
+
+    each_keeps_to_their_end = tx.keeps_rule(
+      "only the explorer sends, and only the crew acts",
+      descent_rules.each_keeps_to_their_end(before, after, user_id, private_rows.read_as),
+    )
+    proved require each_keeps_to_their_end
+
+    logbook_waits_for_the_end = tx.keeps_rule(
+      "a descent goes in the logbook only when it ends",
+      descent_rules.logbook_waits_for_the_end(before, after),
+    )
+    proved require logbook_waits_for_the_end
+
+    logbook_is_fixed =
+      tx.keeps_rule("nobody rewrites the logbook", descent_rules.logbook_is_fixed(before, after))
+    proved require logbook_is_fixed
   }
 }

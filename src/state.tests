@@ -1,7 +1,9 @@
 // These tests break each rule in `State.rules` on purpose. The mutations never do, so nothing else
 // would notice if a rule were weakened or removed.
-import ./descent { straight_down }
+import ../share/tugs { all_short }
+import ./descent { after_actions, signalled, straight_down }
 import ./party { Plan }
+import ./waterfall
 
 // Ann hosts a party, which Bo and Cy are in. Cy is its explorer, and Mal is a stranger.
 fn in_camp() -> State {
@@ -92,4 +94,63 @@ test "a descent has the explorer who was named, and a crew" {
   expect may_edit_party(on_rope(), "ann", moles => { moles.member_ids = ["ann", "cy"] })
   expect not may_edit_party(on_rope(), "ann", moles => { moles.member_ids = ["ann", "bo"] })
   expect not may_edit_party(on_rope(), "ann", moles => { moles.member_ids = ["cy"] })
+}
+
+fn may_become(was: Descent, user_id: Str, next: Descent) -> Bool {
+  is_allowed(on_rope(was), user_id, current => current.underway.put("moles", Private("cy", next)))
+}
+
+test "nobody rewrites a descent" {
+  waiting = signalled(after_actions(straight_down(), [:lower]))
+  var rewritten = copy waiting
+  match each("shaft", "turn", "signal", "taken back") {
+    "shaft" => rewritten.shaft[3].gaps.push(4)
+    "turn" => rewritten.turns[0].taken = :hold
+    "signal" => if edit rewritten.pull is some(pull) {
+      pull.signal = waterfall.Signal { sent: all_short, heard: all_short }
+    }
+    else => rewritten.pull = none
+  }
+
+  expect not may_become(waiting, each("bo", "cy"), rewritten)
+  expect not is_allowed(on_rope(), "bo", current => current.underway.remove("moles"))
+}
+
+test "only the explorer sends, and only the crew acts" {
+  (sent, acted) = (signalled(straight_down()), after_actions(straight_down(), [:lower]))
+  expect may_become(straight_down(), "cy", sent) and not may_become(straight_down(), "bo", sent)
+  expect may_become(sent, "bo", acted) and not may_become(sent, "cy", acted)
+}
+
+fn entry_for(descent: Descent) -> Entry {
+  Entry {
+    descent,
+    code: Code {},
+    explorer_id: "cy",
+    crew_ids: ["ann", "bo"],
+    ended: Moment.epoch(),
+  }
+}
+
+fn called_off() -> Descent { Descent { ..straight_down(), called_off_by: "bo" } }
+
+test "a descent goes in the logbook only when it ends" {
+  (has_ended, is_removed) = (each(true, false), each(true, false))
+  is_saved = is_allowed(on_rope(), "bo", current => {
+    if is_removed { current.underway.remove("moles") }
+    current.logbook.put(
+      ("moles", 1),
+      entry_for(if has_ended { called_off() } else { straight_down() }),
+    )
+  })
+
+  expect is_saved == (has_ended and is_removed)
+}
+
+test "nobody rewrites the logbook" {
+  var before = in_camp()
+  before.logbook.put(("moles", 1), entry_for(called_off()))
+  forged = Entry { ..entry_for(called_off()), explorer_id: "ann" }
+  expect not is_allowed(before, "ann", current => current.logbook.put(("moles", 1), forged))
+  expect not is_allowed(before, "ann", current => current.logbook.remove(("moles", 1)))
 }
