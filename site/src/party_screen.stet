@@ -1,23 +1,18 @@
-// A party's own screen.
+// A party's own address shows its camp, or this person's end of the rope.
 import ../../src/parties
-import ./code_board { CodeBoard }
-import ./expedition_card { ExpeditionCard }
-import ./forecast_card { ForecastCard }
+import ../../src/underground
+import ./camp_screen { CampScreen }
+import ./explorer_screen { ExplorerScreen }
 import ./layout { Shell }
-import ./roster_card { RosterCard }
 
 view PartyScreen(id: Text) at "/parties/{id}" in Shell {
   live party = await Server.parties.one(id)
+  live sight = await Server.underground.look(id)
 
   <title>{@party.name}</title>
-  <main class="flow">
-    <header><h1>{@party.name}</h1></header>
-    <div class="main-and-side">
-      <div class="stack">
-        <CodeBoard party_id={id} saved={@party.plan.code}/><ForecastCard code={@party.plan.code}/>
-        <ExpeditionCard party={@party}/>
-      </div>
-      <div class="stack"><RosterCard party={@party}/></div>
-    </div>
-  </main>
+  if @sight is :explorer(seen) {
+    <ExplorerScreen key={seen.progress.turn.descent} party={@party} seen={seen}/>
+  } else {
+    <CampScreen party={@party}/>
+  }
 }

@@ -1,0 +1,20 @@
+// Where a party gets ready for its next descent.
+import ../../src/parties { ShownParty }
+import ./code_board { CodeBoard }
+import ./expedition_card { ExpeditionCard }
+import ./forecast_card { ForecastCard }
+import ./roster_card { RosterCard }
+
+pub view CampScreen(party: ShownParty) {
+  <main class="flow">
+    <header><h1>{party.name}</h1></header>
+    <div class="main-and-side">
+      <div class="stack">
+        <CodeBoard party_id={party.id} saved={party.plan.code}/>
+        <ForecastCard code={party.plan.code}/>
+        <ExpeditionCard party={party}/>
+      </div>
+      <div class="stack"><RosterCard party={party}/></div>
+    </div>
+  </main>
+}

@@ -1,0 +1,25 @@
+// The words for what's in the shaft, and what happens there.
+import ../../share/cave { danger, Ledge, Spot }
+
+// What the picture shows of the ledge that's right below the explorer.
+pub fn way_down(ledge: Ledge, spot: Spot) -> Text {
+  if ledge.gaps.has(spot.lane) { return "There's a gap right below you." }
+  ways = ledge.gaps.map(lane => {
+    side = if lane < spot.lane { "left" } else { "right" }
+    "{(lane - spot.lane).abs().with_noun("swing", "swings")} to the {side}"
+  })
+
+  "There's a gap {ways.join(", and another ")}."
+}
+
+pub fn warning(ledge: Ledge, spot: Spot) -> Str? {
+  match try danger(ledge, spot) {
+    :bats => "Bats! Anything but a hold is a bump this turn."
+    :loose_rock => "Loose rock! Holding here is a bump."
+  }
+}
+
+expect way_down(Ledge { gaps: [0, 2] }, Spot {}) == "There's a gap right below you."
+
+expect way_down(Ledge { gaps: [0, 3] }, Spot {})
+  == "There's a gap 2 swings to the left, and another 1 swing to the right."
