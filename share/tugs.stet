@@ -26,6 +26,12 @@ pub fn distance(a: Pattern, b: Pattern) -> Int {
   Int(a[0] != b[0]) + Int(a[1] != b[1]) + Int(a[2] != b[2]) + Int(a[3] != b[3])
 }
 
+// Returns none unless there are exactly four.
+pub fn complete(tugs: [Tug]) -> Pattern? {
+  [a, b, c, d] = tugs else return none
+  [a, b, c, d]
+}
+
 // Reads a pattern as it's written on paper, such as "..-." for short, short, long, short.
 pub fn written(marks: Str) -> Pattern {
   require marks.size == 4

@@ -4,6 +4,7 @@
 @palette { color: #f5b041; gray: cool }
 
 :root {
+  --chosen: color-mix(in srgb, var(--primary) 12%, transparent);
   --rope: #ecd9b0;
   --water: #6fd3f2;
   --bump: #ff7a6b;

@@ -1,8 +1,10 @@
-// Scenes that read back what the explorer's screen shows.
+// Scenes of the explorer's screen.
 import test_tabs { css }
 import server/scenarios { wait }
+import ../share/tugs { written }
 import ./friends { set_off }
 import ./main { play }
+import ./rope
 
 with scenarios, test_tabs
 
@@ -37,5 +39,69 @@ test "the explorer's picture has each gap and hazard in reach, all the way down"
     }
 
     expect kinds_seen.size == 2
+  })
+}
+
+test "the explorer taps out a pattern, mends a slip, sends it and waits" {
+  play(() => {
+    friends = set_off()
+    tab = friends.cy.open_tab(friends.address())
+    for button in ["Long", "Short", "Short", "Undo a tug", "Long"] { tab.click(button) }
+    expect tab.is_disabled("Tug the rope")
+    tab.click("Long")
+    expect tab.is_disabled("Short")
+    tab.click("Tug the rope")
+    expect friends.explorer_sight().sent == some(written("-.--"))
+    expect tab.is_visible("Waiting for the crew to decide what they felt…")
+    expect not tab.is_visible("Tug the rope")
+  })
+}
+
+test "a pattern can be sent from the keyboard alone, turn after turn" {
+  play(() => {
+    friends = set_off()
+    tab = friends.cy.open_tab(friends.address())
+    for _ in 0..2 {
+      for key in ["s", "l", "l", "backspace", "s", "l", "l", "enter"] { tab.press(key) }
+      expect friends.explorer_sight().sent == some(written(".-.-"))
+      pick = Server.rope.pick(friends.party_id, friends.turn(), :hold)
+      friends.ann.send(pick)
+      friends.bo.send(pick)
+      wait(3s)
+    }
+  })
+}
+
+test "a pattern from the code is sent once, whatever the network does" {
+  play(() => {
+    friends = set_off()
+    tab = friends.cy.open_tab(friends.address())
+    tab.click("Signal Swing left")
+    tab.set_network(each(:lost_request(1), :lost_reply(1), :repeat(5s)))
+    tab.click("Tug the rope")
+    wait(45s)
+    expect friends.explorer_sight().sent == some(written("---."))
+    expect tab.count(css("[role=alert]", text: "already")) == 0
+  })
+}
+
+test "the gauges count ledges, bumps and lamp, and the last turn is told" {
+  play(() => {
+    friends = set_off()
+    tab = friends.cy.open_tab(friends.address())
+    expect tab.texts(css(".gauges dd")) == ["0 of 4", "0 of 3", "18 turns"]
+
+    // The first ledge has no hazard, and the wall is two swings away.
+    for _ in 0..3 { friends.play_turn(:left) }
+    wait(1s)
+    expect tab.texts(css(".gauges dd")) == ["0 of 4", "1 of 3", "15 turns"]
+    expect tab.texts(css(".last-turn .action-name, .last-turn strong"))
+      == ["Swing left", "Bumped the wall"]
+    expect tab.count(css(".shaft .bump")) == 1 and tab.count(css(".bumps .lit")) == 1
+
+    for _ in 0..15 { friends.play_turn(:hold) }
+    wait(1s)
+    expect tab.texts(css(".gauges dd")) == ["0 of 4", "1 of 3", "Out!"]
+    expect tab.is_visible("The lamp is out! Every turn is a bump now.")
   })
 }

@@ -16,7 +16,7 @@
 /* The rest of the party reads these, though only the host can press them. */
 .choice:disabled { opacity: 1; cursor: default }
 .choice:enabled:hover { border-color: var(--input) }
-.choice[aria-pressed=true] { border-color: var(--primary); background: color-mix(in srgb, var(--primary) 12%, transparent) }
+.choice[aria-pressed=true] { border-color: var(--primary); background: var(--chosen) }
 
 .choice > span:last-child { display: grid; min-width: 0; line-height: 1.35 }
 .choice strong { overflow: hidden; text-overflow: ellipsis; white-space: nowrap }

@@ -1,5 +1,7 @@
 // The words for what's in the shaft, and what happens there.
-import ../../share/cave { danger, Ledge, Spot }
+import ../../share/cave { danger, Ledge, Move, Spot }
+
+pub const lamp_is_out = "The lamp is out! Every turn is a bump now."
 
 // What the picture shows of the ledge that's right below the explorer.
 pub fn way_down(ledge: Ledge, spot: Spot) -> Text {
@@ -16,6 +18,17 @@ pub fn warning(ledge: Ledge, spot: Spot) -> Str? {
   match try danger(ledge, spot) {
     :bats => "Bats! Anything but a hold is a bump this turn."
     :loose_rock => "Loose rock! Holding here is a bump."
+  }
+}
+
+pub fn result(move: Move) -> Str {
+  match move.bump {
+    none => if move.to.is_new { "Through the gap" } else { "No harm done" }
+    some(:ledge) => "Bumped the ledge"
+    some(:wall) => "Bumped the wall"
+    some(:bats) => "Bumped by bats"
+    some(:falling_rock) => "Bumped by a falling rock"
+    some(:dark) => "Bumped in the dark"
   }
 }
 
