@@ -4,7 +4,6 @@ import server/scenarios { wait }
 import ../share/tugs { written }
 import ./friends { set_off }
 import ./main { play }
-import ./rope
 
 with scenarios, test_tabs
 
@@ -64,9 +63,7 @@ test "a pattern can be sent from the keyboard alone, turn after turn" {
     for _ in 0..2 {
       for key in ["s", "l", "l", "backspace", "s", "l", "l", "enter"] { tab.press(key) }
       expect friends.explorer_sight().sent == some(written(".-.-"))
-      pick = Server.rope.pick(friends.party_id, friends.turn(), :hold)
-      friends.ann.send(pick)
-      friends.bo.send(pick)
+      friends.take_action(:hold)
       wait(3s)
     }
   })

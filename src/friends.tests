@@ -88,7 +88,11 @@ pub fn Friends.signal(self, meaning: Action) {
 // Cy signals an action, and Ann and Bo take it, whatever arrives.
 pub fn Friends.play_turn(self, meaning: Action) {
   @signal(meaning)
-  pick = Server.rope.pick(@party_id, @turn(), meaning)
+  @take_action(meaning)
+}
+
+pub fn Friends.take_action(self, choice: Action) {
+  pick = Server.rope.pick(@party_id, @turn(), choice)
   @ann.send(pick)
   @bo.send(pick)
 }

@@ -1,5 +1,7 @@
 // The words for what's in the shaft, and what happens there.
 import ../../share/cave { danger, Ledge, Move, Spot }
+import ../../share/code { Action, Code }
+import ../../share/tugs { Pattern }
 
 pub const lamp_is_out = "The lamp is out! Every turn is a bump now."
 
@@ -19,6 +21,15 @@ pub fn warning(ledge: Ledge, spot: Spot) -> Str? {
     :bats => "Bats! Anything but a hold is a bump this turn."
     :loose_rock => "Loose rock! Holding here is a bump."
   }
+}
+
+// What the crew can tell from the code alone.
+pub fn first_impression(code: Code, heard: Pattern) -> Text {
+  exact = Action.all.first_where(meaning => code.pattern_for(meaning) == heard)
+    else return "That isn't in your code. What did they mean?"
+
+  is_sure = code.could_mean(heard).size == 1
+  "That's your pattern for {exact.label}{if is_sure { "." } else { ", unless a tug has flipped." }}"
 }
 
 pub fn result(move: Move) -> Str {

@@ -2,6 +2,7 @@
 import ../../src/parties
 import ../../src/underground
 import ./camp_screen { CampScreen }
+import ./crew_screen { CrewScreen }
 import ./explorer_screen { ExplorerScreen }
 import ./layout { Shell }
 
@@ -10,9 +11,9 @@ view PartyScreen(id: Text) at "/parties/{id}" in Shell {
   live sight = await Server.underground.look(id)
 
   <title>{@party.name}</title>
-  if @sight is :explorer(seen) {
-    <ExplorerScreen key={seen.progress.turn.descent} party={@party} seen={seen}/>
-  } else {
-    <CampScreen party={@party}/>
+  match @sight {
+    :in_camp => <CampScreen party={@party}/>
+    :explorer(seen) => <ExplorerScreen key={seen.progress.turn.descent} party={@party} seen={seen}/>
+    :crew(seen) => <CrewScreen party={@party} seen={seen}/>
   }
 }

@@ -24,7 +24,7 @@ view MemberRow(party: ShownParty, member: Member) {
     <Avatar name={member.name}/>
     <div>
       <span class="member-name">{member.name}</span>
-      <small class="muted">{standing(member)}</small>
+      <small class="muted">{standing(party, member)}</small>
     </div>
     if party.am_host and not member.is_me {
       <button
@@ -44,9 +44,10 @@ view MemberRow(party: ShownParty, member: Member) {
   </li>
 }
 
-fn standing(member: Member) -> Text {
+fn standing(party: ShownParty, member: Member) -> Text {
   var words = List<Text>()
   if member.is_host { words.push("host") }
+  if party.plan.explorer_id == some(member.id) { words.push("explorer") }
   if member.is_me { words.push("you") }
   words.join(" · ")
 }

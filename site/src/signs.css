@@ -11,6 +11,7 @@
 }
 
 .tug.long { width: 1.3em }
+.tug.differs { background: none; box-shadow: inset 0 0 0 max(1.5px, 0.11em) var(--water) }
 
 .action-name { display: inline-flex; align-items: center; gap: 0.5em; font-weight: 600; white-space: nowrap }
 

@@ -1,13 +1,16 @@
 // How tugs and actions are drawn, wherever they appear.
 import icons { Icon }
 import ../../share/code { Action }
-import ../../share/tugs { Tug }
+import ../../share/tugs { Pattern, Tug }
 
-pub view TugMark(tug: Tug) { <span class="tug {tug.name}"></span> }
+pub view TugMark(tug: Tug, ...span) {<span class="tug {tug.name}" ...></span>}
 
-pub view Marks(pattern: [Tug]) {
-  <span class="marks" role="img" aria-label={tugs.spoken(pattern)}>
-    for place, tug in pattern key place { <TugMark tug={tug}/> }
+// Any tug that differs from its place in `against` stands out.
+pub view Marks(pattern: Pattern, against: Pattern? = none, ...span) {
+  <span class="marks" role="img" aria-label={tugs.spoken(pattern)} ...>
+    for place, tug in pattern key place {
+      <TugMark tug={tug} class.differs={against is some(other) and other[place] != tug}/>
+    }
   </span>
 }
 

@@ -1,0 +1,69 @@
+// What the crew sees, at the top of the rope.
+import ../../share/code { Code }
+import ../../share/tugs { Pattern }
+import ../../src/parties { ShownParty }
+import ../../src/sight { CrewSight, CrewTurn }
+import ./action_picker { ActionPicker }
+import ./descent_header { CallOffButton, DescentHeader }
+import ./narration
+import ./roster_card { RosterCard }
+import ./signs { ActionName, Marks }
+import ./surface_picture { SurfacePicture }
+
+pub view CrewScreen(party: ShownParty, seen: CrewSight) {
+  live explorer =
+    party.members.first_where(it => party.plan.explorer_id == some(it.id))?.name else "The explorer"
+
+  <main class="flow">
+    <DescentHeader party={party} progress={seen.progress} duty="You're on the rope crew"/>
+    <div class="main-and-side">
+      <div class="stack">
+        <section class="card stack" aria-label="The rope">
+          <SurfacePicture crew_size={party.members.size - 1} is_tugged={seen.heard is not none}/>
+          if seen.progress.lamp_left == 0 { <p class="alert danger">{narration.lamp_is_out}</p> }
+          <div class="arrival" role="status">
+            match seen.heard {
+              some(heard) => <Arrival code={party.plan.code} heard={heard}/>
+              none => <Stillness explorer={@explorer} last={seen.past.last()}/>
+            }
+          </div>
+          <ActionPicker party={party} seen={seen}/>
+        </section>
+        <History past={seen.past}/>
+        <CallOffButton party_id={party.id} number={seen.progress.turn.descent}/>
+      </div>
+      <div class="stack"><RosterCard party={party}/></div>
+    </div>
+  </main>
+}
+
+view Arrival(code: Code, heard: Pattern) {
+  <Marks pattern={heard} class="arriving"/>
+  <p>{narration.first_impression(code, heard)}</p>
+}
+
+view Stillness(explorer: Str, last: CrewTurn?) {
+  match last {
+    none => <strong>"The rope hangs still."</strong>
+    some(turn) if turn.was_bump => <strong class="thud">"A thud, and a yelp from below!"</strong>
+    some(_) => <strong>"That seemed to go well."</strong>
+  }
+  <p class="muted">"Waiting for {explorer} to tug…"</p>
+}
+
+view History(past: List<CrewTurn>) {
+  <section class="card stack" aria-label="So far">
+    <h2>"So far"</h2>
+    if past.is_empty() { <p class="muted">"Each turn will be noted here."</p> }
+    <ol class="history">
+      for i, turn in reverse past key i {
+        <li>
+          <span class="muted">"Turn {i + 1}"</span>
+          <Marks pattern={turn.heard}/>
+          <ActionName meaning={turn.taken}/>
+          if turn.was_bump { <span class="badge danger">"Bump"</span> }
+        </li>
+      }
+    </ol>
+  </section>
+}
