@@ -34,6 +34,10 @@ pub fn Code.set_tug(edit self, meaning: Action, place: Place, tug: Tug) {
   }
 }
 
+pub fn Code.meaning_of(self, pattern: Pattern) -> Action? {
+  Action.all.first_where(meaning => @pattern_for(meaning) == pattern)
+}
+
 // The actions that the explorer may have meant if this arrives, with any exact match first.
 pub fn Code.could_mean(self, heard: Pattern) -> List<Action> {
   var meanings = Action.all.filter(meaning => distance(@pattern_for(meaning), heard) <= 1)
@@ -73,6 +77,6 @@ pub fn Code.damages(self) -> List<Damage> {
 }
 
 fn Code.damage(self, garbled: Pattern) -> Damage {
-  if Action.all.any(meaning => @pattern_for(meaning) == garbled) { return :misleading }
+  if @meaning_of(garbled) is not none { return :misleading }
   if @could_mean(garbled).size == 1 { :clear } else { :doubtful }
 }

@@ -35,7 +35,11 @@ pub view ActionPicker(party: ShownParty, seen: CrewSight) {
   if @crew_size > 1 {
     <div class="row agreement">
       <p class="muted">
-        if @crew_size == 2 { "The rope moves when you both agree." } else { "The rope moves when {@crew_size / 2 + 1} of you agree." }
+        if @crew_size == 2 {
+          "The rope moves when you both agree."
+        } else {
+          "The rope moves when {@crew_size / 2 + 1} of you agree."
+        }
       </p>
       if seen.haulable is some(choice) {
         <button

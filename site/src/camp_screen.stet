@@ -1,11 +1,13 @@
 // Where a party gets ready for its next descent.
+import ../../src/logbook { Summary }
 import ../../src/parties { ShownParty }
 import ./code_board { CodeBoard }
 import ./expedition_card { ExpeditionCard }
 import ./forecast_card { ForecastCard }
+import ./logbook_card { LogbookCard }
 import ./roster_card { RosterCard }
 
-pub view CampScreen(party: ShownParty) {
+pub view CampScreen(party: ShownParty, summaries: List<Summary>) {
   <main class="flow">
     <header><h1>{party.name}</h1></header>
     <div class="main-and-side">
@@ -13,6 +15,7 @@ pub view CampScreen(party: ShownParty) {
         <CodeBoard party_id={party.id} saved={party.plan.code}/>
         <ForecastCard code={party.plan.code}/>
         <ExpeditionCard party={party}/>
+        if not summaries.is_empty() { <LogbookCard party_id={party.id} summaries={summaries}/> }
       </div>
       <div class="stack"><RosterCard party={party}/></div>
     </div>

@@ -67,9 +67,8 @@ view PatternMap(code: Code) {
 
 view MapCell(code: Code, heard: Pattern) {
   live meanings = code.could_mean(heard)
-  live is_exact = @meanings.any(meaning => code.pattern_for(meaning) == heard)
 
-  <li class.exact={@is_exact} class.doubtful={@meanings.size > 1}>
+  <li class.exact={code.meaning_of(heard) is not none} class.doubtful={@meanings.size > 1}>
     <Marks pattern={heard}/>
     <span class="meanings">
       for meaning in @meanings { <ActionIcon meaning={meaning}/> }

@@ -1,6 +1,6 @@
 // The words for what's in the shaft, and what happens there.
 import ../../share/cave { danger, Ledge, Move, Spot }
-import ../../share/code { Action, Code }
+import ../../share/code { Code }
 import ../../share/tugs { Pattern }
 
 pub const lamp_is_out = "The lamp is out! Every turn is a bump now."
@@ -25,8 +25,7 @@ pub fn warning(ledge: Ledge, spot: Spot) -> Str? {
 
 // What the crew can tell from the code alone.
 pub fn first_impression(code: Code, heard: Pattern) -> Text {
-  exact = Action.all.first_where(meaning => code.pattern_for(meaning) == heard)
-    else return "That isn't in your code. What did they mean?"
+  exact = code.meaning_of(heard) else return "That isn't in your code. What did they mean?"
 
   is_sure = code.could_mean(heard).size == 1
   "That's your pattern for {exact.label}{if is_sure { "." } else { ", unless a tug has flipped." }}"

@@ -1,0 +1,87 @@
+// The descents that have ended. All of their secrets are the party's to see.
+import calls
+import server/backend { User }
+import ../share/cave { Cave, Ledge, Move }
+import ../share/code { Action, Code }
+import ../share/tugs { Pattern }
+import ./access
+import ./account
+import ./descent { Outcome }
+import ./state { Entry, State }
+
+pub data Summary {
+  number: Int,
+  cave: Cave,
+  explorer: Text,
+  outcome: Outcome,
+  depth: Int,
+  bumps: Int,
+  ended: Moment,
+}
+
+// `meant` is what the sent pattern stands for, if it's in the code.
+pub data ReportedTurn { sent: Pattern, meant: Action?, heard: Pattern, taken: Action, move: Move }
+
+// `garbled` counts the turns in which a tug was flipped, and `understood` those of them in which
+// the crew still did what was meant.
+pub data Report {
+  summary: Summary,
+  code: Code,
+  crew: List<Text>,
+  called_off_by: Text?,
+  shaft: List<Ledge>,
+  turns: List<ReportedTurn>,
+  garbled: Int,
+  understood: Int,
+}
+
+const most_listed = 200
+
+// Gives the newest first.
+export query list(user: User, db: State, party_id: Text) -> List<Summary> {
+  _ = access.as_member(db, user, party_id)
+  newest = db.logbook.all().under(party_id).reversed().limit(most_listed)
+  newest.map(row => summary(db, row.value()))
+}
+
+export query report(user: User, db: State, party_id: Text, number: Int) -> Report {
+  _ = access.as_member(db, user, party_id)
+  entry = db.logbook.get((party_id, number))
+    else fail calls.not_found("That descent isn't in the logbook.")
+  report_on(db, entry)
+}
+
+fn summary(db: State, entry: Entry) -> Summary {
+  descent = entry.descent
+  Summary {
+    number: descent.number,
+    cave: descent.cave,
+    explorer: account.name_of(db, entry.explorer_id),
+    outcome: descent.outcome() else panic("only a descent that has ended is in the logbook"),
+    depth: descent.spot().depth,
+    bumps: descent.bumps(),
+    ended: entry.ended,
+  }
+}
+
+fn report_on(db: State, entry: Entry) -> Report {
+  turns = entry.descent.turns.map(turn => ReportedTurn {
+    sent: turn.signal.sent,
+    meant: entry.code.meaning_of(turn.signal.sent),
+    heard: turn.signal.heard,
+    taken: turn.taken,
+    move: turn.move,
+  })
+
+  garbled = turns.filter(turn => turn.heard != turn.sent)
+  Report {
+    summary: summary(db, entry),
+    code: entry.code,
+    crew: entry.crew_ids.map(id => account.name_of(db, id)),
+    called_off_by: entry.descent.called_off_by.map(id => account.name_of(db, id)),
+    shaft: entry.descent.shaft,
+    turns,
+    garbled: garbled.size,
+    understood: garbled.count(turn => turn.meant == some(turn.taken)),
+  }
+}

@@ -1,0 +1,92 @@
+import test_tabs { css }
+import server/scenarios
+import ../share/code { sturdy_code }
+import ../share/tugs { written }
+import ./account { joined }
+import ./descent { straight_down }
+import ./friends { Friends, set_off }
+import ./main { play }
+import ./picks { Pick }
+import ./planning
+import ./roster
+import ./underground
+import ./waterfall { Surge }
+
+test "a report counts the garbled signals, and those that were still understood" {
+  (calm, surge) = (Surge { roll: 1, place: 1 }, Surge { roll: 0, place: 1 })
+  var played = straight_down()
+  for (marks, luck, choice) in [
+    ("....", calm, Action.lower),
+    ("....", surge, Action.lower),
+    (".---", surge, Action.lower),
+    ("----", surge, Action.hold),
+    ("-..-", calm, Action.hold),
+    (".---", calm, Action.lower),
+  ] {
+    played.send(written(marks), luck, Moment.epoch())
+    played.pick(Pick { member_id: "bo", choice }, 1)
+  }
+
+  entry = Entry {
+    descent: played,
+    code: sturdy_code(),
+    explorer_id: "cy",
+    crew_ids: [],
+    ended: Moment.epoch(),
+  }
+
+  reported = report_on(State {}, entry)
+  expect (reported.garbled, reported.understood) == (3, 1)
+  expect reported.turns[2].meant == some(:hold) and reported.turns[3].meant is none
+}
+
+// The first ledge has no hazard, and the wall is two swings away.
+pub fn lose(friends: Friends) {
+  for _ in 0..5 { friends.play_turn(:left) }
+}
+
+test "the logbook lists a win, a loss and one that was called off" with scenarios, test_tabs {
+  play(() => {
+    friends = set_off()
+    _ = friends.play_to_the_bottom()
+    friends.ann.send(Server.planning.choose_cave(friends.party_id, :thunder))
+    friends.begin()
+    lose(friends)
+    friends.plan_for("Bo")
+    friends.begin()
+    friends.cy.send(Server.underground.call_off(friends.party_id, 3))
+
+    tab = friends.cy.open_tab(friends.address())
+    expect tab.is_visible("You've reached the bottom in 1 of 3 descents.")
+    expect tab.texts(css(".logbook tbody td:not(:last-child)")) == [
+      "Descent 3", "Thunder Well", "Bo", "Called off", "0",
+      "Descent 2", "Thunder Well", "Cy", "Three bumps", "3",
+      "Descent 1", "Dripstone Pot", "Cy", "Reached the bottom", "0",
+    ]
+  })
+}
+
+test "a report is refused until the descent ends, and then only the party can read it"
+    with scenarios {
+  play(() => {
+    friends = set_off()
+    (read, mal) = (Server.logbook.report(friends.party_id, 1), joined("Mal"))
+    expect friends.bo.send(read) fails e and e.message == "That descent isn't in the logbook."
+    in_lamplight = friends.explorer_sight().ledges
+    lose(friends)
+    expect friends.bo.send(read).shaft[..3] == in_lamplight
+    expect mal.send(read) fails e and e.kind is :not_found
+    expect mal.send(Server.logbook.list(friends.party_id)) fails e and e.kind is :not_found
+  })
+}
+
+test "a report keeps the code that was used, and the name of someone who has left" with scenarios {
+  play(() => {
+    friends = set_off()
+    lose(friends)
+    friends.agree_on(Code {})
+    friends.cy.send(Server.roster.leave(friends.party_id))
+    reported = friends.bo.send(Server.logbook.report(friends.party_id, 1))
+    expect reported.code == sturdy_code() and reported.summary.explorer == "Cy"
+  })
+}
