@@ -6,6 +6,7 @@ import ./account_screen
 import ./home_screen
 import ./invitation_screen
 import ./party_screen
+import ./report_screen
 import ./reset_screens
 import ./sign_in { SignInForm }
 

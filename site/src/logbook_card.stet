@@ -16,7 +16,7 @@ fn line_for(summary: Summary) -> Line {
 
 pub view LogbookCard(party_id: Str, summaries: List<Summary>) {
   live columns = [
-    data_table.column("number", "Descent", numeric: false),
+    data_table.column("number", "Descent"),
     data_table.column("cave", "Cave"),
     data_table.column("explorer", "Explorer"),
     data_table.column("outcome", "Result"),
@@ -38,7 +38,7 @@ pub view LogbookCard(party_id: Str, summaries: List<Summary>) {
         "You've reached the bottom in {@wins} of {summaries.size.with_noun("descent", "descents")}."
       </p>
     </hgroup>
-    <data_table.Table table={@lines} label="Past descents" class="in-pane">
+    <data_table.Table table={@lines} label="Past descents">
       view cell(line, field) {
         match field {
           "number" => <a class="row-link" href="/parties/{party_id}/descents/{line.number}">

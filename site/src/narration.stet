@@ -42,6 +42,12 @@ pub fn result(move: Move) -> Str {
   }
 }
 
+pub fn listed(names: [Text]) -> Text {
+  if names.size < 2 { return names.join("") }
+  "{names[..names.size - 1].join(", ")} and {names[names.size - 1]}"
+}
+
+expect listed(["Ann"]) == "Ann" and listed(["Ann", "Bo", "Cy"]) == "Ann, Bo and Cy"
 expect way_down(Ledge { gaps: [0, 2] }, Spot {}) == "There's a gap right below you."
 
 expect way_down(Ledge { gaps: [0, 3] }, Spot {})

@@ -1,0 +1,89 @@
+// Scenes of how a descent ends.
+import test_tabs { css, in_row }
+import server/scenarios { becomes_true, wait }
+import ../share/code { sturdy_code }
+import ../share/tugs { Pattern, spoken }
+import ./friends { ready, set_off }
+import ./logbook { lose }
+import ./main { play }
+
+with scenarios, test_tabs
+
+test "three friends play to the bottom, and the crew is then shown everything" {
+  set_time_limit(2m)
+  play(() => {
+    friends = set_off()
+    tabs = [friends.ann, friends.bo, friends.cy].map(friend => friend.open_tab(friends.address()))
+    (ann, bo, cy) = (tabs[0], tabs[1], tabs[2])
+    var signals = List<(Pattern, Pattern)>()
+    while not friends.is_in_camp() {
+      meaning = friends.safe_action()
+      cy.click("Signal {meaning.label}")
+      cy.click("Tug the rope")
+      heard = friends.crew_sight().heard else panic("it was just sent")
+      signals.push((sturdy_code().pattern_for(meaning), heard))
+      for tab in [ann, bo] {
+        wait(1s)
+        tab.click("Pick {meaning.label}")
+      }
+
+      wait(1s)
+    }
+
+    for tab in tabs {
+      expect tab.texts(css("h1")) == ["To the bottom, without a scratch!"]
+    }
+
+    expect bo.is_visible("Cy explored, with Ann and Bo on the rope.")
+    garbled = signals.count(((sent, heard)) => sent != heard)
+    expect bo.texts(css(".stats dd"))
+      == ["4 of 4", "0", "{garbled} of {signals.size}", "{garbled} of {garbled}"]
+    expect bo.count(css(".level")) == 4 and bo.count(css(".turns .differs")) == garbled
+    for i, (sent, heard) in signals {
+      row = "Turn {i + 1}"
+      expect bo.attribute(in_row(row, css("td:nth-child(3) .marks")), "aria-label")
+        == some(spoken(sent))
+      expect bo.attribute(in_row(row, css("td:nth-child(4) .marks")), "aria-label")
+        == some(spoken(heard))
+    }
+  })
+}
+
+test "a lost descent tells what was hit, and can be replayed" {
+  play(() => {
+    friends = set_off()
+    friends.signal(:right)
+    friends.take_action(:hold)
+    lose(friends)
+    tab = friends.bo.open_tab(friends.address())
+    tab.click("Descent 1")
+    expect tab.texts(css("h1")) == ["Three bumps. Up comes the rope."]
+    expect tab.texts(css(".stats dd"))[..2] == ["0 of 4", "3"]
+    expect tab.texts(css(".turns .action-name"))[..2] == ["Swing right", "Hold"]
+    expect tab.texts(css(".bumped:not(.caver)")) == List.filled(3, Text("Bumped the wall"))
+    expect tab.count(css(".shaft .bump")) == 3
+
+    tab.type("Replay", "2")
+    wait(1s)
+    expect tab.attribute(css(".explorer"), "transform") == some("translate(146 130)")
+    expect tab.count(css(".shaft .bump")) == 0 and tab.texts(css(".current")) == ["Turn 2"]
+  })
+}
+
+test "a descent is called off, and someone who lingers over it is told of the next" {
+  play(() => {
+    friends = set_off()
+    (bo, cy) = (friends.bo.open_tab(friends.address()), friends.cy.open_tab(friends.address()))
+    bo.click("Call off the descent")
+    bo.click("Call it off")
+    expect becomes_true(1s, () => cy.is_visible("Bo called it off."))
+    expect cy.is_visible("Nobody had worked the rope yet.")
+    bo.click("Back to camp")
+    expect bo.is_visible("Your code")
+
+    friends.begin()
+    wait(2s)
+    cy.click("Go to the rope")
+    expect cy.is_visible("You're the explorer")
+  })
+}
