@@ -52,6 +52,18 @@ pub fn as_crew(db: State, user: User, party_id: Str) -> Party {
   party
 }
 
+// The rope is the only way between the explorer and the crew.
+pub fn in_earshot(db: State, user: User, party_id: Str) -> Party {
+  claim if succeeds { db.underway.row(party_id)?.owner != some(user.id) }
+
+  party = as_member(db, user, party_id)
+  if db.underway.get(party_id)?.owner == some(user.id) {
+    fail calls.forbidden("You're too far down to hear or be heard. Use the rope.")
+  }
+
+  party
+}
+
 // Returns the party that an invitation is to, and its id.
 pub fn as_invited(db: State, typed: Str) -> (Text, Party) {
   db.parties.find(it => it.invitation, invitation.tidied(typed))

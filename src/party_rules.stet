@@ -70,3 +70,12 @@ fn has_team(db: State, party_id: Str) -> Bool {
     and party.is_explorer(row.owner)
     and party.can_work_a_rope()
 }
+
+pub fn speakers_are_in_earshot(before: State, after: State, user_id: Str) -> Bool {
+  after.messages.all_changes(before.messages, (key, _, new_message) => {
+    message = new_message else return true
+    is_member = after.parties.get(key.0) is some(party) and party.has(user_id)
+    is_underground = after.underway.get(key.0)?.owner == some(user_id)
+    message.speaker_id == user_id and is_member and not is_underground
+  })
+}

@@ -10,6 +10,7 @@ import ./reset
 import ./rope
 import ./roster
 import ./state { database }
+import ./talk
 import ./underground
 
 // To keep one user from filling the server, add `calls_per_tenant` (`stet doc OVERLOAD`).
@@ -28,6 +29,7 @@ pub fn add(edit router: backend.Router) {
   reset.add_routes(edit router)
   rope.add_routes(edit router)
   roster.add_routes(edit router)
+  talk.add_routes(edit router)
   underground.add_routes(edit router)
   backend.add_sign_out(edit router, database)
   router.background(() => account_mail.send_codes(database))

@@ -14,6 +14,11 @@ import ./party_rules
 pub type UserName = Text
   where not it.is_blank() and it.char_count() <= 40, "Enter a name of up to 40 characters."
 
+pub type Words = Text
+  where not it.is_blank() and it.char_count() <= 300, "Write a message of up to 300 characters."
+
+pub data Message { speaker_id: Text, words: Words }
+
 pub data PartyIndexes { member: store.Index<Text>, invitation: store.Index<Text> }
 
 pub PartyIndexes is store.Indexes<Text, Party> {
@@ -39,7 +44,8 @@ pub type State {
 
   // The descent that each party is on, if any, by the party's id. Its owner is its explorer.
   pub underway: store.Table<Text, Private<Descent>> = store.Table(),
-  pub logbook: store.Table<(Text, Int), Entry> = store.Table(),  // by party id and number
+  pub logbook: store.Table<(Text, Int), Entry> = store.Table(),      // by party id and number
+  pub messages: store.Table<(Text, Text), Message> = store.Table(),  // by party id and their own
 }
 
 pub State is store.Tables
@@ -59,7 +65,7 @@ pub State is saved_state.Stored {
   // nothing is saved, and `stet prove` shows that no mutation can break one. state.tests breaks
   // each on purpose.
   fn rules(before: State, after: State, edit tx: saved_state.Tx) {
-    State { names, parties: _, underway: _, logbook: _ } = after
+    State { names, parties: _, underway: _, logbook: _, messages: _ } = after
     user_id = tx.user_id
 
     only_own_name = tx.keeps_rule(
@@ -113,6 +119,12 @@ pub State is saved_state.Stored {
       party_rules.descents_have_teams(before, after),
     )
     proved require descents_have_teams
+
+    speakers_are_in_earshot = tx.keeps_rule(
+      "people speak only for themselves, in their own party, and not from underground",
+      party_rules.speakers_are_in_earshot(before, after, user_id),
+    )
+    proved require speakers_are_in_earshot
 
     never_rewritten = tx.keeps_rule(
       "nobody rewrites a descent",

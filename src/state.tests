@@ -154,3 +154,15 @@ test "nobody rewrites the logbook" {
   expect not is_allowed(before, "ann", current => current.logbook.put(("moles", 1), forged))
   expect not is_allowed(before, "ann", current => current.logbook.remove(("moles", 1)))
 }
+
+fn may_say(before: State, user_id: Str, speaker_id: Str) -> Bool {
+  message = Message { speaker_id, words: "Go left!" }
+  is_allowed(before, user_id, current => current.messages.put(("moles", "1"), message))
+}
+
+test "people speak only for themselves, in their own party, and not from underground" {
+  expect may_say(in_camp(), "cy", "cy") and may_say(on_rope(), "bo", "bo")
+  expect not may_say(in_camp(), "bo", "cy")
+  expect not may_say(in_camp(), "mal", "mal")
+  expect not may_say(on_rope(), "cy", "cy")
+}

@@ -6,6 +6,7 @@ import ./expedition_card { ExpeditionCard }
 import ./forecast_card { ForecastCard }
 import ./logbook_card { LogbookCard }
 import ./roster_card { RosterCard }
+import ./talk_card { TalkCard }
 
 pub view CampScreen(party: ShownParty, summaries: List<Summary>) {
   <main class="flow">
@@ -17,7 +18,14 @@ pub view CampScreen(party: ShownParty, summaries: List<Summary>) {
         <ExpeditionCard party={party}/>
         if not summaries.is_empty() { <LogbookCard party_id={party.id} summaries={summaries}/> }
       </div>
-      <div class="stack"><RosterCard party={party}/></div>
+      <div class="stack">
+        <RosterCard party={party}/>
+        <TalkCard
+          party_id={party.id}
+          title="Campfire"
+          hint="Talk over your code, and what to do when a signal makes no sense."
+        />
+      </div>
     </div>
   </main>
 }

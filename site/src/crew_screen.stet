@@ -9,6 +9,7 @@ import ./narration
 import ./roster_card { RosterCard }
 import ./signs { ActionName, Marks }
 import ./surface_picture { SurfacePicture }
+import ./talk_card { TalkCard }
 
 pub view CrewScreen(party: ShownParty, seen: CrewSight) {
   live explorer =
@@ -32,7 +33,14 @@ pub view CrewScreen(party: ShownParty, seen: CrewSight) {
         <History past={seen.past}/>
         <CallOffButton party_id={party.id} number={seen.progress.turn.descent}/>
       </div>
-      <div class="stack"><RosterCard party={party}/></div>
+      <div class="stack">
+        <TalkCard
+          party_id={party.id}
+          title="Crew talk"
+          hint="{@explorer} can't hear this until they're back."
+        />
+        <RosterCard party={party}/>
+      </div>
     </div>
   </main>
 }

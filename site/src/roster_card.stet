@@ -72,7 +72,7 @@ fn copy_link(code: Str) {
 
 view LeaveButton(party: ShownParty) {
   live detail = if party.members.size == 1 {
-    "You're its last member, so it will be deleted with its logbook."
+    "You're its last member, so it will be deleted with its talk and its logbook."
   } else {
     "You'll need an invitation to come back."
   }

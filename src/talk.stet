@@ -1,0 +1,34 @@
+// What a party says to one another, in camp and at the top of the rope.
+import server/backend { Tx, User }
+import ./access
+import ./account
+import ./state { Message, State }
+
+pub type Words = state.Words
+
+pub data Remark { key id: Text, speaker: Text, words: Text, is_mine: Bool }
+
+const most_kept = 100
+
+// Gives the oldest first.
+export query list(user: User, db: State, party_id: Text) -> List<Remark> {
+  _ = access.in_earshot(db, user, party_id)
+  db.messages.all().under(party_id).map(row => {
+    message = row.value()
+    Remark {
+      id: row.key().1,
+      speaker: account.name_of(db, message.speaker_id),
+      words: message.words,
+      is_mine: message.speaker_id == user.id,
+    }
+  })
+}
+
+export mutation say(user: User, edit db: State, edit tx: Tx, party_id: Text, words: Words) {
+  _ = access.in_earshot(db, user, party_id)
+  if db.messages.count_under(party_id) >= most_kept {
+    for oldest in db.messages.all().under(party_id).limit(1).keys() { db.messages.remove(oldest) }
+  }
+
+  db.messages.insert((party_id, tx.new_id()), Message { speaker_id: user.id, words })
+}
