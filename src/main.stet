@@ -14,6 +14,7 @@ import server/private_rows
 import server/saved_state
 import ./access
 import ./routes
+import ./secrecy
 import ./state { database }
 
 // Only these can look inside a descent that's under way.
