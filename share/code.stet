@@ -80,3 +80,12 @@ fn Code.damage(self, garbled: Pattern) -> Damage {
   if @meaning_of(garbled) is not none { return :misleading }
   if @could_mean(garbled).size == 1 { :clear } else { :doubtful }
 }
+
+// Four tugs are too few for a code that survives every flip, which is what makes this a game.
+pub proof fn no_code_is_perfect(code: Code) {
+  claim any first: Action {
+    any second: Action {
+      first != second and distance(code.pattern_for(first), code.pattern_for(second)) <= 2
+    }
+  }
+}

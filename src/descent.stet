@@ -65,6 +65,10 @@ pub fn Descent.send(edit self, pattern: Pattern, surge: Surge, now: Moment) {
 
 // The rope moves as soon as more than half of the crew agree.
 pub fn Descent.pick(edit self, pick: Pick, crew_size: Int) {
+  // Each signal leads to at most one action, and costs at most one bump.
+  claim @turns.size <= old @turns.size + 1 and @bumps() <= old @bumps() + 1
+  claim if @turns.size > old @turns.size { old @pull is not none and @pull is none }
+
   var pull = @waiting_pull()
   pull.picks = picks.with_pick(pull.picks, pick)
   if picks.has_majority(pull.picks, pick.choice, crew_size) {

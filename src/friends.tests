@@ -1,5 +1,6 @@
 // The people whom the scenes start from.
 import server/scenarios { TestClient }
+import ../share/cave { Ledge, Spot }
 import ../share/code { Action, Code, sturdy_code }
 import ./account { joined }
 import ./descent { TurnId }
@@ -100,7 +101,10 @@ pub fn Friends.take_action(self, choice: Action) {
 // What a careful explorer would ask for.
 pub fn Friends.safe_action(self) -> Action {
   seen = @explorer_sight()
-  (spot, ledge) = (seen.spot, seen.ledges[seen.spot.depth])
+  careful_action(seen.ledges[seen.spot.depth], seen.spot)
+}
+
+pub fn careful_action(ledge: Ledge, spot: Spot) -> Action {
   if spot.is_new and ledge.hazard == some(:bats) { return :hold }
   gap = ledge.gaps.min_by(lane => (lane - spot.lane).abs()) else panic("a ledge has a gap")
   if gap < spot.lane { :left } else if gap > spot.lane { :right } else { :lower }

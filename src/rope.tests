@@ -107,3 +107,30 @@ test "in the Maelstrom some signals arrive whole, and the rest have one tug flip
     expect Set.of(flips).size == 2 and flips.max() == some(1)
   })
 }
+
+test "the deciding pick moves the rope once, even if the server crashes or its disk fails" {
+  set_time_limit(2m)
+  play(() => {
+    friends = set_off()
+    friends.signal(:left)
+    pick = Server.rope.pick(friends.party_id, friends.turn(), :left)
+    friends.ann.send(pick)
+    same_call = friends.bo.with_header("idempotency-key", "deciding-pick")
+    _ = simulate(() => same_call.post_call(pick))
+    same_call.send(pick)
+    expect friends.explorer_sight().past.size == 1 and friends.explorer_sight().spot.lane == 1
+  })
+}
+
+test "a descent that's left for six days carries on where it was" {
+  play(() => {
+    friends = set_off()
+    friends.play_turn(:left)
+    friends.signal(:hold)
+    before = friends.explorer_sight()
+    wait(6 * 24h)
+    expect friends.explorer_sight() == before
+    friends.take_action(:hold)
+    expect friends.turn().number == 3
+  })
+}

@@ -12,6 +12,7 @@ pub fn random_surge() -> Surge { Surge { roll: Random.below(12), place: Random.b
 
 pub fn carry(sent: Pattern, cave: Cave, surge: Surge) -> Signal {
   claim result.sent == sent
+  claim range_list(0, 4).count(place => result.heard[place] != sent[place]) <= 1
 
   is_flipped = surge.roll % cave.flips_one_in == 0
   Signal { sent, heard: if is_flipped { flipped_at(sent, surge.place) } else { sent } }
