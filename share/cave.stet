@@ -1,11 +1,11 @@
 // The caves, and what each action does to an explorer who is hanging in one.
 import ./code { Action }
 
-// The waterfall flips one signal in `flips_one_in`, and the lamp lasts for `lamp` turns.
-pub table Cave | title: Str      | ledges: Int | flips_one_in: Int | lamp: Int {
-  dripstone    | "Dripstone Pot" | 4           | 4                 | 18
-  thunder      | "Thunder Well"  | 6           | 3                 | 24
-  maelstrom    | "The Maelstrom" | 8           | 2                 | 28
+// The waterfall garbles `flips` signals in every `out_of`, and the lamp lasts for `lamp` turns.
+pub table Cave | title: Str      | ledges: Int | flips: Int | out_of: Int | lamp: Int {
+  dripstone    | "Dripstone Pot" | 4           | 1          | 3           | 18
+  thunder      | "Thunder Well"  | 6           | 1          | 2           | 24
+  maelstrom    | "The Maelstrom" | 8           | 2          | 3           | 28
 }
 
 // This many bumps end a descent.

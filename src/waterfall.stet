@@ -14,7 +14,7 @@ pub fn carry(sent: Pattern, cave: Cave, surge: Surge) -> Signal {
   claim result.sent == sent
   claim range_list(0, 4).count(place => result.heard[place] != sent[place]) <= 1
 
-  is_flipped = surge.roll % cave.flips_one_in == 0
+  is_flipped = surge.roll % cave.out_of < cave.flips
   Signal { sent, heard: if is_flipped { flipped_at(sent, surge.place) } else { sent } }
 }
 
@@ -27,5 +27,5 @@ test "each cave flips signals as often as it says" (chosen: Cave, sent: Pattern,
     flips += 1
   }
 
-  expect flips * chosen.flips_one_in == 12
+  expect flips * chosen.out_of == chosen.flips * 12
 }

@@ -60,7 +60,9 @@ view CaveChoice(party: ShownParty) {
         <span>
           <strong>{option.title}</strong>
           <small>"{option.ledges} ledges, {option.lamp} turns of lamp"</small>
-          <small class="water">"Garbles 1 signal in {option.flips_one_in}"</small>
+          <small class="water">
+            "Garbles {option.flips.with_noun("signal", "signals")} in {option.out_of}"
+          </small>
         </span>
       </button>
     }
