@@ -5,6 +5,7 @@
 
 :root {
   --chosen: color-mix(in srgb, var(--primary) 12%, transparent);
+  --night: #141c2b;
   --rope: #ecd9b0;
   --water: #6fd3f2;
   --bump: #ff7a6b;

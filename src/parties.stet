@@ -9,7 +9,7 @@ import ./state { State }
 
 pub type PartyName = party.PartyName
 
-pub data ListedParty { key id: Text, name: Text, member_names: List<Text> }
+pub data ListedParty { key id: Text, name: Text, member_names: List<Text>, is_underground: Bool }
 pub data Member { key id: Text, name: Text, is_host: Bool, is_me: Bool }
 
 pub data ShownParty {
@@ -30,6 +30,7 @@ export query mine(user: User, db: State) -> List<ListedParty> {
     id,
     name: saved.name,
     member_names: saved.member_ids.map(member_id => account.name_of(db, member_id)),
+    is_underground: db.underway.has(id),
   })
 }
 

@@ -1,25 +1,27 @@
 // The page. Each screen is a view with an address, in one of the files that's imported here.
 import calls { CallError }
 import site
-import ./layout { FormLayout }
+import ./layout { Layout }
 import ./account_screen
 import ./home_screen
 import ./invitation_screen
 import ./party_screen
 import ./report_screen
 import ./reset_screens
-import ./sign_in { SignInForm }
+import ./welcome { Welcome }
 
 const config = site.Config {}
 
 // This takes a screen's place if there's no such address, or if a query that the screen awaits is
 // refused.
-view ErrorPage(error: CallError) at else in FormLayout {
+view ErrorPage(error: CallError) at else in Layout {
   // If a session has just ended, the layout is already offering a sign-in.
   if error.kind is :signed_out and not Server.session_ended {
-    <SignInForm/>
+    <Welcome/>
   } else {
-    <h1>{error.message}</h1>
-    <a href="/">"Go to your parties"</a>
+    <main class="flow narrow">
+      <h1>{error.message}</h1>
+      <p><a class="button" href="/">"Go to your parties"</a></p>
+    </main>
   }
 }

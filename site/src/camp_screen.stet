@@ -10,7 +10,7 @@ import ./talk_card { TalkCard }
 
 pub view CampScreen(party: ShownParty, summaries: List<Summary>) {
   <main class="flow">
-    <header><h1>{party.name}</h1></header>
+    <header><hgroup><p class="eyebrow">"In camp"</p><h1>{party.name}</h1></hgroup></header>
     <div class="main-and-side">
       <div class="stack">
         <CodeBoard party_id={party.id} saved={party.plan.code}/>

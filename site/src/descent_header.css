@@ -1,5 +1,4 @@
 header { display: flex; flex-wrap: wrap; align-items: end; justify-content: space-between; gap: 0.75rem 2rem }
-header .eyebrow { color: var(--primary-text); font-size: 0.75rem }
 
 .gauges { display: grid; flex: 0 1 28rem; grid-template-columns: repeat(3, minmax(0, 1fr)); gap: 1.25rem; margin: 0 }
 .gauges > div { display: block }

@@ -3,7 +3,9 @@ import avatar { Avatar }
 import router
 import ../../src/parties { ListedParty }
 import ../../src/roster
+import ./how_to_play { HowToPlay }
 import ./layout { Field, Shell }
+import ./narration
 
 view HomeScreen() at "/" in Shell {
   live listed = await Server.parties.mine()
@@ -17,16 +19,26 @@ view HomeScreen() at "/" in Shell {
       for party in @listed { <PartyCard party={party}/> }
     </ul>
     <div class="columns"><StartForm/><JoinForm/></div>
+    <HowToPlay/>
   </main>
 }
 
 view PartyCard(party: ListedParty) {
   <li class="card stack">
-    <h3><a href="/parties/{party.id}">{party.name}</a></h3>
-    <div class="faces">
-      for i, name in party.member_names key i { <Avatar name={name}/> }
+    <hgroup>
+      <h3><a href="/parties/{party.id}">{party.name}</a></h3>
+      <p>{narration.listed(party.member_names)}</p>
+    </hgroup>
+    <div class="row">
+      <div class="faces">
+        for i, name in party.member_names key i { <Avatar name={name}/> }
+      </div>
+      if party.is_underground {
+        <span class="badge warning end">"Underground now"</span>
+      } else {
+        <span class="badge end">"In camp"</span>
+      }
     </div>
-    <p class="muted">{party.member_names.join(", ")}</p>
   </li>
 }
 

@@ -4,6 +4,7 @@ import icons { Icon }
 import widgets/dialog
 import widgets/toasts
 import ../../src/account
+import ./how_to_play { HowToPlayButton }
 import ./sign_in { SignInAgain }
 
 // Goes around every screen. It's a cave, so the page is always dark.
@@ -30,8 +31,9 @@ pub view Shell(children: view()) in Layout {
 
   <div class="shell">
     <header>
-      <a class="brand" href="/"><Icon name={icons.lasso}/>"Tugs on the Rope"</a>
+      <a class="brand" href="/"><Icon name={icons.mountain}/>"Tugs on the Rope"</a>
       <div class="row end">
+        <HowToPlayButton/>
         <a class="account" href="/account" aria-label="Your account">
           <Avatar name={@name}/>
           <span class="wide-only">{@name}</span>

@@ -1,4 +1,4 @@
-.shaft { display: block; width: 100%; border-radius: var(--radius); background: #141c2b }
+.shaft { display: block; width: 100%; border-radius: var(--radius); background: var(--night) }
 
 .wall { fill: #3a3a48; stroke: #545267; stroke-width: 2; stroke-linejoin: round }
 .ledge { fill: #7a6a62; stroke: #a8937f; stroke-width: 2; stroke-linejoin: round }
