@@ -116,3 +116,24 @@ test "a pick that's overtaken is explained, and doesn't count for the next signa
     expect friends.crew_sight().picks.is_empty()
   })
 }
+
+test "sound is off until it's turned on, and a descent then plays without a hitch" {
+  play(() => {
+    friends = set_off()
+    tab = friends.bo.open_tab(friends.address())
+    expect tab.attribute("Sound", "aria-pressed") == some("false")
+    tab.click("Sound")
+    tab.reload()
+    expect tab.attribute("Sound", "aria-pressed") == some("true")
+    for _ in 0..3 {
+      friends.signal(:left)
+      wait(1s)
+      expect tab.title() == "Your pick!"
+      friends.take_action(:left)
+      wait(1s)
+      expect tab.title() == "Moles"
+    }
+
+    expect tab.is_visible("A thud, and a yelp from below!")
+  })
+}

@@ -8,6 +8,7 @@ import ./descent_header { CallOffButton, DescentHeader }
 import ./narration
 import ./roster_card { RosterCard }
 import ./signs { ActionName, Marks }
+import ./sound
 import ./surface_picture { SurfacePicture }
 import ./talk_card { TalkCard }
 
@@ -46,6 +47,13 @@ pub view CrewScreen(party: ShownParty, seen: CrewSight) {
 }
 
 view Arrival(code: Code, heard: Pattern) {
+  task ring {
+    restart on heard
+
+    sound.play_tugs(heard)
+  }
+
+  <title>"Your pick!"</title>
   <Marks pattern={heard} class="arriving"/>
   <p>{narration.first_impression(code, heard)}</p>
 }

@@ -5,8 +5,18 @@ import ../../share/cave { bump_limit, Cave }
 import ../../src/parties { ShownParty }
 import ../../src/sight { Progress }
 import ../../src/underground
+import ./sound
 
 pub view DescentHeader(party: ShownParty, progress: Progress, duty: Str) {
+  var bumps_heard = progress.bumps
+
+  task thud {
+    restart on progress.bumps
+
+    if progress.bumps > @bumps_heard { sound.play_bump() }
+    @bumps_heard = progress.bumps
+  }
+
   <header>
     <hgroup>
       <p class="eyebrow">{duty}</p>

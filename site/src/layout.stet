@@ -6,6 +6,7 @@ import widgets/toasts
 import ../../src/account
 import ./how_to_play { HowToPlayButton }
 import ./sign_in { SignInAgain }
+import ./sound { SoundButton }
 
 // Goes around every screen. It's a cave, so the page is always dark.
 pub view Layout(children: view()) {
@@ -34,6 +35,7 @@ pub view Shell(children: view()) in Layout {
       <a class="brand" href="/"><Icon name={icons.mountain}/>"Tugs on the Rope"</a>
       <div class="row end">
         <HowToPlayButton/>
+        <SoundButton/>
         <a class="account" href="/account" aria-label="Your account">
           <Avatar name={@name}/>
           <span class="wide-only">{@name}</span>

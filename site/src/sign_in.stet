@@ -7,7 +7,9 @@ pub view SignInForm() {
   var is_joining = false
 
   <div class="card stack sign-in">
-    <h2>if @is_joining { "Get your helmet" } else { "Rope up" }</h2>
+    <h2>
+      if @is_joining { "Get your helmet" } else { "Rope up" }
+    </h2>
     if @is_joining {
       <JoinForm/>
     } else {

@@ -23,9 +23,13 @@ pub view Welcome() {
       <div class="pitch">
         <p class="eyebrow">"A cooperative cave descent for 2 to 8 friends"</p>
         <h1>"Tugs on the Rope"</h1>
-        <p class="lead">"Invent a code of rope tugs together. Then find out whether it survives the waterfall."</p>
+        <p class="lead">
+          "Invent a code of rope tugs together. Then find out whether it survives the waterfall."
+        </p>
         if router.segments().first() == some("join") {
-          <p class="alert">"You've been invited to a party. Sign in or create an account to join it."</p>
+          <p class="alert">
+            "You've been invited to a party. Sign in or create an account to join it."
+          </p>
         }
         <SignInForm/>
       </div>
