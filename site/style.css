@@ -17,6 +17,11 @@
 
 @media (width < 56rem) {
   .main-and-side { grid-template-columns: minmax(0, 1fr) }
+
+  /* In one column, the cards of both take their turns by what's needed first. */
+  .main-and-side > .stack { display: contents }
+  .narrow-first { order: -1 }
+  .narrow-last { order: 1 }
 }
 
 .account { display: flex; align-items: center; gap: 0.5rem; color: inherit; text-decoration: none }

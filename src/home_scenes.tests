@@ -1,9 +1,10 @@
-// Scenes of the first screen, for a visitor and for a player.
+// Scenes of the first screen, and of what every screen shares.
 import test_tabs { css, open_tab }
-import server/scenarios
-import ./friends { set_off }
+import server/scenarios { wait }
+import ./friends { ready, set_off }
 import ./main { play }
 import ./parties
+import ./underground
 
 with scenarios, test_tabs
 
@@ -35,5 +36,26 @@ test "a party's card says whether it's underground" {
     tab = friends.bo.open_tab("/")
     expect tab.texts(css(".parties h3, .parties .badge, .parties p"))
       == ["Bats", "Bo", "In camp", "Moles", "Ann, Bo and Cy", "Underground now"]
+  })
+}
+
+test "every screen fits a phone, and a descent starts at the top of the page" {
+  set_time_limit(2m)
+  play(() => {
+    friends = ready()
+    tabs = [friends.ann, friends.cy].map(friend => friend.open_tab(friends.address()))
+    for tab in tabs { tab.resize(360, 740) }
+    expect not tabs[0].overflows_horizontally(css("html"))
+    tabs[0].click("Begin the descent")
+    friends.play_turn(:hold)
+    wait(2s)
+    expect tabs[0].bounding_box(css(".gauges")).y > 0.0
+    for tab in tabs { expect not tab.overflows_horizontally(css("html")) }
+
+    friends.ann.send(Server.underground.call_off(friends.party_id, 1))
+    wait(2s)
+    expect not tabs[0].overflows_horizontally(css("html"))
+    tabs[0].visit("/")
+    expect not tabs[0].overflows_horizontally(css("html"))
   })
 }

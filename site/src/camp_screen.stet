@@ -6,20 +6,26 @@ import ./expedition_card { ExpeditionCard }
 import ./forecast_card { ForecastCard }
 import ./logbook_card { LogbookCard }
 import ./roster_card { RosterCard }
+import ./surface_picture { CampPicture }
 import ./talk_card { TalkCard }
 
 pub view CampScreen(party: ShownParty, summaries: List<Summary>) {
   <main class="flow">
-    <header><hgroup><p class="eyebrow">"In camp"</p><h1>{party.name}</h1></hgroup></header>
+    <div class="banner">
+      <CampPicture party_size={party.members.size}/>
+      <hgroup><p class="eyebrow">"In camp"</p><h1>{party.name}</h1></hgroup>
+    </div>
     <div class="main-and-side">
       <div class="stack">
         <CodeBoard party_id={party.id} saved={party.plan.code}/>
         <ForecastCard code={party.plan.code}/>
         <ExpeditionCard party={party}/>
-        if not summaries.is_empty() { <LogbookCard party_id={party.id} summaries={summaries}/> }
+        if not summaries.is_empty() {
+          <div class="narrow-last"><LogbookCard party_id={party.id} summaries={summaries}/></div>
+        }
       </div>
       <div class="stack">
-        <RosterCard party={party}/>
+        <div class.narrow-first={party.members.size == 1}><RosterCard party={party}/></div>
         <TalkCard
           party_id={party.id}
           title="Campfire"

@@ -17,3 +17,7 @@
 .history { display: grid; gap: 0.375rem; margin: 0; padding: 0; list-style: none }
 .history:empty { display: none }
 .history li { display: grid; grid-template-columns: 3.5rem 5.75rem 1fr auto; align-items: center; gap: 0.5rem }
+
+@media (width < 36rem) {
+  section > :global(.surface) { height: 5.5rem }
+}

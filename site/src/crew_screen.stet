@@ -31,8 +31,10 @@ pub view CrewScreen(party: ShownParty, seen: CrewSight) {
           </div>
           <ActionPicker party={party} seen={seen}/>
         </section>
-        <History past={seen.past}/>
-        <CallOffButton party_id={party.id} number={seen.progress.turn.descent}/>
+        <div class="stack narrow-last">
+          <History past={seen.past}/>
+          <CallOffButton party_id={party.id} number={seen.progress.turn.descent}/>
+        </div>
       </div>
       <div class="stack">
         <TalkCard

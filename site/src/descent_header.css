@@ -13,3 +13,9 @@ dd { margin: 0; font-size: 1.15rem; font-weight: 700; font-variant-numeric: tabu
 .lamp .pips { gap: 1px }
 
 .call-off { align-self: start; justify-self: start; color: var(--muted-foreground) }
+
+@media (width < 48rem) {
+  hgroup { display: flex; flex: 1; align-items: baseline; justify-content: space-between; gap: 0.5rem }
+  h1 { font-size: 1.1rem }
+  dd { font-size: 1rem }
+}

@@ -1,4 +1,5 @@
 // The heading and the gauges that both ends of the rope have.
+import browser
 import icons { Icon }
 import widgets/dialog
 import ../../share/cave { bump_limit, Cave }
@@ -9,6 +10,9 @@ import ./sound
 
 pub view DescentHeader(party: ShownParty, progress: Progress, duty: Str) {
   var bumps_heard = progress.bumps
+
+  // A descent begins at the camp's address, so the page may still be scrolled down.
+  task show_top { window.scroll_to(0, 0) }
 
   task thud {
     restart on progress.bumps

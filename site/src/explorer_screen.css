@@ -1,6 +1,7 @@
 .underground { display: grid; grid-template-columns: minmax(0, 28rem) minmax(0, 1fr); align-items: start; gap: 1rem }
 
 .situation { display: grid; gap: 0.5rem }
+.situation p { margin: 0 }
 .way-down { font-family: var(--font-heading); font-size: 1.35rem; line-height: 1.3 }
 
 .waiting { display: grid; place-content: center; justify-items: center; gap: 0.25rem; min-height: 17rem; text-align: center }
@@ -14,5 +15,8 @@
 
 @media (width < 48rem) {
   .underground { grid-template-columns: minmax(0, 1fr) }
-  .underground > :global(.shaft) { max-height: 42dvh }
+  .underground > :global(.shaft) { max-height: 34dvh }
+  .underground, section { --gap: 0.5rem; gap: 0.5rem }
+  .way-down { font-size: 1.1rem }
+  .situation .alert { padding-block: 0.375rem }
 }

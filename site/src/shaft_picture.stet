@@ -118,5 +118,5 @@ view Darkness(is_total: Bool) {
     <stop offset="0.35" stop-color="#05070c" stop-opacity="0.05"/>
     <stop offset="1" stop-color="#05070c" stop-opacity="0.85"/>
   </radialGradient>
-  <rect x="-420" y="-200" width="840" height="700" fill="url(#lamplight)"/>
+  <rect x="-840" y="-200" width="1680" height="700" fill="url(#lamplight)"/>
 }

@@ -28,14 +28,17 @@ fn path_through(points: [Point]) -> Text {
 
 pub fn wall(is_left: Bool, levels: Int) -> Text {
   edge = if is_left { 0.0 } else { width }
-  var points: List<Point> = [Point { x: edge, y: 0.0 }]
+
+  // The rock goes on past the picture's edge, to fill a box that's wider than the shaft.
+  outside = if is_left { -width } else { 2.0 * width }
+  var points: List<Point> = [Point { x: outside, y: 0.0 }]
   steps = 5 * (levels + 4)
   for step in 0..=steps {
     reach = wall_width - 20.0 * roughness(if is_left { step } else { step + 77 })
     points.push(Point { x: (edge - reach).abs(), y: F64(step) * level_height / 5.0 })
   }
 
-  points.push(Point { x: edge, y: F64(steps) * level_height / 5.0 })
+  points.push(Point { x: outside, y: F64(steps) * level_height / 5.0 })
   path_through(points) + " Z"
 }
 

@@ -44,7 +44,7 @@ pub view LooseRock() {
 // The pool at the bottom, and the crystals that the party has come for.
 pub view Floor(y: F64) {
   <g class="floor" transform="translate(0 {y})">
-    <rect width="420" height="400" fill="#3a3a48"/>
+    <rect x="-420" width="1260" height="400" fill="#3a3a48"/>
     <ellipse cx="296" cy="3" rx="78" ry="13" fill="#3c9cc4"/>
     <ellipse cx="298" cy="0" rx="38" ry="5" fill="#bfefff" opacity="0.6"/>
     for x in [70, 176] {

@@ -4,6 +4,7 @@
 
 .keys { display: grid; grid-template-columns: 1fr 1fr 3.5rem; gap: 0.5rem }
 .keys button, .send { height: 2.75rem; font-size: 1rem }
+.send { width: 100% }
 
 .code { display: grid; grid-template-columns: 1fr 1fr; gap: 0.5rem }
 
@@ -19,4 +20,10 @@
 
 .code button:hover { border-color: var(--input) }
 .code button[aria-pressed=true] { border-color: var(--primary); background: var(--chosen) }
-.send { width: 100% }
+
+@media (width < 48rem) {
+  .slots > span { height: 2.25rem }
+  .code { grid-template-columns: repeat(4, minmax(0, 1fr)); gap: 0.25rem }
+  .code button { flex-direction: column; padding: 0.375rem 0; font-size: 0.7rem }
+  .code button > :global(.action-name) { flex-direction: column; gap: 0.125rem }
+}
