@@ -8,7 +8,7 @@ import ./underground
 
 // Take any two descents that feel the same from the top of the rope, however their shafts, their
 // sent patterns and the explorer's whereabouts differ. Whoever isn't the explorer gets the same
-// reply from `look` in both, and no other query can open a descent (see main.stet).
+// reply from `look` in both. main.stet lists the only functions that can open a descent.
 pub fn crew_cannot_tell_apart(
   edit db: State,
   user: User,

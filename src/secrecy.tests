@@ -61,7 +61,9 @@ test "the explorer can't tell what the crew says or picks" {
 
 test "a stranger can't tell that a party has begun a descent" {
   set_time_limit(5m)
-  two_worlds.run(play, worlds => {
+
+  // The test hands Mal the invitation too, and someone who joins with it is no longer a stranger.
+  two_worlds.run(play, except: ["POST /_calls/roster/join"], worlds => {
     (friends, mal) = (ready(), joined("Mal"))
     begin = Server.underground.begin(friends.party_id, friends.party().plan)
     _ = worlds.secretly(
