@@ -1,4 +1,5 @@
 import server/access_test { Customer }
+import server/request_search
 import server/scenarios { wait }
 import ./account { joined }
 import ./friends { Friends }
@@ -49,4 +50,9 @@ fn play_every_move(friends: Friends) {
   friends.ann.send(Server.underground.call_off(friends.party_id, 1))
   friends.begin()
   friends.signal(:lower)
+}
+
+test "no request breaks a rule" (seed: request_search.Seed) with scenarios {
+  set_time_limit(5m)
+  request_search.run(play, seed, set_up_users)
 }

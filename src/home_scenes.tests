@@ -59,3 +59,14 @@ test "every screen fits a phone, and a descent starts at the top of the page" {
     expect not tabs[0].overflows_horizontally(css("html"))
   })
 }
+
+test "pressing things at random breaks no screen" {
+  set_time_limit(2m)
+  play(() => {
+    friends = set_off()
+    friends.play_turn(:left)
+    (tester, is_signalled) = each((friends.cy, false), (friends.ann, true))
+    if is_signalled { friends.signal(:hold) }
+    tester.open_tab(friends.address()).run_random_steps(60)
+  })
+}

@@ -79,6 +79,9 @@ test "someone who leaves takes their pick with them" {
     di.send(Server.roster.leave(friends.party_id))
     friends.bo.send(pick)
     expect friends.crew_sight().picks.size == 1 and friends.turn().number == 1
+    for call in [pick, Server.rope.haul(friends.party_id, friends.turn(), :hold)] {
+      expect di.send(call) fails e and e.kind is :not_found
+    }
   })
 }
 
@@ -132,5 +135,19 @@ test "a descent that's left for six days carries on where it was" {
     expect friends.explorer_sight() == before
     friends.take_action(:hold)
     expect friends.turn().number == 3
+  })
+}
+
+test "a caller who skips the page can't send more or fewer than four tugs" {
+  play(() => {
+    friends = set_off()
+    start_of_call =
+      `{"party_id":"` + friends.party_id + `","turn":{"descent":1,"number":1},"pattern":`
+    for tugs in [`[]`, `["long","long","long"]`, `["long","long","long","long","long"]`] {
+      expect friends.cy.post("/_calls/rope/send", "{start_of_call}{tugs}}").status() == 400
+    }
+
+    four = `["long","long","long","long"]`
+    expect friends.cy.post("/_calls/rope/send", "{start_of_call}{four}}").status() == 200
   })
 }

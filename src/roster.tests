@@ -1,9 +1,12 @@
 import tasks
 import test_tabs { css, open_tab }
 import server/scenarios { becomes_true, wait }
+import ../share/code { Code }
 import ./account { join_by_form, joined }
+import ./descent { straight_down }
 import ./friends { gather }
 import ./main { play }
+import ./state { Entry, Message }
 
 with scenarios
 
@@ -96,4 +99,24 @@ test "the longest member takes over from a host, and the last one out ends the p
     friends.cy.send(Server.roster.leave(friends.party_id))
     expect friends.cy.send(Server.roster.join(invitation)) fails e and e.kind is :not_found
   })
+}
+
+test "a party's talk and logbook go with it, and no other party's do" {
+  var db = State {}
+  entry = Entry {
+    descent: straight_down(),
+    code: Code {},
+    explorer_id: "cy",
+    crew_ids: [],
+    ended: Moment.epoch(),
+  }
+
+  for party_id in ["moles", "moles2"] {
+    db.messages.put((party_id, "1"), Message { speaker_id: "bo", words: "Hello" })
+    db.logbook.put((party_id, 1), entry)
+  }
+
+  delete_party(edit db, "moles")
+  expect db.messages.size() == 1 and db.messages.count_under("moles2") == 1
+  expect db.logbook.size() == 1 and db.logbook.count_under("moles2") == 1
 }
