@@ -14,4 +14,5 @@
   .waterfall line:nth-child(odd) { animation-duration: 0.8s }
 }
 
-@keyframes pour { to { stroke-dashoffset: -130 } }
+/* The dashes repeat every 130 units. */
+@keyframes pour { to { transform: translateY(130px) } }
