@@ -2,6 +2,7 @@
 import test_tabs { css }
 import server/scenarios { becomes_true, wait }
 import ../share/tugs { spoken }
+import ./account { joined }
 import ./friends { ready, set_off }
 import ./main { play }
 import ./roster
@@ -22,6 +23,7 @@ test "when the host begins, everyone is taken to their end of the rope" {
 }
 
 test "the crew is shown what arrived, and how far it is from each pattern of the code" {
+  set_time_limit(2m)
   play(() => {
     friends = set_off()
     tab = friends.bo.open_tab(friends.address())
@@ -45,9 +47,12 @@ test "the crew is shown what arrived, and how far it is from each pattern of the
       expect tab.texts(css(".likeness")) == tugs_off.map(count => Text(words[count]))
       expect tab.count(css(".options .differs")) == tugs_off.sum()
       expect tab.has_text(css(".arrival"), "isn't in your code") == (tugs_off[1] == 1)
+      expect tab.is_visible("That's your pattern for Hold.") == (tugs_off[1] == 0)
       garbled += tugs_off[1]
       friends.take_action(:hold)
       wait(1s)
+      expect tab.attribute(css(".history li:first-child .marks"), "aria-label")
+        == some(spoken(heard))
     }
 
     expect 0 < garbled < 16
@@ -135,5 +140,13 @@ test "sound is off until it's turned on, and a descent then plays without a hitc
     }
 
     expect tab.is_visible("A thud, and a yelp from below!")
+  })
+}
+
+test "a crew of four is told that it takes three" {
+  play(() => {
+    friends = set_off()
+    for name in ["Di", "Ed"] { friends.let_in(joined(name)) }
+    expect friends.bo.open_tab(friends.address()).is_visible("The rope moves when 3 of you agree.")
   })
 }

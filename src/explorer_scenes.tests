@@ -1,11 +1,23 @@
 // Scenes of the explorer's screen.
-import test_tabs { css }
+import test_tabs { BrowserTab, css }
 import server/scenarios { wait }
 import ../share/tugs { written }
 import ./friends { set_off }
 import ./main { play }
 
 with scenarios, test_tabs
+
+// An outline begins at its left end, and its fourth point is its right end.
+fn has_rock_at(tab: BrowserTab, depth: Int, x: Int) -> Bool {
+  stretches: Text = ".level:nth-of-type({depth + 2}) .ledge"
+  for i in 1..=tab.count(css(stretches)) {
+    outline = tab.attribute(css("{stretches}:nth-child({i})"), "d") else panic("it has an outline")
+    xs = outline[1..].split_text(" L").list().filter_map(point => point.cut(' ').0.to_float())
+    if xs[0] < F64(x) < xs[3] { return true }
+  }
+
+  false
+}
 
 test "the explorer's picture has each gap and hazard in reach, all the way down" {
   play(() => {
@@ -24,6 +36,14 @@ test "the explorer's picture has each gap and hazard in reach, all the way down"
       for lane in ledge.gaps {
         expect tab.count(css(".gap[d^='M{74 + 64 * lane} {y + 46} ']")) == 1
       }
+
+      for lane in 0..5 {
+        expect has_rock_at(tab, spot.depth, 82 + 64 * lane) != ledge.gaps.has(lane)
+      }
+
+      has_gap_to_left = not ledge.gaps.has(spot.lane) and ledge.gaps.any(lane => lane < spot.lane)
+      expect tab.has_text(css(".way-down"), "right below you") == ledge.gaps.has(spot.lane)
+      expect tab.has_text(css(".way-down"), "to the left") == has_gap_to_left
 
       has_bats = spot.is_new and ledge.hazard == some(:bats)
       bats_ahead = seen.ledges[spot.depth + 1..].count(it => it.hazard == some(:bats))

@@ -87,3 +87,20 @@ test "a descent is called off, and someone who lingers over it is told of the ne
     expect cy.is_visible("You're the explorer")
   })
 }
+
+test "a crew that ignores every signal has understood none, and the report has the code" {
+  play(() => {
+    friends = set_off()
+    for _ in 0..21 {
+      friends.signal(:lower)
+      friends.take_action(:hold)
+    }
+
+    tab = friends.bo.open_tab("{friends.address()}/descents/1")
+    garbled = tab.count(css(".turns .differs"))
+    expect tab.texts(css(".stats dd")) == ["0 of 4", "3", "{garbled} of 21", "0 of {garbled}"]
+    expect tab.texts(css(".turns .bumped")) == List.filled(3, Text("Bumped in the dark"))
+    expect tab.attribute(css(".code-used li:last-child .marks"), "aria-label")
+      == some("long short short long")
+  })
+}
