@@ -43,6 +43,7 @@ pub fn Descent.outcome(self) -> Outcome? {
   spec is_at_bottom = @spot().depth >= @cave.ledges
   claim (result == some(:reached_bottom)) == (is_at_bottom and bumps < 3)
   claim (result == some(:too_many_bumps)) == (bumps >= 3)
+  claim (result is none) == (not is_at_bottom and bumps < 3 and @called_off_by is none)
 
   if @bumps() >= bump_limit { return :too_many_bumps }
   if @spot().depth >= @cave.ledges { return :reached_bottom }

@@ -19,7 +19,11 @@ pub data Party {
   plan: Plan = Plan {},
 }
 
-pub fn Party.has(self, user_id: Str) -> Bool { @member_ids.has(user_id) }
+pub fn Party.has(self, user_id: Str) -> Bool {
+  claim result == any id in @member_ids { id == user_id }
+
+  @member_ids.has(user_id)
+}
 
 pub fn Party.is_explorer(self, user_id: Str) -> Bool { @plan.explorer_id == some(user_id) }
 
@@ -55,5 +59,7 @@ pub fn Party.hitch(self) -> Text? {
 
 // Whether the party has an explorer, and at least one other person.
 pub fn Party.can_work_a_rope(self) -> Bool {
-  @plan.explorer_id is some(explorer_id) and @has(explorer_id) and @member_ids.size >= 2
+  @plan.explorer_id is some(explorer_id)
+    and @has(explorer_id)
+    and @member_ids.any(id => id != explorer_id)
 }

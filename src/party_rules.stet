@@ -1,10 +1,12 @@
-// How a party may change. `State.rules` asks each of these after every change.
+// How a party may change. `State.rules` asks each of these after every change. They spell out what
+// the mutations have helpers for, so that one slip can't change both.
+import ./party { Party }
 import ./state { State }
 
 pub fn only_members_change(before: State, after: State, user_id: Str) -> Bool {
   after.parties.all_changes(before.parties, (_, old_party, new_party) => {
     was = old_party else return true
-    was.has(user_id) or new_party == was.with_member(user_id)
+    was.has(user_id) or new_party == Party { ..was, member_ids: was.member_ids + [Text(user_id)] }
   })
 }
 
@@ -35,7 +37,7 @@ pub fn only_host_plans(before: State, after: State, user_id: Str) -> Bool {
   after.parties.all_changes(before.parties, (_, old_party, new_party) => {
     (some(was), some(party)) = (old_party, new_party) else return true
     keeps_explorer = party.plan.explorer_id == was.plan.explorer_id
-      or (was.is_explorer(user_id) and party.plan.explorer_id is none)
+      or (was.plan.explorer_id == some(user_id) and party.plan.explorer_id is none)
     was.host_id == user_id or (keeps_explorer and party.plan.cave == was.plan.cave)
   })
 }
@@ -66,9 +68,10 @@ pub fn descents_have_teams(before: State, after: State) -> Bool {
 // This is true of a party that's in camp.
 fn has_team(db: State, party_id: Str) -> Bool {
   row = db.underway.get(party_id) else return true
-  db.parties.get(party_id) is some(party)
-    and party.is_explorer(row.owner)
-    and party.can_work_a_rope()
+  party = db.parties.get(party_id) else return false
+  party.plan.explorer_id == some(row.owner)
+    and party.member_ids.has(row.owner)
+    and party.member_ids.any(id => id != row.owner)
 }
 
 pub fn speakers_are_in_earshot(before: State, after: State, user_id: Str) -> Bool {
