@@ -1,7 +1,7 @@
 .underground { display: grid; grid-template-columns: minmax(0, 28rem) minmax(0, 1fr); align-items: start; gap: 1rem }
 
 .situation { display: grid; gap: 0.5rem }
-.situation p { margin: 0 }
+.situation p { max-width: none; margin: 0 }
 .way-down { font-family: var(--font-heading); font-size: 1.35rem; line-height: 1.3 }
 
 .waiting { display: grid; place-content: center; justify-items: center; gap: 0.25rem; min-height: 17rem; text-align: center }

@@ -2,6 +2,7 @@
 import router
 import ../../src/roster
 import ./layout { Shell }
+import ./surface_picture { CampPicture }
 
 view InvitationScreen(code: Text) at "/join/{code}" in Shell {
   live preview = await Server.roster.preview(code)
@@ -9,9 +10,12 @@ view InvitationScreen(code: Text) at "/join/{code}" in Shell {
   <title>"Join {@preview.name}"</title>
   <main class="flow narrow">
     <div class="card stack">
-      <p class="eyebrow">"You're invited"</p>
-      <h1>{@preview.name}</h1>
-      <p class="muted">"{@preview.host_name} hosts this party of {@preview.member_count}."</p>
+      <CampPicture party_size={@preview.member_count}/>
+      <hgroup>
+        <p class="eyebrow">"You're invited"</p>
+        <h1>{@preview.name}</h1>
+        <p>"{@preview.host_name} hosts this party of {@preview.member_count}."</p>
+      </hgroup>
       if @preview.joined_id is some(id) {
         <a class="button primary" href="/parties/{id}">"Go to your party"</a>
       } else {
