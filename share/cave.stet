@@ -37,6 +37,15 @@ pub fn danger(ledge: Ledge, spot: Spot) -> Hazard? {
 
 // An explorer who is bumped stays where they were, except that darkness doesn't stop them.
 pub fn move(ledge: Ledge, spot: Spot, taken: Action, is_lit: Bool) -> Move {
+  // A turn is a bump exactly when the explorer runs into something, or the lamp is out.
+  spec is_stopped = runs_into_something(ledge, spot, taken)
+  claim (result.bump is not none) == (is_stopped or not is_lit)
+
+  // Unless they're stopped, they go one step in the way that the crew chose.
+  claim result.to.depth == spot.depth + if taken is :lower and not is_stopped { 1 } else { 0 }
+  claim result.to.lane == spot.lane + if is_stopped { 0 } else { sideways(taken) }
+  claim result.to.is_new == (result.to.depth != spot.depth)
+
   // Nobody goes down through rock, or without being lowered.
   claim result.to.depth == spot.depth
     or (result.to.depth == spot.depth + 1 and taken is :lower and ledge.gaps.has(spot.lane))
@@ -59,6 +68,23 @@ pub fn move(ledge: Ledge, spot: Spot, taken: Action, is_lit: Bool) -> Move {
   }
 
   Move { to, bump: if is_lit { none } else { :dark } }
+}
+
+// This is kept apart from `obstacle` and `danger`, so that one slip can't change both.
+spec fn runs_into_something(ledge: Ledge, spot: Spot, taken: Action) -> Bool {
+  meets_bats = ledge.hazard == some(:bats) and spot.is_new and taken is not :hold
+  meets_loose_rock = ledge.hazard == some(:loose_rock) and taken is :hold
+  meets_ledge = taken is :lower and not ledge.gaps.has(spot.lane)
+  meets_wall = not (0 <= spot.lane + sideways(taken) <= 4)
+  meets_bats or meets_loose_rock or meets_ledge or meets_wall
+}
+
+spec fn sideways(taken: Action) -> Int {
+  match taken {
+    :left => -1
+    :right => 1
+    :lower | :hold => 0
+  }
 }
 
 spec fn is_toward_middle(spot: Spot, swing: Action) -> Bool {

@@ -40,7 +40,7 @@ pub fn Descent.lamp_left(self) -> Int { max(0, @cave.lamp - @turns.size) }
 // Returns none while the descent goes on.
 pub fn Descent.outcome(self) -> Outcome? {
   spec bumps = @turns.count(turn => turn.move.bump is not none)
-  spec is_at_bottom = @spot().depth >= @cave.ledges
+  spec is_at_bottom = @turns.last() is some(last) and last.move.to.depth >= @cave.ledges
   claim (result == some(:reached_bottom)) == (is_at_bottom and bumps < 3)
   claim (result == some(:too_many_bumps)) == (bumps >= 3)
   claim (result is none) == (not is_at_bottom and bumps < 3 and @called_off_by is none)
