@@ -1,32 +1,34 @@
 // How a descent may change. `State.rules` asks each of these after every change, and lends them the
-// means to look inside one.
+// means to look inside one. They spell out what the mutations have helpers for, so that one slip
+// can't change both.
 import server/private_rows { Private, Reader }
 import ./descent { Descent }
+import ./picks { Pick }
 import ./state { State }
 
 // Tests each descent that changed against what it became, which is in the logbook if it has ended.
-// The rule's first argument is the explorer's id.
+// The rule's first arguments are the party's id and the explorer's.
 fn all_steps(
   before: State,
   after: State,
   read_as: fn(Str) -> Reader,
-  rule: fn(Str, Descent, Descent) -> Bool,
+  rule: fn(Str, Str, Descent, Descent) -> Bool,
 ) -> Bool {
   after.underway.all_changes(before.underway, (party_id, old_row, new_row) => {
     row = old_row else return true
     reader = read_as(row.owner)
     was = row.read(reader) else return false
     match new_row {
-      some(next_row) => next_row.read(reader) is some(next) and rule(row.owner, was, next)
+      some(next_row) => next_row.read(reader) is some(next) and rule(party_id, row.owner, was, next)
       none => after.logbook.get((party_id, was.number)) is some(entry)
-        and rule(row.owner, was, entry.descent)
+        and rule(party_id, row.owner, was, entry.descent)
     }
   })
 }
 
 // The shaft stays as it was carved, and a signal stays as it was sent until it becomes a turn.
 pub fn never_rewritten(before: State, after: State, read_as: fn(Str) -> Reader) -> Bool {
-  all_steps(before, after, read_as, (_, was, next) => {
+  all_steps(before, after, read_as, (_, _, was, next) => {
     is_same_course = (next.number, next.cave) == (was.number, was.cave) and next.shaft == was.shaft
     is_same_turn =
       next.turns == was.turns and (was.pull is none or next.pull?.signal == was.pull?.signal)
@@ -41,17 +43,85 @@ fn is_one_turn_on(was: Descent, next: Descent) -> Bool {
     and next.pull is none
 }
 
+pub fn only_members_take_part(before: State, after: State, user_id: Str) -> Bool {
+  after.underway.all_changes(before.underway, (party_id, _, _) => {
+    before.parties.get(party_id) is some(party) and party.member_ids.has(user_id)
+  })
+}
+
 pub fn each_keeps_to_their_end(
   before: State,
   after: State,
   user_id: Str,
   read_as: fn(Str) -> Reader,
 ) -> Bool {
-  all_steps(before, after, read_as, (explorer_id, was, next) => {
+  all_steps(before, after, read_as, (_, explorer_id, was, next) => {
     has_sent = was.pull is none and next.pull is not none
     has_acted = next.turns.size != was.turns.size
     if user_id == explorer_id { not has_acted } else { not has_sent }
   })
+}
+
+pub fn called_off_in_own_name(
+  before: State,
+  after: State,
+  user_id: Str,
+  read_as: fn(Str) -> Reader,
+) -> Bool {
+  all_steps(before, after, read_as, (_, _, was, next) => {
+    next.called_off_by == was.called_off_by or next.called_off_by == some(user_id)
+  })
+}
+
+// Other people's picks stay as they are until the rope moves, unless someone leaves and all of them
+// are forgotten.
+pub fn people_pick_for_themselves(
+  before: State,
+  after: State,
+  user_id: Str,
+  read_as: fn(Str) -> Reader,
+) -> Bool {
+  all_steps(before, after, read_as, (party_id, _, was, next) => {
+    pull = next.pull else return true
+    earlier = was.pull else return pull.picks.is_empty()
+    others_picks(pull.picks, user_id) == others_picks(earlier.picks, user_id)
+      or (pull.picks.is_empty() and party_size(after, party_id) < party_size(before, party_id))
+  })
+}
+
+fn others_picks(picks: [Pick], user_id: Str) -> List<Pick> {
+  picks.filter(pick => pick.member_id != user_id)
+}
+
+fn party_size(db: State, party_id: Str) -> Int { db.parties.get(party_id)?.member_ids.size else 0 }
+
+// This only has to count the user's own, since nobody adds to someone else's.
+pub fn one_pick_each(
+  before: State,
+  after: State,
+  user_id: Str,
+  read_as: fn(Str) -> Reader,
+) -> Bool {
+  all_steps(before, after, read_as, (_, _, was, next) => {
+    pull = next.pull else return true
+    was.pull?.picks == some(pull.picks) or pull.picks.count(pick => pick.member_id == user_id) <= 1
+  })
+}
+
+pub fn only_crew_has_picks(before: State, after: State, read_as: fn(Str) -> Reader) -> Bool {
+  after.underway.all_changes(before.underway, (id, _, _) => {
+    are_crews_picks(after, id, read_as) or not are_crews_picks(before, id, read_as)
+  })
+    and after.parties.all_changes(before.parties, (id, _, _) => {
+      are_crews_picks(after, id, read_as) or not are_crews_picks(before, id, read_as)
+    })
+}
+
+fn are_crews_picks(db: State, party_id: Str, read_as: fn(Str) -> Reader) -> Bool {
+  row = db.underway.get(party_id) else return true
+  pull = row.read(read_as(row.owner))?.pull else return true
+  party = db.parties.get(party_id) else return false
+  pull.picks.all(pick => pick.member_id != row.owner and party.member_ids.has(pick.member_id))
 }
 
 // The whole party can read the logbook, so this is what keeps a descent's secrets until it ends.

@@ -6,6 +6,9 @@ pub data Pick { member_id: Text, choice: Action }
 // A person's new pick replaces their earlier one.
 pub fn with_pick(picks: [Pick], pick: Pick) -> List<Pick> {
   claim result.count(it => it.member_id == pick.member_id) == 1
+  claim result.filter(it => it.member_id != pick.member_id)
+    == picks.filter(it => it.member_id != pick.member_id)
+  claim every kept in result { kept == pick or (kept.member_id != pick.member_id and picks.has(kept)) }
 
   var updated = picks.filter(it => it.member_id != pick.member_id)
   updated.push(pick)

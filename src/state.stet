@@ -132,11 +132,41 @@ pub State is saved_state.Stored {
     )
     proved require never_rewritten
 
+    only_members_take_part = tx.keeps_rule(
+      "nobody outside a party changes its descent",
+      descent_rules.only_members_take_part(before, after, user_id),
+    )
+    proved require only_members_take_part
+
     each_keeps_to_their_end = tx.keeps_rule(
       "only the explorer sends, and only the crew acts",
       descent_rules.each_keeps_to_their_end(before, after, user_id, private_rows.read_as),
     )
     proved require each_keeps_to_their_end
+
+    called_off_in_own_name = tx.keeps_rule(
+      "nobody calls off a descent in someone else's name",
+      descent_rules.called_off_in_own_name(before, after, user_id, private_rows.read_as),
+    )
+    proved require called_off_in_own_name
+
+    people_pick_for_themselves = tx.keeps_rule(
+      "nobody makes, changes or drops someone else's pick",
+      descent_rules.people_pick_for_themselves(before, after, user_id, private_rows.read_as),
+    )
+    proved require people_pick_for_themselves
+
+    one_pick_each = tx.keeps_rule(
+      "nobody has two picks",
+      descent_rules.one_pick_each(before, after, user_id, private_rows.read_as),
+    )
+    proved require one_pick_each
+
+    only_crew_has_picks = tx.keeps_rule(
+      "only the crew has picks",
+      descent_rules.only_crew_has_picks(before, after, private_rows.read_as),
+    )
+    proved require only_crew_has_picks
 
     logbook_waits_for_the_end = tx.keeps_rule(
       "a descent goes in the logbook only when it ends",

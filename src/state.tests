@@ -1,8 +1,10 @@
 // These tests break each rule in `State.rules` on purpose. The mutations never do, so nothing else
 // would notice if a rule were weakened or removed.
+import ../share/code { Action }
 import ../share/tugs { all_short }
 import ./descent { after_actions, signalled, straight_down }
 import ./party { Plan }
+import ./picks { Pick }
 import ./waterfall
 
 // Ann hosts a party, which Bo and Cy are in. Cy is its explorer, and Mal is a stranger.
@@ -25,11 +27,17 @@ fn on_rope(descent: Descent = straight_down()) -> State {
   sample
 }
 
-fn is_allowed(before: State, user_id: Str, make_edit: fn(edit State)) -> Bool {
+// Returns the name of the rule that refuses a change. With so many rules, a test that only saw a
+// refusal could pass because of another one.
+fn broken_rule(before: State, user_id: Str, make_edit: fn(edit State)) -> Text? {
   var after = copy before, tx = saved_state.fake_tx(user_id, Moment.epoch())
   make_edit(edit after)
   saved_state.run_rules(before, after, edit tx)
-  tx.broken_rule is none
+  tx.broken_rule.map(broken => "{broken.text()}")
+}
+
+fn is_allowed(before: State, user_id: Str, make_edit: fn(edit State)) -> Bool {
+  broken_rule(before, user_id, make_edit) is none
 }
 
 fn may_edit_party(before: State, user_id: Str, make_edit: fn(edit Party)) -> Bool {
@@ -96,8 +104,12 @@ test "a descent has the explorer who was named, and a crew" {
   expect not may_edit_party(on_rope(), "ann", moles => { moles.member_ids = ["cy"] })
 }
 
+fn rule_against(was: Descent, user_id: Str, next: Descent) -> Text? {
+  broken_rule(on_rope(was), user_id, current => current.underway.put("moles", Private("cy", next)))
+}
+
 fn may_become(was: Descent, user_id: Str, next: Descent) -> Bool {
-  is_allowed(on_rope(was), user_id, current => current.underway.put("moles", Private("cy", next)))
+  rule_against(was, user_id, next) is none
 }
 
 test "nobody rewrites a descent" {
@@ -122,6 +134,66 @@ test "only the explorer sends, and only the crew acts" {
   expect may_become(sent, "bo", acted) and not may_become(sent, "cy", acted)
 }
 
+// A signal has arrived, and these people have picked.
+fn picked(choices: [(Str, Action)]) -> Descent {
+  var descent = signalled(straight_down())
+  if edit descent.pull is some(pull) {
+    pull.picks = choices.map(((member_id, choice)) => Pick { member_id, choice })
+  }
+
+  descent
+}
+
+test "nobody outside a party picks, hauls or calls off" {
+  rule = "nobody outside a party changes its descent"
+  expect rule_against(picked([]), "mal", picked([("mal", :left)])) == rule
+  expect rule_against(picked([]), "mal", after_actions(straight_down(), [:lower])) == rule
+  expect rule_against_ending(straight_down(), "mal", entry_for(called_off("mal"))) == rule
+}
+
+test "nobody calls off a descent in someone else's name" {
+  user_id = each("ann", "cy")
+  expect rule_against_ending(straight_down(), user_id, entry_for(called_off(user_id))) is none
+  expect rule_against_ending(straight_down(), user_id, entry_for(called_off("bo")))
+    == "nobody calls off a descent in someone else's name"
+}
+
+test "nobody makes, changes or drops someone else's pick" {
+  rule = "nobody makes, changes or drops someone else's pick"
+  anns = picked([("ann", :left)])
+  expect may_become(picked([]), "ann", anns) and may_become(anns, "ann", picked([("ann", :hold)]))
+  user_id = each("bo", "cy")
+  expect rule_against(picked([]), user_id, anns) == rule
+  expect rule_against(anns, user_id, picked([("ann", :hold)])) == rule
+  expect rule_against(anns, user_id, picked([])) == rule
+  expect rule_against(straight_down(), "cy", anns) == rule
+}
+
+test "nobody has two picks" {
+  twice = picked([("bo", :left), ("bo", each(Action.left, Action.hold))])
+  expect rule_against(picked([("bo", :left)]), "bo", twice) == "nobody has two picks"
+}
+
+test "only the crew has picks, so the explorer can't make one, and nobody leaves one behind" {
+  rule = "only the crew has picks"
+  expect rule_against(picked([]), "cy", picked([("cy", :left)])) == rule
+
+  are_forgotten = each(true, false)
+  refusal = broken_rule(on_rope(picked([("ann", :hold), ("bo", :left)])), "bo", current => {
+    _ = current.parties.update("moles", moles => { moles.member_ids = ["ann", "cy"] })
+    if are_forgotten { current.underway.put("moles", Private("cy", picked([]))) }
+  })
+
+  expect refusal == if are_forgotten { none } else { some(rule) }
+}
+
+fn rule_against_ending(was: Descent, user_id: Str, entry: Entry) -> Text? {
+  broken_rule(on_rope(was), user_id, current => {
+    current.underway.remove("moles")
+    current.logbook.put(("moles", 1), entry)
+  })
+}
+
 fn entry_for(descent: Descent) -> Entry {
   Entry {
     descent,
@@ -132,7 +204,7 @@ fn entry_for(descent: Descent) -> Entry {
   }
 }
 
-fn called_off() -> Descent { Descent { ..straight_down(), called_off_by: "bo" } }
+fn called_off(by_id: Str) -> Descent { Descent { ..straight_down(), called_off_by: Text(by_id) } }
 
 test "a descent goes in the logbook only when it ends" {
   (has_ended, is_removed) = (each(true, false), each(true, false))
@@ -140,7 +212,7 @@ test "a descent goes in the logbook only when it ends" {
     if is_removed { current.underway.remove("moles") }
     current.logbook.put(
       ("moles", 1),
-      entry_for(if has_ended { called_off() } else { straight_down() }),
+      entry_for(if has_ended { called_off("bo") } else { straight_down() }),
     )
   })
 
@@ -149,8 +221,8 @@ test "a descent goes in the logbook only when it ends" {
 
 test "nobody rewrites the logbook" {
   var before = in_camp()
-  before.logbook.put(("moles", 1), entry_for(called_off()))
-  forged = Entry { ..entry_for(called_off()), explorer_id: "ann" }
+  before.logbook.put(("moles", 1), entry_for(called_off("bo")))
+  forged = Entry { ..entry_for(called_off("bo")), explorer_id: "ann" }
   expect not is_allowed(before, "ann", current => current.logbook.put(("moles", 1), forged))
   expect not is_allowed(before, "ann", current => current.logbook.remove(("moles", 1)))
 }
