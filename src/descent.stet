@@ -3,6 +3,7 @@ import calls
 import ../share/cave { bump_limit, Cave, Ledge, Move, Spot }
 import ../share/code { Action }
 import ../share/tugs { Pattern }
+import ./descent_rules
 import ./picks { Pick }
 import ./waterfall { Signal, Surge }
 
@@ -69,6 +70,13 @@ pub fn Descent.pick(edit self, pick: Pick, crew_size: Int) {
   // Each signal leads to at most one action, and costs at most one bump.
   claim @turns.size <= old @turns.size + 1 and @bumps() <= old @bumps() + 1
   claim if @turns.size > old @turns.size { old @pull is not none and @pull is none }
+
+  // A pick is refused only if nothing has arrived, and the rope moves as soon as it has a majority.
+  claim succeeds == (old @pull is not none)
+  claim if old @pull is some(waiting) {
+    agreeing = descent_rules.hands_with(waiting.picks, pick.member_id, pick.choice)
+    (@turns.size > old @turns.size) == (agreeing * 2 > crew_size)
+  }
 
   var pull = @waiting_pull()
   pull.picks = picks.with_pick(pull.picks, pick)

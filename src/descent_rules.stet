@@ -2,7 +2,10 @@
 // means to look inside one. They spell out what the mutations have helpers for, so that one slip
 // can't change both.
 import server/private_rows { Private, Reader }
-import ./descent { Descent }
+import ../share/cave { Spot }
+import ../share/code { Action }
+import ./descent { Descent, Turn }
+import ./party { Party }
 import ./picks { Pick }
 import ./state { State }
 
@@ -122,6 +125,64 @@ fn are_crews_picks(db: State, party_id: Str, read_as: fn(Str) -> Reader) -> Bool
   pull = row.read(read_as(row.owner))?.pull else return true
   party = db.parties.get(party_id) else return false
   pull.picks.all(pick => pick.member_id != row.owner and party.member_ids.has(pick.member_id))
+}
+
+// The turn that a step added, if any. `never_rewritten` allows no more than one.
+fn new_turn(was: Descent, next: Descent) -> Turn? {
+  if next.turns.size > was.turns.size { next.turns.last() } else { none }
+}
+
+pub fn moves_follow_the_shaft(before: State, after: State, read_as: fn(Str) -> Reader) -> Bool {
+  all_steps(before, after, read_as, (_, _, was, next) => {
+    turn = new_turn(was, next) else return true
+    spot = was.turns.last()?.move.to else Spot { depth: 0, lane: 2, is_new: true }
+    ledge = was.shaft.get(spot.depth) else return false
+    turn.move == cave.move(ledge, spot, turn.taken, is_lit: was.turns.size < was.cave.lamp)
+  })
+}
+
+// Whoever moves the rope either casts the deciding pick, or hauls on the one that they had made.
+pub fn actions_are_picked(
+  before: State,
+  after: State,
+  user_id: Str,
+  now: Moment,
+  read_as: fn(Str) -> Reader,
+) -> Bool {
+  all_steps(before, after, read_as, (party_id, _, was, next) => {
+    turn = new_turn(was, next) else return true
+    (some(pull), some(party)) = (was.pull, before.parties.get(party_id)) else return false
+    has_majority = hands_with(pull.picks, user_id, turn.taken) * 2 > crew_of(party).size
+    has_majority or (now - pull.arrived >= 20s and is_leading(pull.picks, user_id, turn.taken))
+  })
+}
+
+// How many hands an action has, once this person has picked it.
+pub fn hands_with(picks: [Pick], member_id: Str, choice: Action) -> Int {
+  1 + others_picks(picks, member_id).count(pick => pick.choice == choice)
+}
+
+pub fn crew_of(party: Party) -> List<Text> {
+  party.member_ids.filter(id => party.plan.explorer_id != some(id))
+}
+
+fn is_leading(picks: [Pick], user_id: Str, taken: Action) -> Bool {
+  hands = picks.count(pick => pick.choice == taken)
+  picks.any(pick => pick.member_id == user_id and pick.choice == taken)
+    and Action.all.all(other => picks.count(pick => pick.choice == other) <= hands)
+}
+
+// Otherwise someone could haul early, by backdating the signal.
+pub fn signals_keep_their_time(
+  before: State,
+  after: State,
+  now: Moment,
+  read_as: fn(Str) -> Reader,
+) -> Bool {
+  all_steps(before, after, read_as, (_, _, was, next) => {
+    pull = next.pull else return true
+    pull.arrived == (was.pull?.arrived else now)
+  })
 }
 
 // The whole party can read the logbook, so this is what keeps a descent's secrets until it ends.

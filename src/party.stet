@@ -1,6 +1,7 @@
 // A party is a group of friends who play together.
 import ../share/cave { Cave }
 import ../share/code { Code }
+import ./descent_rules
 
 pub const max_members = 8
 
@@ -27,7 +28,11 @@ pub fn Party.has(self, user_id: Str) -> Bool {
 
 pub fn Party.is_explorer(self, user_id: Str) -> Bool { @plan.explorer_id == some(user_id) }
 
-pub fn Party.crew_ids(self) -> List<Text> { @member_ids.filter(id => not @is_explorer(id)) }
+pub fn Party.crew_ids(self) -> List<Text> {
+  claim result == descent_rules.crew_of(self)
+
+  @member_ids.filter(id => not @is_explorer(id))
+}
 
 pub fn Party.is_full(self) -> Bool { @member_ids.size >= max_members }
 

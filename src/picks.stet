@@ -8,7 +8,11 @@ pub fn with_pick(picks: [Pick], pick: Pick) -> List<Pick> {
   claim result.count(it => it.member_id == pick.member_id) == 1
   claim result.filter(it => it.member_id != pick.member_id)
     == picks.filter(it => it.member_id != pick.member_id)
-  claim every kept in result { kept == pick or (kept.member_id != pick.member_id and picks.has(kept)) }
+  claim result.count(it => it.choice == pick.choice)
+    == 1 + picks.filter(it => it.member_id != pick.member_id).count(it => it.choice == pick.choice)
+  claim every kept in result {
+    kept == pick or (kept.member_id != pick.member_id and picks.has(kept))
+  }
 
   var updated = picks.filter(it => it.member_id != pick.member_id)
   updated.push(pick)

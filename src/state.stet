@@ -168,6 +168,24 @@ pub State is saved_state.Stored {
     )
     proved require only_crew_has_picks
 
+    moves_follow_the_shaft = tx.keeps_rule(
+      "a turn's move is what its action does at that place in the shaft",
+      descent_rules.moves_follow_the_shaft(before, after, private_rows.read_as),
+    )
+    proved require moves_follow_the_shaft
+
+    actions_are_picked = tx.keeps_rule(
+      "the rope moves only on a majority, or on a leading pick after 20 seconds",
+      descent_rules.actions_are_picked(before, after, user_id, tx.now, private_rows.read_as),
+    )
+    proved require actions_are_picked
+
+    signals_keep_their_time = tx.keeps_rule(
+      "a signal has the time at which it was sent",
+      descent_rules.signals_keep_their_time(before, after, tx.now, private_rows.read_as),
+    )
+    proved require signals_keep_their_time
+
     logbook_waits_for_the_end = tx.keeps_rule(
       "a descent goes in the logbook only when it ends",
       descent_rules.logbook_waits_for_the_end(before, after),

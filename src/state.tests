@@ -1,8 +1,9 @@
 // These tests break each rule in `State.rules` on purpose. The mutations never do, so nothing else
 // would notice if a rule were weakened or removed.
+import ../share/cave { Ledge, Move, Spot }
 import ../share/code { Action }
 import ../share/tugs { all_short }
-import ./descent { after_actions, signalled, straight_down }
+import ./descent { after_actions, signalled, straight_down, Turn }
 import ./party { Plan }
 import ./picks { Pick }
 import ./waterfall
@@ -29,8 +30,13 @@ fn on_rope(descent: Descent = straight_down()) -> State {
 
 // Returns the name of the rule that refuses a change. With so many rules, a test that only saw a
 // refusal could pass because of another one.
-fn broken_rule(before: State, user_id: Str, make_edit: fn(edit State)) -> Text? {
-  var after = copy before, tx = saved_state.fake_tx(user_id, Moment.epoch())
+fn broken_rule(
+  before: State,
+  user_id: Str,
+  make_edit: fn(edit State),
+  waited: Duration = 0s,
+) -> Text? {
+  var after = copy before, tx = saved_state.fake_tx(user_id, Moment.epoch() + waited)
   make_edit(edit after)
   saved_state.run_rules(before, after, edit tx)
   tx.broken_rule.map(broken => "{broken.text()}")
@@ -124,14 +130,17 @@ test "nobody rewrites a descent" {
     else => rewritten.pull = none
   }
 
-  expect not may_become(waiting, each("bo", "cy"), rewritten)
+  expect rule_against(waiting, each("bo", "cy"), rewritten) == "nobody rewrites a descent"
   expect not is_allowed(on_rope(), "bo", current => current.underway.remove("moles"))
 }
 
 test "only the explorer sends, and only the crew acts" {
-  (sent, acted) = (signalled(straight_down()), after_actions(straight_down(), [:lower]))
-  expect may_become(straight_down(), "cy", sent) and not may_become(straight_down(), "bo", sent)
-  expect may_become(sent, "bo", acted) and not may_become(sent, "cy", acted)
+  rule = "only the explorer sends, and only the crew acts"
+  (sent, acted) = (picked([]), after_actions(straight_down(), [:lower]))
+  expect may_become(straight_down(), "cy", sent)
+  expect rule_against(straight_down(), "bo", sent) == rule
+  expect may_become(picked([("ann", :lower)]), "bo", acted)
+  expect rule_against(picked([("ann", :lower)]), "cy", acted) == rule
 }
 
 // A signal has arrived, and these people have picked.
@@ -185,6 +194,73 @@ test "only the crew has picks, so the explorer can't make one, and nobody leaves
   })
 
   expect refusal == if are_forgotten { none } else { some(rule) }
+}
+
+// Bo casts the deciding pick in a descent that has had these actions, and saves this move.
+fn rule_against_move(shaft: [Ledge], earlier: [Action], taken: Action, move: Move) -> Text? {
+  var was = signalled(after_actions(Descent { ..straight_down(), shaft }, earlier))
+  was.pick(Pick { member_id: "ann", choice: taken }, 2)
+  signal = was.pull?.signal else panic("one of two isn't a majority")
+  rule_against(was, "bo", Descent {
+    ..was,
+    turns: was.turns + [Turn { signal, taken, move }],
+    pull: none,
+  })
+}
+
+test "a turn's move is what its action does at that place in the shaft" {
+  rule = "a turn's move is what its action does at that place in the shaft"
+  (open, blocked) = (Ledge { gaps: [2] }, Ledge { gaps: [4] })
+  shaft = [open, blocked, open, open]
+  through = Move { to: Spot { depth: 2 }, bump: none }
+  stopped = Move { to: Spot { depth: 1, is_new: false }, bump: :ledge }
+  expect rule_against_move(shaft, [:lower], :lower, stopped) is none
+  expect rule_against_move(shaft, [:lower], :lower, through) == rule
+  expect rule_against_move(shaft, [:lower], :lower, Move { ..stopped, bump: none }) == rule
+  expect rule_against_move(shaft, [:lower], :hold, stopped) == rule
+}
+
+test "the lamp's last turn is lit, and the next can't be saved as if it were" {
+  (shaft, lit) = (straight_down().shaft, Move { to: Spot { depth: 1 }, bump: none })
+  (dark, holds) = (Move { ..lit, bump: :dark }, List.filled(18, Action.hold))
+  rule = "a turn's move is what its action does at that place in the shaft"
+  expect rule_against_move(shaft, holds[..17], :lower, lit) is none
+  expect rule_against_move(shaft, holds[..17], :lower, dark) == rule
+  expect rule_against_move(shaft, holds, :lower, dark) is none
+  expect rule_against_move(shaft, holds, :lower, lit) == rule
+}
+
+// Whether Bo may lower the explorer after these picks, in a crew of four.
+fn may_lower(choices: [(Str, Action)], waited: Duration) -> Bool {
+  var before = on_rope(picked(choices))
+  _ = before.parties.update("moles", moles => moles.member_ids.extend(["di", "ed"]))
+  lowered = Private("cy", after_actions(straight_down(), [:lower]))
+  refusal =
+    broken_rule(before, "bo", current => current.underway.put("moles", lowered), waited: waited)
+  rule = "the rope moves only on a majority, or on a leading pick after 20 seconds"
+  expect refusal is none or refusal == rule
+  refusal is none
+}
+
+test "the rope moves only on a majority, or on a leading pick after 20 seconds" {
+  expect may_lower([("ann", :lower), ("di", :lower)], 0s)
+  expect not may_lower([("ann", :lower)], 0s)
+  expect not may_lower([("ann", :lower), ("bo", :lower)], 0s)
+  expect not may_lower([("ann", :hold), ("di", :hold), ("ed", :hold)], each(0s, 20s))
+
+  expect may_lower([("ann", :hold), ("bo", :lower)], 20s)
+  expect not may_lower([("ann", :hold), ("bo", :lower)], 19_999ms)
+  expect not may_lower([("ann", :hold), ("di", :hold), ("bo", :lower)], 20s)
+  expect not may_lower([("ann", :lower), ("bo", :hold)], 20s)
+  expect not may_lower([], 20s)
+}
+
+test "a signal can't be backdated, when it's sent or later" {
+  var backdated = picked([])
+  if edit backdated.pull is some(pull) { pull.arrived = Moment.epoch() - 20s }
+  rule = "a signal has the time at which it was sent"
+  expect rule_against(straight_down(), "cy", backdated) == rule
+  expect rule_against(picked([]), "bo", backdated) == rule
 }
 
 fn rule_against_ending(was: Descent, user_id: Str, entry: Entry) -> Text? {
