@@ -47,6 +47,12 @@ pub fn Code.could_mean(self, heard: Pattern) -> List<Action> {
 
 // Returns two actions that have the same pattern, if any do.
 pub fn Code.twins(self) -> (Action, Action)? {
+  claim (result is none) == every first: Action {
+    every second: Action {
+      first == second or @pattern_for(first) != @pattern_for(second)
+    }
+  }
+
   for first in Action.all {
     for second in Action.all {
       if first != second and @pattern_for(first) == @pattern_for(second) { return (first, second) }

@@ -3,7 +3,7 @@
 // can't change both.
 import server/private_rows { Private, Reader }
 import ../share/cave { Spot }
-import ../share/code { Action }
+import ../share/code { Action, Code }
 import ./descent { Descent, Turn }
 import ./party { Party }
 import ./picks { Pick }
@@ -27,6 +27,30 @@ fn all_steps(
         and rule(party_id, row.owner, was, entry.descent)
     }
   })
+}
+
+pub fn begins_as_planned(before: State, after: State, read_as: fn(Str) -> Reader) -> Bool {
+  after.underway.all_changes(before.underway, (party_id, old_row, new_row) => {
+    (none, some(row)) = (old_row, new_row) else return true
+    descent = row.read(read_as(row.owner)) else return false
+    plan = before.parties.get(party_id)?.plan else return false
+    is_at_top = descent.turns.is_empty() and descent.pull is none and descent.called_off_by is none
+    is_at_top
+      and descent.number == before.logbook.count_under(party_id) + 1
+      and descent.cave == plan.cave
+      and descent.shaft.size == plan.cave.ledges
+      and has_four_patterns(plan.code)
+  })
+}
+
+fn has_four_patterns(code: Code) -> Bool {
+  Code { lower, hold, left, right } = code
+  lower != hold
+    and lower != left
+    and lower != right
+    and hold != left
+    and hold != right
+    and left != right
 }
 
 // The shaft stays as it was carved, and a signal stays as it was sent until it becomes a turn.
@@ -185,11 +209,38 @@ pub fn signals_keep_their_time(
   })
 }
 
+// Otherwise a party could play on after its third bump.
+pub fn only_unfinished_go_on(before: State, after: State, read_as: fn(Str) -> Reader) -> Bool {
+  after.underway.all_changes(before.underway, (_, _, new_row) => {
+    row = new_row else return true
+    row.read(read_as(row.owner)) is some(descent) and descent.outcome() is none
+  })
+}
+
 // The whole party can read the logbook, so this is what keeps a descent's secrets until it ends.
 pub fn logbook_waits_for_the_end(before: State, after: State) -> Bool {
   after.logbook.all_changes(before.logbook, (key, _, new_entry) => {
     entry = new_entry else return true
     entry.descent.outcome() is not none and not after.underway.has(key.0)
+  })
+}
+
+// `all_steps` then holds the entry's shaft and turns to those of the descent that it came from.
+pub fn entries_are_true(
+  before: State,
+  after: State,
+  now: Moment,
+  read_as: fn(Str) -> Reader,
+) -> Bool {
+  after.logbook.all_changes(before.logbook, (key, old_entry, new_entry) => {
+    (none, some(entry)) = (old_entry, new_entry) else return true
+    (some(row), some(party)) =
+      (before.underway.get(key.0), before.parties.get(key.0)) else return false
+    row.read(read_as(row.owner))?.number == some(key.1)
+      and entry.code == party.plan.code
+      and entry.explorer_id == row.owner
+      and entry.crew_ids == crew_of(party)
+      and entry.ended == now
   })
 }
 

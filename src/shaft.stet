@@ -5,6 +5,8 @@ import ../share/cave { Cave, Hazard, Lane, last_lane, Ledge, Spot }
 // Each ledge has a gap within two swings of one in the ledge above, so the lamp always lasts for a
 // party that makes no mistakes.
 pub fn carve(cave: Cave, seed: u64) -> List<Ledge> {
+  claim result.size == cave.ledges
+
   var rng = random.new(seed), shaft = List<Ledge>(), way_down = Spot {}.lane
   for hazard in hazards(cave, edit rng) {
     way_down = pick_lane(edit rng, lane => 1 <= (lane - way_down).abs() <= 2)

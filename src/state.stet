@@ -126,6 +126,12 @@ pub State is saved_state.Stored {
     )
     proved require speakers_are_in_earshot
 
+    begins_as_planned = tx.keeps_rule(
+      "a descent begins at the top of the planned cave, with four different patterns",
+      descent_rules.begins_as_planned(before, after, private_rows.read_as),
+    )
+    proved require begins_as_planned
+
     never_rewritten = tx.keeps_rule(
       "nobody rewrites a descent",
       descent_rules.never_rewritten(before, after, private_rows.read_as),
@@ -186,11 +192,23 @@ pub State is saved_state.Stored {
     )
     proved require signals_keep_their_time
 
+    only_unfinished_go_on = tx.keeps_rule(
+      "a descent that has ended doesn't go on",
+      descent_rules.only_unfinished_go_on(before, after, private_rows.read_as),
+    )
+    proved require only_unfinished_go_on
+
     logbook_waits_for_the_end = tx.keeps_rule(
       "a descent goes in the logbook only when it ends",
       descent_rules.logbook_waits_for_the_end(before, after),
     )
     proved require logbook_waits_for_the_end
+
+    entries_are_true = tx.keeps_rule(
+      "a logbook entry is the descent that was under way, with its code and its people",
+      descent_rules.entries_are_true(before, after, tx.now, private_rows.read_as),
+    )
+    proved require entries_are_true
 
     logbook_is_fixed =
       tx.keeps_rule("nobody rewrites the logbook", descent_rules.logbook_is_fixed(before, after))

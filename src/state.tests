@@ -1,7 +1,7 @@
 // These tests break each rule in `State.rules` on purpose. The mutations never do, so nothing else
 // would notice if a rule were weakened or removed.
 import ../share/cave { Ledge, Move, Spot }
-import ../share/code { Action }
+import ../share/code { Action, sturdy_code }
 import ../share/tugs { all_short }
 import ./descent { after_actions, signalled, straight_down, Turn }
 import ./party { Plan }
@@ -16,7 +16,7 @@ fn in_camp() -> State {
     invitation: "K7QM-2X9D",
     host_id: "ann",
     member_ids: ["ann", "bo", "cy"],
-    plan: Plan { explorer_id: "cy" },
+    plan: Plan { code: sturdy_code(), explorer_id: "cy" },
   })
 
   sample
@@ -108,6 +108,37 @@ test "a descent has the explorer who was named, and a crew" {
   expect may_edit_party(on_rope(), "ann", moles => { moles.member_ids = ["ann", "cy"] })
   expect not may_edit_party(on_rope(), "ann", moles => { moles.member_ids = ["ann", "bo"] })
   expect not may_edit_party(on_rope(), "ann", moles => { moles.member_ids = ["cy"] })
+}
+
+fn rule_against_beginning(before: State, descent: Descent) -> Text? {
+  broken_rule(before, "ann", current => current.underway.put("moles", Private("cy", descent)))
+}
+
+test "a descent begins at the top of the planned cave, with four different patterns" {
+  rule = "a descent begins at the top of the planned cave, with four different patterns"
+  fresh = straight_down()
+  expect rule_against_beginning(in_camp(), fresh) is none
+  for unfair in [
+    after_actions(fresh, [:lower]),
+    signalled(fresh),
+    called_off("ann"),
+    Descent { ..fresh, number: 2 },
+    Descent { ..fresh, cave: :thunder },
+    Descent { ..fresh, shaft: fresh.shaft[..3] },
+    Descent { ..fresh, shaft: fresh.shaft + fresh.shaft[..1] },
+  ] {
+    expect rule_against_beginning(in_camp(), unfair) == rule
+  }
+
+  (first, second) = (each(Action.all), each(Action.all))
+  var camp = in_camp()
+  _ = camp.parties.update("moles", moles => {
+    for place, tug in sturdy_code().pattern_for(first) {
+      moles.plan.code.set_tug(second, place, tug)
+    }
+  })
+
+  expect rule_against_beginning(camp, fresh) == if first == second { none } else { some(rule) }
 }
 
 fn rule_against(was: Descent, user_id: Str, next: Descent) -> Text? {
@@ -273,7 +304,7 @@ fn rule_against_ending(was: Descent, user_id: Str, entry: Entry) -> Text? {
 fn entry_for(descent: Descent) -> Entry {
   Entry {
     descent,
-    code: Code {},
+    code: sturdy_code(),
     explorer_id: "cy",
     crew_ids: ["ann", "bo"],
     ended: Moment.epoch(),
@@ -282,9 +313,53 @@ fn entry_for(descent: Descent) -> Entry {
 
 fn called_off(by_id: Str) -> Descent { Descent { ..straight_down(), called_off_by: Text(by_id) } }
 
+test "a descent that has ended doesn't go on" {
+  (earlier, last) = each(
+    ([Action.lower, :lower, :lower], Action.lower),
+    ([Action.left, :lower, :lower], Action.lower),
+  )
+  var was = signalled(after_actions(straight_down(), earlier))
+  was.pick(Pick { member_id: "ann", choice: last }, 2)
+  ended = after_actions(straight_down(), earlier + [last])
+  expect rule_against_ending(was, "bo", entry_for(ended)) is none
+  expect rule_against(was, "bo", ended) == "a descent that has ended doesn't go on"
+}
+
+test "a logbook entry is the descent that was under way, with its code and its people" {
+  rule = "a logbook entry is the descent that was under way, with its code and its people"
+  entry = entry_for(called_off("bo"))
+  for forged in [
+    Entry { ..entry, code: Code {} },
+    Entry { ..entry, explorer_id: "ann" },
+    Entry { ..entry, crew_ids: ["bo"] },
+    Entry { ..entry, ended: Moment.epoch() + 1s },
+  ] {
+    expect rule_against_ending(straight_down(), "bo", forged) == rule
+  }
+
+  // One is made up in camp, and another is slipped in beside a real one.
+  expect broken_rule(
+    in_camp(),
+    each("bo", "mal"),
+    current => current.logbook.put(("moles", 1), entry),
+  ) == rule
+  slipped_in = broken_rule(on_rope(), "bo", current => {
+    current.underway.remove("moles")
+    for number in 1..=2 { current.logbook.put(("moles", number), entry) }
+  })
+
+  expect slipped_in == rule
+}
+
+test "a loss can't go in the logbook as a win" {
+  won = after_actions(straight_down(), [:lower, :lower, :lower, :lower])
+  nearly_lost = signalled(after_actions(straight_down(), [:left, :lower, :lower]))
+  expect rule_against_ending(nearly_lost, "bo", entry_for(won)) == "nobody rewrites a descent"
+}
+
 test "a descent goes in the logbook only when it ends" {
   (has_ended, is_removed) = (each(true, false), each(true, false))
-  is_saved = is_allowed(on_rope(), "bo", current => {
+  refusal = broken_rule(on_rope(), "bo", current => {
     if is_removed { current.underway.remove("moles") }
     current.logbook.put(
       ("moles", 1),
@@ -292,7 +367,8 @@ test "a descent goes in the logbook only when it ends" {
     )
   })
 
-  expect is_saved == (has_ended and is_removed)
+  rule = "a descent goes in the logbook only when it ends"
+  expect refusal == if has_ended and is_removed { none } else { some(rule) }
 }
 
 test "nobody rewrites the logbook" {
