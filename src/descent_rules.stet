@@ -7,6 +7,7 @@ import ../share/code { Action, Code }
 import ./descent { Descent, Turn }
 import ./party { Party }
 import ./picks { Pick }
+import ./shaft
 import ./state { State }
 
 // Tests each descent that changed against what it became, which is in the logbook if it has ended.
@@ -40,6 +41,13 @@ pub fn begins_as_planned(before: State, after: State, read_as: fn(Str) -> Reader
       and descent.cave == plan.cave
       and descent.shaft.size == plan.cave.ledges
       and has_four_patterns(plan.code)
+  })
+}
+
+pub fn shafts_are_fair(before: State, after: State, read_as: fn(Str) -> Reader) -> Bool {
+  after.underway.all_changes(before.underway, (_, old_row, new_row) => {
+    (none, some(row)) = (old_row, new_row) else return true
+    row.read(read_as(row.owner)) is some(descent) and shaft.is_fair(descent.cave, descent.shaft)
   })
 }
 

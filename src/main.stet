@@ -16,6 +16,7 @@ import ./access
 import ./routes
 import ./secrecy
 import ./state { database }
+import ./way_down
 
 // Only these can look inside a descent that's under way.
 claim never uses private_rows.read_as except [

@@ -132,6 +132,12 @@ pub State is saved_state.Stored {
     )
     proved require begins_as_planned
 
+    shafts_are_fair = tx.keeps_rule(
+      "a descent begins in a shaft that can be descended without a bump",
+      descent_rules.shafts_are_fair(before, after, private_rows.read_as),
+    )
+    proved require shafts_are_fair
+
     never_rewritten = tx.keeps_rule(
       "nobody rewrites a descent",
       descent_rules.never_rewritten(before, after, private_rows.read_as),

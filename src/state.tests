@@ -1,6 +1,6 @@
 // These tests break each rule in `State.rules` on purpose. The mutations never do, so nothing else
 // would notice if a rule were weakened or removed.
-import ../share/cave { Ledge, Move, Spot }
+import ../share/cave { Lane, Ledge, Move, Spot }
 import ../share/code { Action, sturdy_code }
 import ../share/tugs { all_short }
 import ./descent { after_actions, signalled, straight_down, Turn }
@@ -139,6 +139,13 @@ test "a descent begins at the top of the planned cave, with four different patte
   })
 
   expect rule_against_beginning(camp, fresh) == if first == second { none } else { some(rule) }
+}
+
+test "a descent begins in a shaft that can be descended without a bump" {
+  gaps: List<Lane> = each([], [4])
+  shaft = [Ledge { gaps: [0] }, Ledge { gaps }, Ledge { gaps: [2] }, Ledge { gaps: [2] }]
+  expect rule_against_beginning(in_camp(), Descent { ..straight_down(), shaft })
+    == "a descent begins in a shaft that can be descended without a bump"
 }
 
 fn rule_against(was: Descent, user_id: Str, next: Descent) -> Text? {
