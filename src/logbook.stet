@@ -41,7 +41,7 @@ const most_listed = 200
 export query list(user: User, db: State, party_id: Text) -> List<Summary> {
   _ = access.as_member(db, user, party_id)
   newest = db.logbook.all().under(party_id).reversed().limit(most_listed)
-  newest.map(row => summary(db, row.value()))
+  newest.values().map(entry => summary(db, entry))
 }
 
 export query report(user: User, db: State, party_id: Text, number: Int) -> Report {

@@ -13,9 +13,12 @@ import server/http
 import server/private_rows
 import server/saved_state
 import ./access
+import ./rope
+import ./roster
 import ./routes
 import ./secrecy
 import ./state { database }
+import ./underground
 import ./way_down
 
 // Only these can look inside a descent that's under way.
@@ -23,6 +26,19 @@ claim never uses private_rows.read_as except [
   access.sight_of,
   access.change_descent,
   state.State.rules,
+]
+
+// The first two hand on what they find, so only these may call them. Each has a proof in
+// secrecy.stet that its reply gives nothing away, which a new one needs too.
+claim never uses access.sight_of except [underground.look]
+
+claim never uses access.change_descent except [
+  rope.Sending.save,
+  rope.pick,
+  rope.haul,
+  underground.call_off,
+  roster.leave,
+  roster.Removal.save,
 ]
 
 fn main() {

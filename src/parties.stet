@@ -58,9 +58,9 @@ export mutation start(_user: User, name: PartyName) -> After<NewParty, Text> {
   After(NewParty { name, invitation: invitation.random() })
 }
 
-data NewParty { name: PartyName, invitation: Text }
+pub data NewParty { name: PartyName, invitation: Text }
 
-NewParty is backend.Change {
+pub NewParty is backend.Change {
   fn save(self, user: User, edit db: State, edit tx: Tx) -> Text {
     check_may_add_party(db, user)
     id = tx.new_id()

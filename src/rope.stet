@@ -17,9 +17,9 @@ export mutation send(
   After(Sending { party_id, turn, pattern, surge: waterfall.random_surge() })
 }
 
-data Sending { party_id: Text, turn: TurnId, pattern: Pattern, surge: Surge }
+pub data Sending { party_id: Text, turn: TurnId, pattern: Pattern, surge: Surge }
 
-Sending is backend.Change {
+pub Sending is backend.Change {
   fn save(self, user: User, edit db: State, edit tx: Tx) {
     _ = access.as_explorer(db, user, @party_id)
     access.change_descent(edit db, @party_id, tx.now, descent => {

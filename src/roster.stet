@@ -44,9 +44,9 @@ export mutation remove(_user: User, party_id: Text, member_id: Text) -> After<Re
   After(Removal { party_id, member_id, new_invitation: invitation.random() })
 }
 
-data Removal { party_id: Text, member_id: Text, new_invitation: Text }
+pub data Removal { party_id: Text, member_id: Text, new_invitation: Text }
 
-Removal is backend.Change {
+pub Removal is backend.Change {
   fn save(self, user: User, edit db: State, edit tx: Tx) {
     saved = access.as_host(db, user, @party_id)
     if not saved.has(@member_id) { fail calls.invalid("They've already left the party.") }

@@ -12,6 +12,7 @@ import ./rope
 import ./parties
 import ./logbook
 import ./roster
+import ./underground
 
 with scenarios
 

@@ -19,9 +19,9 @@ export mutation begin(_user: User, party_id: Text, shown: Plan) -> After<Beginni
   After(Beginning { party_id, shown, seed: Random.bytes(8).load_le64(0) })
 }
 
-data Beginning { party_id: Text, shown: Plan, seed: u64 }
+pub data Beginning { party_id: Text, shown: Plan, seed: u64 }
 
-Beginning is backend.Change {
+pub Beginning is backend.Change {
   fn save(self, user: User, edit db: State, edit _tx: Tx) {
     party = access.as_host(db, user, @party_id)
     if db.underway.has(@party_id) { fail calls.invalid("The descent has already begun.") }
