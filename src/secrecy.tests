@@ -1,8 +1,8 @@
 // Each of these plays a scene twice, changing only a secret, and fails if any query or mutation
 // then sends an outsider something different.
-import server/scenarios { anonymous, TestClient }
+import server/scenarios { anonymous, Reply, TestClient, wait }
 import server/two_worlds
-import ../share/tugs { all_short }
+import ../share/tugs { all_short, written }
 import ./account { joined }
 import ./descent { TurnId }
 import ./friends { Friends, gather, ready, set_off }
@@ -43,6 +43,71 @@ test "the crew can't tell one shaft from another" {
 
     friends.signal(:hold)
     for crew in [friends.ann, friends.bo] { try_hauling(friends, crew) }
+
+    // The first ledge has no hazard, so this swing is safe in both shafts.
+    friends.ann.send(Server.rope.pick(friends.party_id, first_turn, :left))
+    wait(20s)
+    try_hauling(friends, friends.ann)
+    friends.signal(:hold)
+  })
+}
+
+// Cy sends a pattern, and the waterfall flips the tug at `flipped`, or none. The two answers are
+// the roll and the place that `waterfall.random_surge` draws.
+fn send_through(friends: Friends, marks: Str, flipped: Place?) -> Reply {
+  send = Server.rope.send(friends.party_id, friends.turn(), written(marks))
+  Random.below.answer_next(if flipped is none { 1 } else { 0 })
+  Random.below.answer_next(flipped else 0)
+  friends.cy.post_call(send)
+}
+
+// A call only gets as far as the signal if it names the right turn, which two_worlds can't guess.
+fn try_each_move(friends: Friends, outsider: TestClient) {
+  (id, turn) = (friends.party_id, friends.turn())
+  _ = outsider.post_call(Server.rope.send(id, turn, all_short))
+  _ = outsider.post_call(Server.rope.haul(id, turn, :left))
+  _ = outsider.post_call(Server.rope.pick(id, first_turn, :left))
+  _ = outsider.post_call(Server.underground.call_off(id, 2))
+}
+
+test "the crew can't tell a pattern that arrived whole from one that was garbled into it" {
+  set_time_limit(5m)
+  is_acted_on = each(false, true)
+  two_worlds.run(play, except: [ending], worlds => {
+    friends = set_off()
+    _ = worlds.secretly_either(
+      owner: friends.cy,
+      outsiders: [friends.ann, friends.bo],
+      () => send_through(friends, "....", flipped: none),
+      () => send_through(friends, ".-..", flipped: 1),
+    )
+
+    expect friends.crew_sight().heard == some(all_short)
+    try_each_move(friends, friends.ann)
+    wait(20s)
+    if is_acted_on {
+      _ = friends.ann.post_call(Server.rope.haul(friends.party_id, first_turn, :left))
+    }
+
+    try_hauling(friends, friends.bo)
+    expect friends.turn().number == if is_acted_on { 2 } else { 1 }
+  })
+}
+
+test "the explorer can't tell what arrived" {
+  set_time_limit(5m)
+  is_acted_on = each(false, true)
+  two_worlds.run(play, except: [ending], worlds => {
+    friends = set_off()
+    _ = worlds.secretly_either(
+      owner: friends.bo,
+      outsiders: [friends.cy],
+      () => send_through(friends, "....", flipped: none),
+      () => send_through(friends, "....", flipped: 1),
+    )
+
+    try_each_move(friends, friends.cy)
+    if is_acted_on { friends.take_action(:hold) }
   })
 }
 
