@@ -9,14 +9,20 @@ import ./party { Party }
 import ./sight { Sight }
 import ./state { Entry, State }
 
+pub spec fn is_member(db: State, user: User, party_id: Str) -> Bool {
+  db.parties.row(party_id) is some(party) and party.member_ids.has(user.id)
+}
+
 // Returns the user's parties with their ids, newest first.
 pub fn own_parties(db: State, user: User) -> List<(Text, Party)> {
+  claim every own in result { is_member(db, user, own.0) }
+
   db.parties.all_with_key(it => it.member, user.id).to_list().reversed()
 }
 
 // A stranger gets the same answer whether or not the party exists.
 pub fn as_member(db: State, user: User, party_id: Str) -> Party {
-  claim succeeds == (db.parties.row(party_id) is some(party) and party.member_ids.has(user.id))
+  claim succeeds == is_member(db, user, party_id)
 
   if db.parties.get(party_id) is some(party) and party.has(user.id) { return party }
   fail calls.not_found("You aren't in this party. Ask one of its members for an invitation.")
@@ -66,6 +72,10 @@ pub fn in_earshot(db: State, user: User, party_id: Str) -> Party {
 
 // Returns the party that an invitation is to, and its id.
 pub fn as_invited(db: State, typed: Str) -> (Text, Party) {
+  claim if succeeds {
+    db.parties.row(result.0)?.invitation == some(invitation.tidied(typed))
+  }
+
   db.parties.find(it => it.invitation, invitation.tidied(typed))
     else fail calls.not_found("No party has that invitation. Check it, or ask for a new one.")
 }

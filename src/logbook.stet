@@ -39,12 +39,16 @@ const most_listed = 200
 
 // Gives the newest first.
 export query list(user: User, db: State, party_id: Text) -> List<Summary> {
+  claim if succeeds { access.is_member(db, user, party_id) }
+
   _ = access.as_member(db, user, party_id)
   newest = db.logbook.all().under(party_id).reversed().limit(most_listed)
   newest.values().map(entry => summary(db, entry))
 }
 
 export query report(user: User, db: State, party_id: Text, number: Int) -> Report {
+  claim if succeeds { access.is_member(db, user, party_id) }
+
   _ = access.as_member(db, user, party_id)
   entry = db.logbook.get((party_id, number))
     else fail calls.not_found("That descent isn't in the logbook.")

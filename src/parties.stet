@@ -26,6 +26,10 @@ pub data ShownParty {
 const max_parties = 30
 
 export query mine(user: User, db: State) -> List<ListedParty> {
+  claim if succeeds {
+    every listed in result { access.is_member(db, user, listed.id) }
+  }
+
   access.own_parties(db, user).map(((id, saved)) => ListedParty {
     id,
     name: saved.name,
@@ -35,6 +39,8 @@ export query mine(user: User, db: State) -> List<ListedParty> {
 }
 
 export query one(user: User, db: State, party_id: Text) -> ShownParty {
+  claim if succeeds { access.is_member(db, user, party_id) }
+
   saved = access.as_member(db, user, party_id)
   ShownParty {
     id: party_id,

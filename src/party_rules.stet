@@ -17,6 +17,19 @@ pub fn people_join_by_choice(before: State, after: State, user_id: Str) -> Bool 
   })
 }
 
+// A majority is counted from the members, so someone who was listed twice would skew it.
+pub fn rosters_are_sound(before: State, after: State) -> Bool {
+  after.parties.all_changes(before.parties, (_, old_party, new_party) => {
+    party = new_party else return true
+    has_sound_roster(party) or (old_party is some(was) and not has_sound_roster(was))
+  })
+}
+
+fn has_sound_roster(party: Party) -> Bool {
+  ids = party.member_ids
+  ids.has(party.host_id) and ids.size <= 8 and ids.all(id => ids.count(other => other == id) == 1)
+}
+
 pub fn only_host_removes(before: State, after: State, user_id: Str) -> Bool {
   after.parties.all_changes(before.parties, (_, old_party, new_party) => {
     was = old_party else return true
@@ -80,5 +93,15 @@ pub fn speakers_are_in_earshot(before: State, after: State, user_id: Str) -> Boo
     is_member = after.parties.get(key.0) is some(party) and party.has(user_id)
     is_underground = after.underway.get(key.0)?.owner == some(user_id)
     message.speaker_id == user_id and is_member and not is_underground
+  })
+}
+
+// Otherwise a stranger could wipe the talk, or the explorer could signal by dropping a message.
+pub fn talk_is_dropped_in_earshot(before: State, after: State, user_id: Str) -> Bool {
+  after.messages.all_changes(before.messages, (key, old_message, new_message) => {
+    if old_message is none { return true }
+    is_member = before.parties.get(key.0) is some(party) and party.has(user_id)
+    is_underground = before.underway.get(key.0)?.owner == some(user_id)
+    new_message is none and is_member and not is_underground
   })
 }

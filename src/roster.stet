@@ -23,6 +23,10 @@ export query preview(user: User, db: State, code: Text) -> Preview {
 
 // Returns the party's id.
 export mutation join(user: User, edit db: State, code: Text) -> Text {
+  claim if succeeds {
+    (old db).parties.row(result)?.invitation == some(invitation.tidied(code))
+  }
+
   (id, _) = access.as_invited(db, code)
   saved = db.parties.get(id) else panic("the index has just found it")
   if saved.has(user.id) { return id }

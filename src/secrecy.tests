@@ -161,5 +161,14 @@ test "nobody is shown another's email address" {
     ] {
       expect (shown.contains("Ann") or shown.contains("Bo")) and not shown.contains("@")
     }
+
+    listed = friends.bo.post_call(Server.logbook.list(id))
+    expect listed.contains("Cy") and not listed.contains("@")
+
+    friends.begin()
+    friends.signal(:hold)
+    friends.ann.send(Server.rope.pick(id, friends.turn(), :hold))
+    seen = friends.bo.post_call(Server.underground.look(id))
+    expect seen.contains(friends.id_of("Ann")) and not seen.contains("@")
   })
 }

@@ -23,6 +23,14 @@ pub data PartyIndexes { member: store.Index<Text>, invitation: store.Index<Text>
 
 pub PartyIndexes is store.Indexes<Text, Party> {
   fn add_keys(edit self, _id: Text, party: Party) {
+    claim every key: Text {
+      @invitation.has(key) == (old @invitation.has(key) or key == party.invitation)
+    }
+
+    claim every key: Text {
+      @member.has(key) == (old @member.has(key) or party.member_ids.has(key))
+    }
+
     @invitation.add_unique(party.invitation)
     for member_id in party.member_ids { @member.add(member_id) }
   }
@@ -86,6 +94,12 @@ pub State is saved_state.Stored {
     )
     proved require people_join_by_choice
 
+    rosters_are_sound = tx.keeps_rule(
+      "a party has its host and up to seven others, and nobody twice",
+      party_rules.rosters_are_sound(before, after),
+    )
+    proved require rosters_are_sound
+
     only_host_removes = tx.keeps_rule(
       "only the host removes someone else",
       party_rules.only_host_removes(before, after, user_id),
@@ -143,6 +157,12 @@ pub State is saved_state.Stored {
       descent_rules.never_rewritten(before, after, private_rows.read_as),
     )
     proved require never_rewritten
+
+    talk_is_dropped_in_earshot = tx.keeps_rule(
+      "no message is rewritten, or dropped by someone who is out of earshot",
+      party_rules.talk_is_dropped_in_earshot(before, after, user_id),
+    )
+    proved require talk_is_dropped_in_earshot
 
     only_members_take_part = tx.keeps_rule(
       "nobody outside a party changes its descent",

@@ -47,7 +47,11 @@ fn is_allowed(before: State, user_id: Str, make_edit: fn(edit State)) -> Bool {
 }
 
 fn may_edit_party(before: State, user_id: Str, make_edit: fn(edit Party)) -> Bool {
-  is_allowed(before, user_id, current => {
+  rule_against_party(before, user_id, make_edit) is none
+}
+
+fn rule_against_party(before: State, user_id: Str, make_edit: fn(edit Party)) -> Text? {
+  broken_rule(before, user_id, current => {
     var moles = current.parties.get("moles") else panic("the sample has it")
     make_edit(edit moles)
     current.parties.put("moles", moles)
@@ -68,6 +72,20 @@ test "nobody outside a party changes it, except by joining" {
 
 test "nobody is put in a party by someone else" {
   expect not may_edit_party(in_camp(), "ann", moles => moles.member_ids.push("mal"))
+}
+
+test "a party has its host and up to seven others, and nobody twice" {
+  rule = "a party has its host and up to seven others, and nobody twice"
+  expect rule_against_party(in_camp(), "bo", moles => moles.member_ids.push("bo")) == rule
+  expect rule_against_party(in_camp(), "ann", moles => { moles.host_id = "mal" }) == rule
+
+  var camp = in_camp()
+  for user_id in ["di", "ed", "flo", "gus", "hal"] {
+    expect may_edit_party(camp, user_id, moles => moles.member_ids.push(user_id))
+    _ = camp.parties.update("moles", moles => moles.member_ids.push(user_id))
+  }
+
+  expect rule_against_party(camp, "ivy", moles => moles.member_ids.push("ivy")) == rule
 }
 
 test "only the host removes someone else" {
@@ -396,4 +414,14 @@ test "people speak only for themselves, in their own party, and not from undergr
   expect not may_say(in_camp(), "bo", "cy")
   expect not may_say(in_camp(), "mal", "mal")
   expect not may_say(on_rope(), "cy", "cy")
+}
+
+test "no message is rewritten, or dropped by someone who is out of earshot" {
+  var before = on_rope()
+  before.messages.put(("moles", "1"), Message { speaker_id: "ann", words: "Go right!" })
+  expect not may_say(before, "bo", "bo")
+  for (user_id, is_expected) in [("bo", true), ("cy", false), ("mal", false)] {
+    expect is_allowed(before, user_id, current => current.messages.remove(("moles", "1")))
+      == is_expected
+  }
 }

@@ -10,6 +10,8 @@ import ./sight { Sight }
 import ./state { State }
 
 export query look(user: User, db: State, now: Now, party_id: Text) -> Sight {
+  claim if succeeds { access.is_member(db, user, party_id) }
+
   access.sight_of(db, user, party_id, now)
 }
 
