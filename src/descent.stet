@@ -78,6 +78,15 @@ pub fn Descent.pick(edit self, pick: Pick, crew_size: Int) {
     (@turns.size > old @turns.size) == (agreeing * 2 > crew_size)
   }
 
+  // It's that pick that is then taken, or else that waits for the others.
+  claim if succeeds {
+    if @pull is some(waiting) {
+      waiting.picks.has(pick)
+    } else {
+      @turns.last()?.taken == some(pick.choice)
+    }
+  }
+
   var pull = @waiting_pull()
   pull.picks = picks.with_pick(pull.picks, pick)
   if picks.has_majority(pull.picks, pick.choice, crew_size) {

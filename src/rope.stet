@@ -14,6 +14,8 @@ export mutation send(
   turn: TurnId,
   pattern: Pattern,
 ) -> After<Sending, ()> {
+  claim succeeds and result.value == Sending { party_id, turn, pattern, surge: result.value.surge }
+
   After(Sending { party_id, turn, pattern, surge: waterfall.random_surge() })
 }
 
