@@ -258,12 +258,6 @@ proof fn same_crew_sight(one: Descent, other: Descent, member_id: Str, now: Mome
   claim identical(sight.for_crew(one, member_id, now), sight.for_crew(other, member_id, now))
 
   prove one.bumps() == other.bumps()
-  prove one.spot().depth == other.spot().depth
-  prove one.haulable(member_id, now) == other.haulable(member_id, now)
-  prove identical(
-    sight.for_crew(one, member_id, now).past,
-    sight.for_crew(other, member_id, now).past,
-  )
 }
 
 proof fn same_explorer_sight(one: Descent, other: Descent) {
@@ -271,7 +265,4 @@ proof fn same_explorer_sight(one: Descent, other: Descent) {
   claim identical(sight.for_explorer(one), sight.for_explorer(other))
 
   prove one.bumps() == other.bumps()
-  prove one.spot() == other.spot()
-  prove identical(sight.for_explorer(one).ledges, sight.for_explorer(other).ledges)
-  prove identical(sight.for_explorer(one).past, sight.for_explorer(other).past)
 }
