@@ -27,16 +27,16 @@ Nobody is in charge of the whole site. Friends play in a *party*, and each party
 2. The code locks when the descent begins, and so do the explorer and the cave.
 3. The crew sees neither the shaft nor the original signals until the descent ends.
 4. A received pattern always has four tugs, and differs from the sent one in at most one place.
-5. Only the explorer sends a pattern, and only the crew picks an action. A pattern can't be taken back, and each leads to one action.
+5. Only the explorer sends a pattern, and only the crew picks an action. A pattern can't be taken back, and each leads to one action, which the crew picked. The shaft and the lamp alone decide what that action does.
 6. The party wins by reaching the bottom with fewer than three bumps. The third bump ends the descent, even at the bottom.
 7. Every shaft can be descended without a bump.
 8. The rope is the only way to reach the crew: underground, the explorer can't read or write the party's talk.
-9. Nobody rewrites a descent, either on the way down or in the logbook.
+9. A descent begins at the top of the planned cave. Nobody rewrites it, either on the way down or in the logbook, which has only descents that really took place.
 
 ### The party
 10. Nobody outside a party sees or changes anything in it.
 11. Only the host names the explorer, chooses the cave, begins a descent or removes someone.
-12. Nobody is put in a party, or quoted in its talk, by someone else.
+12. Nobody is put in a party, or quoted in its talk, by someone else. Nobody picks or calls off in another's name.
 13. Nobody is shown another person's email address.
 
 ## Other rules that a player would notice

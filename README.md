@@ -4,32 +4,48 @@ A cooperative cave descent for 2 to 8 friends, written in Stet. The party invent
 
     stet run --watch    # serves it at http://127.0.0.1:8081, with no settings and no data
     stet test           # checks the code and runs its tests
-    stet prove          # proves the claims below
+    stet prove          # proves the claims below. After a change, a few may need --thorough
 
 It needs Node 22.15 or later. Create an account with the code that the server prints in place of mail, start a party, and open its invitation as someone else in a private window. [NOTES.md](NOTES.md) has the rules.
 
 ## What's proved
-No call to the server can break these, and each is also checked whenever something is saved:
-- The code, the explorer and the cave don't change during a descent.
-- Only the host begins a descent, names the explorer, chooses the cave or removes someone. A descent begins with the explorer who was named and at least one other person, and is never left without that explorer or without a crew.
-- Nobody but the explorer sends a pattern, and the explorer never takes an action.
-- A descent's shaft, its past turns and a pattern that has been sent are never rewritten, and each pattern becomes at most one turn.
-- A descent goes in the logbook only once it has ended, and is never edited there.
-- An outsider can't change a party's people or its plan, except by joining. Nobody is added to a party or quoted by someone else, and the explorer can't write in the talk from underground.
+### Of everything that's saved
+No call to the server can break these, and each is also checked whenever something is saved. They're `State.rules`, in src/state.stet.
+- **Beginning.** Only the host begins a descent, names the explorer or chooses the cave. A descent begins with no turns, in the planned cave, with that cave's number of ledges, four different patterns, the explorer who was named and at least one other person. It's never left without that explorer or without a crew, and its code, explorer and cave don't change.
+- **Who acts.** Only the explorer sends a pattern. Only the crew picks or hauls, each has at most one pick, and nobody makes or changes another's. The picks of others are only dropped when the rope moves, someone leaves or the descent ends. Only a member calls off, in their own name.
+- **Each turn.** Its action had a majority of the crew, or else was the hauler's own pick, with as many hands as any other, at least 20 seconds after the signal. Its move is what that action does at the explorer's place in the shaft, with the lamp as it then was.
+- **No rewriting.** A shaft, a past turn and a pattern that has been sent never change, and each pattern becomes at most one turn.
+- **Ending.** A descent stops as soon as it has ended, and only then goes in the logbook. The entry has that descent's shaft and turns, the code and the explorer that it had, and the crew at its end. It's never edited, and is only removed with its party.
+- **The party.** It has its host and up to seven others. An outsider can't change it, its descent, its logbook or its talk, except by joining. Only the host removes someone else. Nobody is added or quoted by someone else, and the explorer can't change the talk from underground.
 
-These are proved of the functions that decide them:
-- What arrives differs from what was sent in at most one place. A pattern's type has exactly four tugs.
-- The query that shows the crew a descent gives the same reply whatever the shaft, the sent patterns and the explorer's place across the shaft are. The crew does learn the depth, and which turns were bumps. The compiler also checks that only that query's helper, the function that saves a move, and the rules can open a descent that's under way.
-- A descent counts as won exactly when the explorer is past the last ledge with fewer than three bumps, and as lost exactly when there are three or more. Nobody goes down except by being lowered through a gap.
+### Of the game
+- A turn is a bump exactly when the explorer meets bats, loose rock, a ledge or a wall, or the lamp is out. Unless they've run into something, they go one step in the way that the crew chose.
+- A descent counts as won exactly when the explorer is past the last ledge with fewer than three bumps, and as lost exactly when there are three or more.
+- Every shaft that a descent can begin in can be descended without a bump, before the lamp goes out (src/way_down.stet).
+- On the explorer's move any pattern is accepted. The crew is then shown one that differs from it in at most one place, and any pick of theirs is accepted (src/delivery.stet). A pattern's type has exactly four tugs.
 - Every code has two patterns that are at most two tugs apart, so none survives every flip.
+
+### Of what people are told
+- No reply or refusal that the crew gets depends on the shaft, the sent patterns, the explorer's place across the shaft or what they hit. The crew does learn the depth, and which turns were bumps.
+- None that the explorer gets depends on what arrived, the crew's picks or the ledges that are more than three ahead. Nor can the explorer read the talk.
+- Only a member can read a party's details, its descent, its talk or its logbook, or have it in their list. Joining takes that party's current invitation.
+
+The first two are in src/secrecy.stet, which has a proof for each of today's queries and mutations about a party. The compiler checks that no other call can open a descent that's under way.
+
+### Where the proofs stop
+- They trust Stet's store, and its word on who is signed in. They say nothing of a call that panics, or of how long one takes.
+- The rules on what's saved are about changes. Nothing tests rows that another release saved.
+- The proofs about replies cover one call at a time, while the descent is under way. That a mutation doesn't copy a secret to somewhere that can be read is only tested, and a new call isn't covered until it's added.
+- Nothing stops friends from shouting across the room, talking in a second party, or signalling by how long they take.
 
 ## What's only tested
 Everything else, including:
-- That no other reply gives away the shaft, that the explorer can't learn the crew's talk or picks, that a stranger sees nothing of a party, and that joining takes an invitation.
-- What counts as a bump, keeping track of where the explorer is, how a crew comes to one action, and that every shaft can be descended without a bump.
+- That a stranger can't tell what a party is doing from a refusal, and that nobody is shown another's email address. The tests in src/secrecy.tests also play whole scenes twice, with a different shaft, sent pattern, flip or pick, and find any new call by themselves.
+- That fair calls other than a send or a pick are accepted, and that the pick which is saved is the one that was asked for.
+- How often the waterfall flips a tug, which kind of bump a turn is called, and that the explorer's view and a report show what was saved.
 - What each screen shows, and what happens with a late move, a lost reply, two people acting at once, or a crash.
 
-Nothing stops friends from shouting across the room. The sound isn't checked by ear.
+The sound isn't checked by ear.
 
 ## Finding your way
 - share/ has the tugs, the code and the caves, which both the server and the page use.
