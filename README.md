@@ -22,13 +22,13 @@ No call to the server can break these, and each is also checked whenever somethi
 - A turn is a bump exactly when the explorer meets bats, loose rock, a ledge or a wall, or the lamp is out. Unless they've run into something, they go one step in the way that the crew chose.
 - A descent counts as won exactly when the explorer is past the last ledge with fewer than three bumps, and as lost exactly when there are three or more.
 - Every shaft that a descent can begin in can be descended without a bump, before the lamp goes out (src/way_down.stet).
-- On the explorer's move any pattern is accepted. The crew is then shown one that differs from it in at most one place, and any pick of theirs is accepted (src/delivery.stet). A pattern's type has exactly four tugs.
+- On the explorer's move any pattern is accepted. The crew is then shown one that differs from it in at most one place, and the first pick is accepted, whatever it is (src/delivery.stet). A pattern's type has exactly four tugs.
 - Every code has two patterns that are at most two tugs apart, so none survives every flip.
 
 ### Of what people are told
 - No reply or refusal that the crew gets depends on the shaft, the sent patterns, the explorer's place across the shaft or what they hit. The crew does learn the depth, and which turns were bumps.
 - None that the explorer gets depends on what arrived, the crew's picks or the ledges that are more than three ahead. Nor can the explorer read the talk.
-- Only a member can read a party's details, its descent, its talk or its logbook, or have it in their list. Joining takes that party's current invitation.
+- Only a member can read a party's details, its descent, its talk or its logbook, or have it in their list. Joining takes that party's current invitation, which also shows its name, host and size.
 
 The first two are in src/secrecy.stet, which has a proof for each of today's queries and mutations about a party. The compiler checks that no other call can open a descent that's under way.
 
@@ -41,7 +41,7 @@ The first two are in src/secrecy.stet, which has a proof for each of today's que
 ## What's only tested
 Everything else, including:
 - That a stranger can't tell what a party is doing from a refusal, and that nobody is shown another's email address. The tests in src/secrecy.tests also play whole scenes twice, with a different shaft, sent pattern, flip or pick, and find any new call by themselves.
-- That fair calls other than a send or a pick are accepted, and that the pick which is saved is the one that was asked for.
+- That fair calls other than a send and its first pick are accepted, and that the pick which is saved is the one that was asked for.
 - How often the waterfall flips a tug, which kind of bump a turn is called, and that the explorer's view and a report show what was saved.
 - What each screen shows, and what happens with a late move, a lost reply, two people acting at once, or a crash.
 
