@@ -2,11 +2,14 @@ import tasks
 import test_tabs { css, open_tab }
 import server/scenarios { becomes_true, wait }
 import ../share/code { Code }
+import ../share/tugs { all_short }
 import ./account { join_by_form, joined }
 import ./descent { straight_down }
 import ./friends { gather }
 import ./main { play }
+import ./rope
 import ./state { Entry, Message }
+import ./underground
 
 with scenarios
 
@@ -80,6 +83,26 @@ test "only the host can remove someone, and only someone who is there" {
     expect joined("Mal").send(remove_cy) fails e and e.kind is :not_found
     friends.ann.send(remove_cy)
     expect friends.ann.send(remove_cy) fails e and e.message == "They've already left the party."
+  })
+}
+
+test "a host who is underground can't remove anyone until they're back" {
+  play(() => {
+    friends = gather()
+    friends.plan_for("Ann")
+    friends.begin()
+    (id, turn) = (friends.party_id, friends.turn())
+    friends.ann.send(Server.rope.send(id, turn, all_short))
+    friends.bo.send(Server.rope.pick(id, turn, :left))
+
+    remove_cy = Server.roster.remove(id, friends.id_of("Cy"))
+    expect friends.ann.send(remove_cy) fails e
+      and e.message == "You're too far down to hear or be heard. Use the rope."
+    expect friends.party().members.size == 3 and friends.crew_sight().picks.size == 1
+
+    friends.ann.send(Server.underground.call_off(id, 1))
+    friends.ann.send(remove_cy)
+    expect friends.party().members.size == 2
   })
 }
 
