@@ -63,6 +63,14 @@ pub fn plan_is_locked(before: State, after: State) -> Bool {
   })
 }
 
+// The crew sees all of a party, so any change to it could be a signal. This holds for a host too.
+pub fn explorer_leaves_party_alone(before: State, after: State, user_id: Str) -> Bool {
+  after.parties.all_changes(before.parties, (id, _, _) => {
+    is_underground = has_team(before, id) and before.underway.get(id)?.owner == some(user_id)
+    not is_underground
+  })
+}
+
 pub fn only_host_begins(before: State, after: State, user_id: Str) -> Bool {
   after.underway.all_changes(before.underway, (id, old_row, _) => {
     old_row is not none or before.parties.get(id)?.host_id == some(user_id)

@@ -122,6 +122,12 @@ pub State is saved_state.Stored {
     )
     proved require plan_is_locked
 
+    explorer_leaves_party_alone = tx.keeps_rule(
+      "the explorer changes nothing in the party from underground",
+      party_rules.explorer_leaves_party_alone(before, after, user_id),
+    )
+    proved require explorer_leaves_party_alone
+
     only_host_begins = tx.keeps_rule(
       "only the host begins a descent",
       party_rules.only_host_begins(before, after, user_id),

@@ -114,6 +114,25 @@ test "the code, the explorer and the cave lock when a descent begins" {
   expect not may_edit_party(on_rope(), "ann", moles => { moles.plan.cave = :thunder })
 }
 
+test "the explorer changes nothing in the party from underground, even as its host" {
+  is_underground = each(true, false)
+  var before = if is_underground { on_rope() } else { in_camp() }
+  _ = before.parties.update("moles", moles => { moles.host_id = "cy" })
+  refusal = rule_against_party(
+    before,
+    "cy",
+    moles => match each("crew", "host", "name", "invitation") {
+      "crew" => moles.member_ids = ["ann", "cy"]
+      "host" => moles.host_id = "bo"
+      "name" => moles.name = "Swing left!"
+      else => moles.invitation = "LEFT-LEFT"
+    },
+  )
+
+  rule = "the explorer changes nothing in the party from underground"
+  expect refusal == if is_underground { some(rule) } else { none }
+}
+
 test "only the host begins a descent" {
   row = Private("cy", straight_down())
   expect is_allowed(in_camp(), "ann", current => current.underway.put("moles", row))
