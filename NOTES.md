@@ -30,7 +30,7 @@ Nobody is in charge of the whole site. Friends play in a *party*, and each party
 5. Only the explorer sends a pattern, and only the crew picks an action. A pattern can't be taken back, and each leads to one action, which the crew picked. The shaft and the lamp alone decide what that action does.
 6. The party wins by reaching the bottom with fewer than three bumps. The third bump ends the descent, even at the bottom.
 7. Every shaft can be descended without a bump.
-8. The rope is the only way to reach the crew: underground, the explorer can't read or write the party's talk.
+8. The rope is the only way to reach the crew: underground, the explorer can't read or write the party's talk, or change the party. So a host who is exploring can't remove anyone until the descent ends.
 9. A descent begins at the top of the planned cave. Nobody rewrites it, either on the way down or in the logbook, which has only descents that really took place.
 
 ### The party

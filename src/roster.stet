@@ -53,6 +53,7 @@ pub data Removal { party_id: Text, member_id: Text, new_invitation: Text }
 pub Removal is backend.Change {
   fn save(self, user: User, edit db: State, edit tx: Tx) {
     saved = access.as_host(db, user, @party_id)
+    _ = access.in_earshot(db, user, @party_id)
     if not saved.has(@member_id) { fail calls.invalid("They've already left the party.") }
     let_go(edit db, @party_id, Party { ..saved, invitation: @new_invitation }, @member_id, tx.now)
   }
