@@ -124,6 +124,27 @@ test "the longest member takes over from a host, and the last one out ends the p
   })
 }
 
+test "someone who was told that they could come back doesn't delete the party" with test_tabs {
+  play(() => {
+    friends = gather()
+    invitation = friends.party().invitation
+    friends.bo.send(Server.roster.leave(friends.party_id))
+    tab = friends.cy.open_tab(friends.address())
+    tab.click("Leave the party")
+    friends.ann.send(Server.roster.leave(friends.party_id))
+    wait(1s)
+    expect tab.is_visible("You'll need an invitation to come back.")
+    tab.click("Leave")
+    expect friends.cy.send(Server.roster.preview(invitation)).member_count == 1
+    expect tab.has_text(css("body"), "The party has just changed, so you haven't left.")
+
+    tab.click("Leave the party")
+    expect tab.has_text(css("dialog"), "it will be deleted with its talk and its logbook")
+    tab.click("Leave")
+    expect friends.cy.send(Server.parties.mine()).is_empty()
+  })
+}
+
 test "a party's talk and logbook go with it, and no other party's do" {
   var db = State {}
   entry = Entry {
