@@ -5,7 +5,8 @@ import ../share/code { Code }
 import ../share/tugs { all_short }
 import ./account { join_by_form, joined }
 import ./descent { straight_down }
-import ./friends { gather }
+import ./friends { Friends, gather }
+import ./parties
 import ./main { play }
 import ./rope
 import ./state { Entry, Message }
@@ -142,6 +143,38 @@ test "someone who was told that they could come back doesn't delete the party" w
     expect tab.has_text(css("dialog"), "it will be deleted with its talk and its logbook")
     tab.click("Leave")
     expect friends.cy.send(Server.parties.mine()).is_empty()
+  })
+}
+
+// Ann brings in or removes friends until she has `count` of them.
+fn keep_company(friends: Friends, count: Int) {
+  for i, (name, friend) in [("Bo", copy friends.bo), ("Cy", copy friends.cy)] {
+    if i < count {
+      friends.let_in(friend)
+    } else if friends.party().members.any(member => member.name == name) {
+      friends.ann.send(Server.roster.remove(friends.party_id, friends.id_of(name)))
+    }
+  }
+}
+
+test "leaving does what its dialog said, or nothing, whoever comes or goes meanwhile"
+    with test_tabs {
+  (others_at_first, others_at_last) = (each(0..3), each(0..3))
+  play(() => {
+    friends = gather()
+    keep_company(friends, others_at_first)
+    tab = friends.ann.open_tab(friends.address())
+    tab.click("Leave the party")
+    was_warned = tab.has_text(css("dialog"), "it will be deleted")
+    keep_company(friends, others_at_last)
+    look_up = Server.roster.preview(friends.party().invitation)
+    wait(1s)
+    tab.click("Leave")
+
+    has_left = friends.ann.send(Server.parties.mine()).is_empty()
+    is_deleted = friends.ann.post_call(look_up).status() == 404
+    expect is_deleted == (has_left and was_warned)
+    expect has_left == (was_warned == (others_at_last == 0))
   })
 }
 
