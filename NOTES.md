@@ -49,5 +49,5 @@ Nobody is in charge of the whole site. Friends play in a *party*, and each party
 - Anyone in the party may call a descent off, so that nobody is left waiting for a friend who has gone. It goes in the logbook with their name.
 - Someone who joins during a descent joins the crew. If one of the crew leaves, the rest pick again for that turn. The explorer and the last of the crew can't leave until it ends.
 - Removing someone changes the invitation, so that they can't come back by the old one.
-- If the host leaves, the member who has been there longest takes over. When the last one leaves, the party is deleted with its talk and its logbook.
+- If the host leaves, the member who has been there longest takes over. When the last one leaves, the party is deleted with its talk and its logbook. They're warned first, and a departure is refused if someone has come or gone so that its warning, or the lack of one, is no longer true.
 - The talk keeps its latest 100 messages, and the logbook lists its latest 200 descents.

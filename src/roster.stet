@@ -39,8 +39,24 @@ export mutation join(user: User, edit db: State, code: Text) -> Text {
   id
 }
 
-export mutation leave(user: User, edit db: State, edit tx: Tx, party_id: Text) {
-  let_go(edit db, party_id, access.as_member(db, user, party_id), user.id, tx.now)
+// `is_last` is whether they were warned that the party would be deleted.
+export mutation leave(
+  user: User,
+  edit db: State,
+  edit tx: Tx,
+  party_id: Text,
+  is_last: Bool = false,
+) {
+  claim if succeeds { (db.parties.row(party_id) is none) == is_last }
+
+  saved = access.as_member(db, user, party_id)
+  if is_last != (saved.without_member(user.id) is none) {
+    fail calls.invalid(
+      "The party has just changed, so you haven't left. Look it over, and try again."
+    )
+  }
+
+  let_go(edit db, party_id, saved, user.id, tx.now)
 }
 
 // The invitation changes too, or the person could come straight back.

@@ -120,7 +120,7 @@ test "the longest member takes over from a host, and the last one out ends the p
     expect not friends.cy.send(Server.parties.one(friends.party_id)).am_host
 
     friends.bo.send(Server.roster.leave(friends.party_id))
-    friends.cy.send(Server.roster.leave(friends.party_id))
+    friends.cy.send(Server.roster.leave(friends.party_id, is_last: true))
     expect friends.cy.send(Server.roster.join(invitation)) fails e and e.kind is :not_found
   })
 }
@@ -159,6 +159,7 @@ fn keep_company(friends: Friends, count: Int) {
 
 test "leaving does what its dialog said, or nothing, whoever comes or goes meanwhile"
     with test_tabs {
+  set_time_limit(2m)
   (others_at_first, others_at_last) = (each(0..3), each(0..3))
   play(() => {
     friends = gather()

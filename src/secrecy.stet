@@ -211,10 +211,10 @@ pub fn join_tells_nothing(worlds: Worlds, code: Text) -> ProofOnly<Bool> {
   worlds.same_reply((user, db, _) => roster.join(user, edit db, code))
 }
 
-pub fn leave_tells_nothing(worlds: Worlds, id: Text) -> ProofOnly<Bool> {
+pub fn leave_tells_nothing(worlds: Worlds, id: Text, is_last: Bool) -> ProofOnly<Bool> {
   claim result
 
-  worlds.same_reply((user, db, tx) => roster.leave(user, edit db, edit tx, id))
+  worlds.same_reply((user, db, tx) => roster.leave(user, edit db, edit tx, id, is_last: is_last))
 }
 
 pub fn remove_tells_nothing(worlds: Worlds, change: roster.Removal) -> ProofOnly<Bool> {

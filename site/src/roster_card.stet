@@ -71,22 +71,23 @@ fn copy_link(code: Str) {
 }
 
 view LeaveButton(party: ShownParty) {
-  live detail = if party.members.size == 1 {
-    "You're its last member, so it will be deleted with its talk and its logbook."
-  } else {
-    "You'll need an invitation to come back."
-  }
-
   <button
     class="ghost small leave"
     on.click={
+      is_last = party.members.size == 1
+      detail = if is_last {
+        "You're its last member, so it will be deleted with its talk and its logbook."
+      } else {
+        "You'll need an invitation to come back."
+      }
+
       if await dialog.confirm(
         "Leave {party.name}?",
-        @detail,
+        detail,
         accept: "Leave",
         is_destructive: true,
       ) {
-        await Server.roster.leave(party.id)
+        await Server.roster.leave(party.id, is_last: is_last)
         router.push("/")
       }
     }
