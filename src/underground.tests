@@ -106,3 +106,18 @@ test "anyone in the party can call off a descent, which unlocks the code" {
       and e.message == "That descent is over, and another has begun."
   })
 }
+
+test "a host can't fill the server by beginning descents and calling them off" {
+  play(() => {
+    friends = ready()
+    for number in 1..=120 {
+      friends.begin()
+      friends.bo.send(Server.underground.call_off(friends.party_id, number))
+    }
+
+    expect friends.begin() fails e
+      and e.message == "You've begun 120 descents within an hour. Rest a while, and try again."
+    wait(61m)
+    friends.begin()
+  })
+}
