@@ -2,7 +2,8 @@ import test_tabs { css }
 import server/scenarios { wait }
 import ../share/code { Code, sturdy_code }
 import ./account { joined }
-import ./friends { gather, ready, set_off }
+import ./friends { Friends, gather, ready, set_off }
+import ./logbook { lose }
 import ./main { play }
 import ./planning
 import ./roster
@@ -119,5 +120,54 @@ test "a host can't fill the server by beginning descents and calling them off" {
       and e.message == "You've begun 120 descents within an hour. Rest a while, and try again."
     wait(61m)
     friends.begin()
+  })
+}
+
+// Ends a descent that has just begun.
+fn cut_short(friends: Friends, is_lost: Bool) {
+  if is_lost {
+    lose(friends)
+  } else {
+    friends.cy.send(Server.underground.call_off(friends.party_id, friends.turn().descent))
+  }
+}
+
+test "a host adds 120 descents an hour to the logbooks, however they're spread or ended" {
+  set_time_limit(3m)
+  (party_count, is_lost) = each((1, true), (2, false), (7, false))
+  play(() => {
+    first = ready()
+    var hosted: List<Friends> = [copy first]
+    for _ in 1..party_count {
+      friends = Friends { ..first, party_id: first.ann.send(Server.parties.start("More moles")) }
+      for newcomer in [first.bo, first.cy] { friends.let_in(newcomer) }
+      friends.plan_for("Cy")
+      hosted.push(friends)
+    }
+
+    for attempt in 0..130 {
+      friends = hosted[attempt % party_count]
+      friends.begin() catch _ { continue }
+      cut_short(friends, is_lost)
+    }
+
+    expect hosted.sum(it => it.ann.send(Server.logbook.list(it.party_id)).size) == 120
+
+    // Another host has an allowance of their own.
+    first.ann.send(Server.roster.leave(first.party_id))
+    plan = first.bo.send(Server.parties.one(first.party_id)).plan
+    first.bo.send(Server.underground.begin(first.party_id, plan))
+  })
+}
+
+test "friends who begin a descent every 40 seconds for three hours are never held up" {
+  set_time_limit(2m)
+  play(() => {
+    friends = ready()
+    for _ in 0..270 {
+      friends.begin()
+      cut_short(friends, is_lost: false)
+      wait(40s)
+    }
   })
 }
