@@ -44,6 +44,7 @@ Nobody is in charge of the whole site. Friends play in a *party*, and each party
 - A name can have up to 40 characters, and a message up to 300.
 - A new party's four patterns are all the same, so that the code is theirs to invent. A descent can't begin until all four differ.
 - A descent doesn't begin if the code, the explorer or the cave has changed since the host saw it.
+- One person can begin up to 120 descents in any hour, across all of their parties. A try that's refused for another reason counts too, and a restart forgets the count.
 - A pattern or a pick that arrives after its turn is refused, and never counts for a later one.
 - The explorer learns what arrived only when the descent ends.
 - Anyone in the party may call a descent off, so that nobody is left waiting for a friend who has gone. It goes in the logbook with their name.

@@ -2,6 +2,7 @@
 import calls
 import server/backend { After, Now, Tx, User }
 import server/private_rows { Private }
+import server/rate
 import ./access
 import ./descent { Descent }
 import ./party { Plan }
@@ -15,9 +16,18 @@ export query look(user: User, db: State, now: Now, party_id: Text) -> Sight {
   access.sight_of(db, user, party_id, now)
 }
 
+// Each descent stays in the logbook, which is kept in the memory that all parties share.
+const beginnings = rate.Rate { name: "beginnings", n: 120, per: 1h }
+
 // `shown` is the plan on the host's screen, so that they can't lock in a code that they haven't
 // seen.
-export mutation begin(_user: User, party_id: Text, shown: Plan) -> After<Beginning, ()> {
+export mutation begin(user: User, party_id: Text, shown: Plan) -> After<Beginning, ()> {
+  if not rate.spend(beginnings, user.id, 1) {
+    fail calls.invalid(
+      "You've begun {beginnings.n} descents within an hour. Rest a while, and try again."
+    )
+  }
+
   After(Beginning { party_id, shown, seed: Random.bytes(8).load_le64(0) })
 }
 
