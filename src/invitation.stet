@@ -25,3 +25,10 @@ test "a new invitation is already tidy" {
   made = random()
   expect made.size == 9 and tidied(made) == made
 }
+
+// A stranger can try about 30,000 a second, and a hit on any party will do.
+test "a year of guessing is unlikely to find one of a thousand parties" {
+  possible = alphabet.size.pow(random().replace("-", "").size)
+  guesses = 30_000 * 365 * 24 * 3600
+  expect guesses * 1000 < possible / 100
+}
