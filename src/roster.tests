@@ -44,6 +44,36 @@ test "an invitation can be typed carelessly, and a wrong one is explained" with 
   })
 }
 
+// Returns a new invitation, from a new party or else from a removal.
+fn fresh_invitation(friends: Friends, is_new_party: Bool) -> Text {
+  if is_new_party {
+    id = friends.ann.send(Server.parties.start("Bats"))
+    shown = friends.ann.send(Server.parties.one(id))
+    friends.ann.send(Server.roster.leave(id, is_last: true))
+    return shown.invitation
+  }
+
+  friends.ann.send(Server.roster.remove(friends.party_id, friends.id_of("Bo")))
+  friends.let_in(friends.bo)
+  friends.party().invitation
+}
+
+test "however an invitation is made, it's one of too many to guess" {
+  set_time_limit(2m)
+  is_new_party = each(true, false)
+  play(() => {
+    friends = gather()
+    var drawn = List<Text>()
+    for _ in 0..200 { drawn.push(fresh_invitation(friends, is_new_party)) }
+    expect Set.of(drawn).size == 200
+
+    // This multiplies the number of characters that turned up in each place.
+    var possible = 1
+    for place in 0..drawn[0].size { possible *= Set.of(drawn.map(code => code[place])).size }
+    expect possible > 10.pow(17)
+  })
+}
+
 test "joining twice takes one place" {
   play(() => {
     friends = gather()
