@@ -41,6 +41,7 @@ Nobody is in charge of the whole site. Friends play in a *party*, and each party
 
 ## Other rules that a player would notice
 - A party has up to 8 people, and a person can be in up to 30 parties.
+- An invitation has 12 letters and digits, and doesn't expire. A party that was saved with one of 8 keeps it until someone is removed.
 - A name can have up to 40 characters, and a message up to 300.
 - A new party's four patterns are all the same, so that the code is theirs to invent. A descent can't begin until all four differ.
 - A descent doesn't begin if the code, the explorer or the cave has changed since the host saw it.

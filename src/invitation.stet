@@ -3,27 +3,34 @@
 // These are the letters and digits that don't look like one another.
 const alphabet = "ABCDEFGHJKMNPQRSTUVWXYZ23456789"
 
-pub fn random() -> Text { "{random_half()}-{random_half()}" }
+pub fn random() -> Text { "{random_group()}-{random_group()}-{random_group()}" }
 
-fn random_half() -> Text {
-  var half = ""
-  for _ in 0..4 { half.push(alphabet[Random.below(alphabet.size)]) }
-  half
+fn random_group() -> Text {
+  var group = ""
+  for _ in 0..4 { group.push(alphabet[Random.below(alphabet.size)]) }
+  group
 }
 
-// Forgives the case, the spaces and the hyphen of one that was typed.
+// Forgives the case, the spaces and the hyphens of one that was typed.
 pub fn tidied(typed: Str) -> Text {
-  bare = typed.upper_ascii().replace(" ", "").replace("-", "")
-  first_half = bare.first_bytes(4)
-  "{first_half}-{bare.strip_prefix(first_half) else ""}"
+  var tidy = ""
+  for character in typed.upper_ascii().replace(" ", "").replace("-", "").chars {
+    if tidy.size == 4 or tidy.size == 9 { tidy.push('-') }
+    tidy.push_char(character)
+  }
+
+  tidy
 }
 
+expect tidied(each("K7QM-2X9D-HT4W", "k7qm2x9dht4w", " K7 qm - 2X9D ht4w ")) == "K7QM-2X9D-HT4W"
+expect tidied("") == ""
+
+// A party that an earlier release saved may have only two groups.
 expect tidied(each("K7QM-2X9D", "k7qm2x9d", " K7 qm - 2X9D ")) == "K7QM-2X9D"
-expect tidied("") == "-"
 
 test "a new invitation is already tidy" {
   made = random()
-  expect made.size == 9 and tidied(made) == made
+  expect made.size == 14 and tidied(made) == made
 }
 
 // A stranger can try about 30,000 a second, and a hit on any party will do.

@@ -67,7 +67,7 @@ view JoinForm() {
     }
   >
     <h2>"Join your friends"</h2>
-    <Field label="Invitation" name="code" placeholder="K7QM-2X9D" required autocomplete="off"/>
+    <Field label="Invitation" name="code" placeholder="K7QM-2X9D-HT4W" required autocomplete="off"/>
     <button>"Join a party"</button>
   </form>
 }
