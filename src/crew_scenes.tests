@@ -150,3 +150,14 @@ test "a crew of four is told that it takes three" {
     expect friends.bo.open_tab(friends.address()).is_visible("The rope moves when 3 of you agree.")
   })
 }
+
+test "someone who is waiting in another tab is told when a signal arrives" {
+  play(() => {
+    friends = set_off()
+    tab = friends.bo.open_tab(friends.address())
+    tab.hide()
+    wait(1s)
+    friends.signal(:hold)
+    expect becomes_true(5s, () => tab.title() == "Your pick!")
+  })
+}
