@@ -70,3 +70,29 @@ test "pressing things at random breaks no screen" {
     tester.open_tab(friends.address()).run_random_steps(60)
   })
 }
+
+test "a hidden tab has the title of one that's in front, from camp to the report" {
+  set_time_limit(2m)
+  play(() => {
+    friends = ready()
+    player = each(friends.bo, friends.cy)
+    (shown, hidden) = (player.open_tab(friends.address()), player.open_tab(friends.address()))
+    hidden.hide()
+    var titles = Set<Text>()
+    for step in ["begin", "signal", "act", "signal", "act", "call off"] {
+      match step {
+        "begin" => friends.begin()
+        "signal" => friends.signal(:hold)
+        "act" => friends.take_action(:hold)
+        else => friends.ann.send(Server.underground.call_off(friends.party_id, 1))
+      }
+
+      wait(5s)
+      expect hidden.title() == shown.title()
+      titles.add(shown.title())
+    }
+
+    // These are the party's name, the call to move, and the report's.
+    expect titles.size == 3
+  })
+}
