@@ -47,6 +47,7 @@ Nobody is in charge of the whole site. Friends play in a *party*, and each party
 - A descent doesn't begin if the code, the explorer or the cave has changed since the host saw it.
 - One person can begin up to 120 descents in any hour, across all of their parties. A try that's refused for another reason counts too, and a restart forgets the count.
 - A pattern or a pick that arrives after its turn is refused, and never counts for a later one.
+- A party's tab says in its title when it's that person's move, even while it's hidden. It's then up to 3 seconds late, or more if the browser slows it down.
 - The explorer learns what arrived only when the descent ends.
 - Anyone in the party may call a descent off, so that nobody is left waiting for a friend who has gone. It goes in the logbook with their name.
 - Someone who joins during a descent joins the crew. If one of the crew leaves, the rest pick again for that turn. The explorer and the last of the crew can't leave until it ends.

@@ -1,5 +1,6 @@
 // A party's own address shows its camp, or this person's end of the rope.
 import router
+import tab
 import ../../src/logbook
 import ../../src/parties
 import ../../src/sight { Sight }
@@ -24,6 +25,16 @@ view PartyScreen(id: Text) at "/parties/{id}" in Shell {
       @followed = @under_way
     } else if @followed is some(number) {
       router.push("/parties/{id}/descents/{number}")
+    }
+  }
+
+  // Following changes rests in a hidden tab, which is where the title and the sound are needed.
+  task keep_up {
+    run while not tab.visible
+
+    loop {
+      await sleep(3s)
+      Server.refresh()
     }
   }
 
