@@ -1,5 +1,5 @@
 import test_tabs { css }
-import server/scenarios
+import server/scenarios { wait }
 import ../share/code { sturdy_code }
 import ../share/tugs { written }
 import ./account { joined }
@@ -63,6 +63,27 @@ test "the logbook lists a win, a loss and one that was called off" with scenario
       "Descent 2", "Thunder Well", "Cy", "Three bumps", "3",
       "Descent 1", "Dripstone Pot", "Cy", "Reached the bottom", "0",
     ]
+  })
+}
+
+// The party wins its first descent, and calls off the rest until it has made `count`.
+fn after_one_win(count: Int) -> Friends {
+  friends = set_off()
+  _ = friends.play_to_the_bottom()
+  for number in 2..=count {
+    wait(1m)
+    friends.begin()
+    friends.cy.send(Server.underground.call_off(friends.party_id, number))
+  }
+
+  friends
+}
+
+test "a tally that leaves out older descents says so" with scenarios, test_tabs {
+  play(() => {
+    friends = after_one_win(201)
+    expect friends.cy.open_tab(friends.address()).texts(css(".logbook hgroup p"))
+      == ["You've reached the bottom in 0 of your latest 200 descents."]
   })
 }
 
