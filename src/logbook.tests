@@ -87,6 +87,19 @@ test "a tally that leaves out older descents says so" with scenarios, test_tabs 
   })
 }
 
+test "the tally is true of the descents that it says it covers" with scenarios, test_tabs {
+  set_time_limit(2m)
+  count = each(1, 199, 200, 230)
+  play(() => {
+    friends = after_one_win(count)
+    tally = friends.cy.open_tab(friends.address()).texts(css(".logbook hgroup p"))[0]
+    [wins, covered] =
+      tally.split(' ').list().filter_map(word => word.to_int()) else panic("it has two figures")
+    expect tally.contains("latest") == (covered != count)
+    expect wins == Int(covered == count)
+  })
+}
+
 test "a report is refused until the descent ends, and then only the party can read it"
     with scenarios {
   play(() => {
