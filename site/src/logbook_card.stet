@@ -30,12 +30,15 @@ pub view LogbookCard(party_id: Str, summaries: List<Summary>) {
     default_sort: "-number",
   )
   live wins = summaries.count(summary => summary.outcome is :reached_bottom)
+  live is_whole = summaries.any(summary => summary.number == 1)
 
   <section class="card stack logbook" aria-label="Logbook">
     <hgroup>
       <h2>"Logbook"</h2>
       <p>
-        "You've reached the bottom in {@wins} of {summaries.size.with_noun("descent", "descents")}."
+        "You've reached the bottom in {@wins} of "
+        if not @is_whole { "your latest " }
+        "{summaries.size.with_noun("descent", "descents")}."
       </p>
     </hgroup>
     <data_table.Table table={@lines} label="Past descents">
