@@ -1,7 +1,8 @@
 // Scenes of the first screen, and of what every screen shares.
 import test_tabs { css, open_tab }
 import server/scenarios { wait }
-import ./friends { ready, set_off }
+import ./account { joined }
+import ./friends { gather, ready, set_off }
 import ./main { play }
 import ./parties
 import ./underground
@@ -57,6 +58,18 @@ test "every screen fits a phone, and a descent starts at the top of the page" {
     expect not tabs[0].overflows_horizontally(css("html"))
     tabs[0].visit("/")
     expect not tabs[0].overflows_horizontally(css("html"))
+  })
+}
+
+test "an explorer's long name doesn't push the crew's screen off a phone" {
+  play(() => {
+    (friends, name) = (gather(), "WOLFESCHLEGELSTEINHAUSENBERGERDORFF_1904")
+    friends.let_in(joined(name))
+    friends.plan_for(name)
+    friends.begin()
+    tab = friends.bo.open_tab(friends.address())
+    tab.resize(360, 740)
+    expect not tab.overflows_horizontally(css("html"))
   })
 }
 
