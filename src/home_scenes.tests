@@ -2,9 +2,10 @@
 import test_tabs { css, open_tab }
 import server/scenarios { wait }
 import ./account { joined }
-import ./friends { gather, ready, set_off }
+import ./friends { Friends, gather, ready, set_off }
 import ./main { play }
 import ./parties
+import ./talk
 import ./underground
 
 with scenarios, test_tabs
@@ -70,6 +71,35 @@ test "an explorer's long name doesn't push the crew's screen off a phone" {
     tab = friends.bo.open_tab(friends.address())
     tab.resize(360, 740)
     expect not tab.overflows_horizontally(css("html"))
+  })
+}
+
+test "every screen fits a phone with the widest names and words that are allowed" {
+  set_time_limit(2m)
+  play(() => {
+    [host, mate, explorer] =
+      ["A", "B", "C"].map(initial => initial + "W".repeat(39)) else panic("there are three")
+    (ann, bo, cy) = (joined(host), joined(mate), joined(explorer))
+    friends = Friends { party_id: ann.send(Server.parties.start("W".repeat(40))), ann, bo, cy }
+    for newcomer in [friends.bo, friends.cy] { friends.let_in(newcomer) }
+    friends.plan_for(explorer)
+    friends.begin()
+    friends.bo.send(Server.underground.call_off(friends.party_id, 1))
+    friends.bo.send(Server.talk.say(friends.party_id, "W".repeat(300)))
+
+    tab = friends.ann.open_tab("/")
+    tab.resize(360, 740)
+    var too_wide = List<Text>()
+    camp = friends.address()
+    for address in ["/", "/join/{friends.party().invitation}", "{camp}/descents/1", camp] {
+      tab.visit(address)
+      if tab.overflows_horizontally(css("html")) { too_wide.push(address) }
+    }
+
+    friends.begin()
+    wait(2s)
+    if tab.overflows_horizontally(css("html")) { too_wide.push("the crew's screen") }
+    expect too_wide == []
   })
 }
 
