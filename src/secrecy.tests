@@ -94,6 +94,40 @@ test "the crew can't tell a pattern that arrived whole from one that was garbled
   })
 }
 
+test "nothing that's saved when someone comes or goes tells the crew the shaft or the pattern" {
+  set_time_limit(5m)
+  is_removed = each(false, true)
+  two_worlds.run(play, except: [ending], worlds => {
+    (friends, di) = (ready(), joined("Di"))
+    begin = Server.underground.begin(friends.party_id, friends.party().plan)
+    _ = worlds.secretly_either(
+      owner: friends.cy,
+      outsiders: [friends.ann],
+      () => {
+        friends.ann.send(begin)
+        send_through(friends, "....", flipped: none)
+      },
+      () => {
+        // As above, a refused call makes this a different shaft.
+        _ = friends.cy.post_call(begin)
+        friends.ann.send(begin)
+        send_through(friends, ".-..", flipped: 1)
+      },
+    )
+
+    friends.let_in(di)
+    if is_removed {
+      // The worlds' random numbers now differ, so this gives both the same new invitation.
+      for _ in 0..12 { Random.below.answer_next(0) }
+      friends.ann.send(Server.roster.remove(friends.party_id, friends.id_of("Di")))
+    } else {
+      di.send(Server.roster.leave(friends.party_id))
+    }
+
+    try_hauling(friends, friends.ann)
+  })
+}
+
 test "the explorer can't tell what arrived" {
   set_time_limit(5m)
   is_acted_on = each(false, true)
