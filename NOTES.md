@@ -7,6 +7,11 @@ The brief leaves these open. Each has the answer that the app gives today.
 - **What may the crew know on the way down?** What arrived, what they did, how many ledges the rope has passed, and whether a turn was a bump. They aren't told what was hit.
 - **Why would anyone hold, and why not hold whenever in doubt?** Bats bump an explorer who doesn't hold, and loose rock bumps one who does. The lamp also lasts only so many turns, and every turn in the dark is a bump. Bumps are still the only way to lose.
 - **Must the explorer send a pattern from the code?** No, any four tugs will do.
+- **Can a host shut out someone who leaves before they're removed?** Not directly. Only a removal changes the invitation, so whoever has it can join, call off a descent and leave, as often as they like. The host has to remove a friend and invite them again. The alternative is a button for a new invitation.
+- **Should the 20 seconds start again when someone leaves?** They don't. So once they're up, one of the crew who is outvoted can leave, which drops every pick, and then rejoin, pick and haul at once. The alternative is to start the wait again, or to drop only the leaver's pick.
+- **May someone join in the middle of a descent?** Yes, even the explorer under a second account, who can then talk to the crew and pick. The alternative is to have newcomers wait for the next descent, though that wouldn't stop a second account that joined in camp.
+- **How much may the site keep?** Every descent, for as long as its party lasts, and anyone may make an account. One person can add only so many an hour, but many accounts together could fill the server's memory, and then nobody can save. The alternative is to delete descents past the 200 that are listed, or to let only invited people sign up.
+- **Must names differ?** No. Two people in a party can have the same name, and then look alike in its talk. A name can also be made of characters that don't show.
 
 ## Rules that always hold
 

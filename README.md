@@ -27,22 +27,25 @@ No call to the server can break these, and each is also checked whenever somethi
 
 ### Of what people are told
 - No reply or refusal that the crew gets depends on the shaft, the sent patterns, the explorer's place across the shaft or what they hit. The crew does learn the depth, and which turns were bumps.
-- None that the explorer gets depends on what arrived, the crew's picks or the ledges that are more than three ahead. Nor can the explorer read the talk.
-- Only a member can read a party's details, its descent, its talk or its logbook, or have it in their list. Joining takes that party's current invitation, which also shows its name, host and size.
+- None that the explorer gets depends on what arrived, the crew's picks or the ledges that are more than three ahead. If they ask for the talk, they're refused.
+- Anyone but a member who asks for a party's details, its descent, its talk or its logbook is refused, and it isn't in their list. Joining takes that party's current invitation, which also shows its name, host and size.
 
 The first two are in src/secrecy.stet, which has a proof for each of today's queries and mutations about a party. The compiler checks that no other call can open a descent that's under way.
 
 ### Where the proofs stop
 - They trust Stet's store, and its word on who is signed in. They say nothing of a call that panics, or of how long one takes.
 - The rules on what's saved are about changes. Nothing tests rows that another release saved.
+- The rules would let a host delete a party that others are still in, a member wipe the talk, or a removal keep the old invitation. That no call does so is only tested.
+- That a reply about one party holds nothing of another's is only tested.
 - The proofs about replies cover one call at a time, while the descent is under way. That a mutation doesn't copy a secret to somewhere that can be read is only tested, and a new call isn't covered until it's added.
-- Nothing stops friends from shouting across the room, talking in a second party, or signalling by how long they take.
+- Nothing stops friends from shouting across the room, talking in a second party or by a second account, or signalling by how long they take.
 
 ## What's only tested
 Everything else, including:
 - That a stranger can't tell what a party is doing from a refusal, and that nobody is shown another's email address. The tests in src/secrecy.tests also play whole scenes twice, with a different shaft, sent pattern, flip or pick, and find any new call by themselves.
 - That fair calls other than a send and its first pick are accepted, and that the pick which is saved is the one that was asked for.
 - How often the waterfall flips a tug, which kind of bump a turn is called, and that the explorer's view and a report show what was saved.
+- That an invitation is too long to guess, that a host can begin only so many descents, and that leaving does what its dialog said.
 - What each screen shows, and what happens with a late move, a lost reply, two people acting at once, or a crash.
 
 The sound isn't checked by ear.
