@@ -28,7 +28,7 @@ No call to the server can break these, and each is also checked whenever somethi
 ### Of what people are told
 - No reply or refusal that the crew gets depends on the shaft, the sent patterns, the explorer's place across the shaft or what they hit. The crew does learn the depth, and which turns were bumps.
 - None that the explorer gets depends on what arrived, the crew's picks or the ledges that are more than three ahead. If they ask for the talk, they're refused.
-- Anyone but a member who asks for a party's details, its descent, its talk or its logbook is refused, and it isn't in their list. Joining takes that party's current invitation, which also shows its name, host and size.
+- An outsider who asks for a party's details, its descent, its talk or its logbook is refused, and the party isn't in their list. Joining takes that party's current invitation, which also shows its name, host and size.
 
 The first two are in src/secrecy.stet, which has a proof for each of today's queries and mutations about a party. The compiler checks that no other call can open a descent that's under way.
 
