@@ -1,17 +1,7 @@
 # Notes
 
 ## Open questions
-The brief leaves these open. Each has the answer that the app gives today.
-
-- **How does a crew of several pick one action?** Each picks, and the rope moves once more than half agree. After 20 seconds, anyone whose pick has as many hands as any other may haul on it, so a tie or an absent friend can't stall the descent.
-- **What may the crew know on the way down?** What arrived, what they did, how many ledges the rope has passed, and whether a turn was a bump. They aren't told what was hit.
-- **Why would anyone hold, and why not hold whenever in doubt?** Bats bump an explorer who doesn't hold, and loose rock bumps one who does. The lamp also lasts only so many turns, and every turn in the dark is a bump. Bumps are still the only way to lose.
-- **Must the explorer send a pattern from the code?** No, any four tugs will do.
-- **Can a host shut out someone who leaves before they're removed?** Not directly. Only a removal changes the invitation, so whoever has it can join, call off a descent and leave, as often as they like. The host has to remove a friend and invite them again. The alternative is a button for a new invitation.
 - **Should the 20 seconds start again when someone leaves?** They don't. So once they're up, one of the crew who is outvoted can leave, which drops every pick, and then rejoin, pick and haul at once. The alternative is to start the wait again, or to drop only the leaver's pick.
-- **May someone join in the middle of a descent?** Yes, even the explorer under a second account, who can then talk to the crew and pick. The alternative is to have newcomers wait for the next descent, though that wouldn't stop a second account that joined in camp.
-- **How much may the site keep?** Every descent, for as long as its party lasts, and anyone may make an account. One person can add only so many an hour, but many accounts together could fill the server's memory, and then nobody can save. The alternative is to delete descents past the 200 that are listed, or to let only invited people sign up.
-- **Must names differ?** No. Two people in a party can have the same name, and then look alike in its talk. A name can also be made of characters that don't show.
 
 ## Rules that always hold
 
@@ -23,7 +13,7 @@ Nobody is in charge of the whole site. Friends play in a *party*, and each party
 | A visitor | How to play | Create an account, and sign in |
 | Anyone signed in | Their own parties, and the name, host and size of one whose invitation they have | Start a party, and join one by its invitation |
 | A member of a party | Its people, invitation, code, talk and logbook | Change the code in camp, talk, call off a descent, and leave |
-| The host | No more than any member | Name the explorer, choose the cave, begin a descent, and remove a member |
+| The host | No more than any member | Name the explorer, choose the cave, begin a descent, remove a member, and make a new invitation |
 | The explorer, underground | The ledges nearby, what they sent, and what the crew did | Send one pattern each turn |
 | The crew, during a descent | What arrived, each other's picks, the depth and the bumps | Pick an action each turn |
 
@@ -35,27 +25,36 @@ Nobody is in charge of the whole site. Friends play in a *party*, and each party
 5. Only the explorer sends a pattern, and only the crew picks an action. A pattern can't be taken back, and each leads to one action, which the crew picked. The shaft and the lamp alone decide what that action does.
 6. The party wins by reaching the bottom with fewer than three bumps. The third bump ends the descent, even at the bottom.
 7. Every shaft can be descended without a bump.
-8. The rope is the only way to reach the crew: underground, the explorer can't read or write the party's talk, or change the party. So a host who is exploring can't remove anyone until the descent ends.
+8. The rope is the only way to reach the crew: underground, the explorer can't read or write the party's talk, or change the party. So a host who is exploring can't remove anyone or make a new invitation until the descent ends.
 9. A descent begins at the top of the planned cave. Nobody rewrites it, either on the way down or in the logbook, which has only descents that really took place.
+10. The rope moves as soon as more than half of the crew pick the same action. After 20 seconds, anyone whose pick has as many hands as any other may haul on it, so a tie or an absent friend can't stall the descent.
+11. On the way down, the crew knows what arrived, what it did, how many ledges the rope has passed, and which turns were bumps. It isn't told what was hit.
 
 ### The party
-10. Nobody outside a party sees or changes anything in it.
-11. Only the host names the explorer, chooses the cave, begins a descent or removes someone.
-12. Nobody is put in a party, or quoted in its talk, by someone else. Nobody picks or calls off in another's name.
-13. Nobody is shown another person's email address.
+12. Nobody outside a party sees or changes anything in it.
+13. Only the host names the explorer, chooses the cave, begins a descent or removes someone.
+14. Only the host changes the invitation. Once it has changed, the old one lets nobody in and shows nothing of the party: it's answered just as one that never existed.
+15. Nobody is put in a party, or quoted in its talk, by someone else. Nobody picks or calls off in another's name.
+16. Nobody is shown another person's email address.
 
 ## Other rules that a player would notice
 - A party has up to 8 people, and a person can be in up to 30 parties.
-- An invitation has 12 letters and digits, and doesn't expire. A party that was saved with one of 8 keeps it until someone is removed.
-- A name can have up to 40 characters, and a message up to 300.
+- An invitation has 12 letters and digits, and doesn't expire. A party that was saved with one of 8 keeps it until the host makes a new one or removes someone.
+- "New invitation" asks first, and then changes nothing but the invitation: nobody leaves, and the picks and the wait stay as they are.
+- A full party doesn't show its invitation. Its host can still make a new one, which shows once there's room.
+- A name can have up to 40 characters, and a message up to 300. Names needn't differ, or be made of characters that show.
 - A new party's four patterns are all the same, so that the code is theirs to invent. A descent can't begin until all four differ.
 - A descent doesn't begin if the code, the explorer or the cave has changed since the host saw it.
 - One person can begin up to 120 descents in any hour, across all of their parties. A try that's refused for another reason counts too, and a restart forgets the count.
+- The explorer may send any four tugs, whether or not they're in the code.
+- Bats bump an explorer who doesn't hold, and loose rock bumps one who does. The lamp lasts only so many turns, and every turn in the dark is a bump. Bumps are the only way to lose.
 - A pattern or a pick that arrives after its turn is refused, and never counts for a later one.
 - A party's tab says in its title when it's that person's move, even while it's hidden. It's then up to 3 seconds late, or more if the browser slows it down.
 - The explorer learns what arrived only when the descent ends.
 - Anyone in the party may call a descent off, so that nobody is left waiting for a friend who has gone. It goes in the logbook with their name.
-- Someone who joins during a descent joins the crew. If one of the crew leaves, the rest pick again for that turn. The explorer and the last of the crew can't leave until it ends.
+- Someone may join during a descent, and joins the crew. That could be the explorer under a second account, which can't be told from a late friend.
+- If one of the crew leaves, the rest pick again for that turn. The explorer and the last of the crew can't leave until it ends.
 - Removing someone changes the invitation, so that they can't come back by the old one.
 - If the host leaves, the member who has been there longest takes over. When the last one leaves, the party is deleted with its talk and its logbook. They're warned first, and a departure is refused if someone has come or gone so that its warning, or the lack of one, is no longer true.
 - The talk keeps its latest 100 messages, and the logbook lists its latest 200 descents.
+- The site keeps every descent for as long as its party lasts, and anyone may make an account.

@@ -58,6 +58,8 @@ The sound isn't checked by ear.
 The page uses Stet's look, data tables, dialogs, toasts, shortcuts, avatars and icons. It leaves widgets/tabs and widgets/menus, since the party should see its code, its forecast and every choice of explorer and cave at once.
 
 ## Putting it online
+**Many accounts together can fill the server's memory,** and then nobody can save anything. Anyone who can reach the site may make an account, and every descent is kept in memory for as long as its party lasts. The limit of 120 descents an hour is for each account, so watch the memory if strangers can reach it.
+
 For a hosting service, run `stet release --verify --target x86_64-linux-gnu` and then `stet deploy docker`, which adds a Dockerfile and out/backup. Ship everything in out/, and give it these settings. `stet doc DEPLOY BACKUPS` has the rest.
 - HOST=0.0.0.0 serves other machines, and PORT is 8080 by default. HOSTS lists the names that people call it by, separated by commas, such as tugs.example.com or a router's nas.lan or nas.fritz.box. The server refuses any other, apart from an address or a local name such as localhost.
 - STET_BEHIND_PROXY=https says that a proxy in front of it handles TLS. With no proxy, as on a local network, set it to `none`. Passwords and cookies then travel unencrypted.
