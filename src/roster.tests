@@ -44,6 +44,44 @@ test "an invitation can be typed carelessly, and a wrong one is explained" with 
   })
 }
 
+const no_such_invitation = "No party has that invitation. Check it, or ask for a new one."
+
+// Ann starts a party whose invitation is K7QM-2X9D-HT4W, and this returns its address.
+fn start_with_known_invitation() -> Text {
+  ann = joined("Ann")
+  for place in [9, 28, 13, 10, 23, 20, 30, 3, 7, 16, 25, 19] { Random.below.answer_next(place) }
+  id = ann.send(Server.parties.start("Moles"))
+  expect ann.send(Server.parties.one(id)).invitation == "K7QM-2X9D-HT4W"
+  "/parties/{id}"
+}
+
+test "the Invitation field takes a whole link, as well as a bare invitation" with test_tabs {
+  play(() => {
+    camp = start_with_known_invitation()
+    for (name, pasted) in [
+      ("Bo", "https://tugs.example.com/join/K7QM-2X9D-HT4W"),
+      ("Cy", " https://tugs.example.com/join/k7qm-2x9d-ht4w/?from=chat#top "),
+      ("Di", "k7qm2x9dht4w"),
+    ] {
+      tab = joined(name).open_tab("/")
+      tab.type("Invitation", pasted)
+      tab.click("Join a party")
+      expect tab.address() == camp and tab.texts(css(".member-name")).has(name)
+    }
+  })
+}
+
+test "a link with no invitation, or with a wrong one, is refused" with test_tabs {
+  pasted = each("https://tugs.example.com/join/", "https://tugs.example.com/join/AAAA-BBBB-CCCC")
+  play(() => {
+    _ = start_with_known_invitation()
+    tab = joined("Bo").open_tab("/")
+    tab.type("Invitation", pasted)
+    tab.click("Join a party")
+    expect tab.is_visible(no_such_invitation) and tab.address() == "/"
+  })
+}
+
 // Returns a new invitation, from a new party or else from a removal.
 fn fresh_invitation(friends: Friends, is_new_party: Bool) -> Text {
   if is_new_party {
