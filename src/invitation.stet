@@ -28,6 +28,26 @@ expect tidied("") == ""
 // A party that an earlier release saved may have only two groups.
 expect tidied(each("K7QM-2X9D", "k7qm2x9d", " K7 qm - 2X9D ")) == "K7QM-2X9D"
 
+test "a link stands for its invitation, whatever comes before it or is added after it" (
+  before: Text,
+  after: Text,
+) {
+  // That would be a link of its own, and this one could be what's added after it.
+  if before.lower_ascii().contains("/join") { return }
+
+  (made, written) = each(
+    ("K7QM-2X9D-HT4W", "/join/K7QM-2X9D-HT4W"),
+    ("K7QM-2X9D-HT4W", "/JOIN/ k7qm2x9d ht4w"),
+    ("K7QM-2X9D", "/join/k7qm-2x9d"),
+  )
+
+  for start in ["", "Coming? #caving ", "https://a.example/?to=", "https://a.example/join/us"] {
+    for end in ["", "/", " / ", "?{after}", "/#{after}", "#top?{after}", "/?to=/join/AAAA"] {
+      expect tidied("{before}{start}{written}{end}") == made
+    }
+  }
+}
+
 test "a new invitation is already tidy" {
   made = random()
   expect made.size == 14 and tidied(made) == made

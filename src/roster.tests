@@ -71,6 +71,24 @@ test "the Invitation field takes a whole link, as well as a bare invitation" wit
   })
 }
 
+test "whatever is copied or shown of an invitation lets a friend in when it's pasted"
+    with test_tabs {
+  play(() => {
+    friends = gather()
+    host = friends.ann.open_tab(friends.address())
+    host.click("Copy link")
+    copied = host.copied() else panic("the button copies something")
+    for i, pasted in [copied] + host.texts(css(".invitation code")) {
+      tab = joined("Guest{i}").open_tab("/")
+      tab.type("Invitation", pasted)
+      tab.click("Join a party")
+      expect tab.address() == friends.address()
+    }
+
+    expect friends.party().members.size == 5
+  })
+}
+
 test "a link with no invitation, or with a wrong one, is refused" with test_tabs {
   pasted = each("https://tugs.example.com/join/", "https://tugs.example.com/join/AAAA-BBBB-CCCC")
   play(() => {
