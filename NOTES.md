@@ -40,6 +40,7 @@ Nobody is in charge of the whole site. Friends play in a *party*, and each party
 ## Other rules that a player would notice
 - A party has up to 8 people, and a person can be in up to 30 parties.
 - An invitation has 12 letters and digits, and doesn't expire. A party that was saved with one of 8 keeps it until the host makes a new one or removes someone.
+- The Invitation field takes a bare invitation or a whole link. It ignores whatever comes before "/join/", a closing slash, and anything from the next "?" or "#" on. Case, spaces and hyphens don't matter.
 - "New invitation" asks first, and then changes nothing but the invitation: nobody leaves, and the picks and the wait stay as they are.
 - A full party doesn't show its invitation. Its host can still make a new one, which shows once there's room.
 - A name can have up to 40 characters, and a message up to 300. Names needn't differ, or be made of characters that show.

@@ -11,15 +11,23 @@ fn random_group() -> Text {
   group
 }
 
-// Forgives the case, the spaces and the hyphens of one that was typed.
+// Takes an invitation or its whole link, and forgives the case, the spaces and the hyphens.
 pub fn tidied(typed: Str) -> Text {
   var tidy = ""
-  for character in typed.upper_ascii().replace(" ", "").replace("-", "").chars {
+  for character in without_link(typed.upper_ascii().replace(" ", "")).replace("-", "").chars {
     if tidy.size == 4 or tidy.size == 9 { tidy.push('-') }
     tidy.push_char(character)
   }
 
   tidy
+}
+
+// A "?" or a "#" ends a link only after its "/join/", since anything at all may come before that.
+fn without_link(upper: Str) -> Text {
+  start = upper.find_bytes("/JOIN/") else 0
+  (path, _) = upper[start..].cut_in(ascii_set("?#"))
+  (whole, last_part) = path.cut_last_text("/JOIN/")
+  (last_part else whole).trim_suffix("/")
 }
 
 expect tidied(each("K7QM-2X9D-HT4W", "k7qm2x9dht4w", " K7 qm - 2X9D ht4w ")) == "K7QM-2X9D-HT4W"
