@@ -10,8 +10,14 @@ import ./waterfall { Signal, Surge }
 // How long a crew has to agree, before one of them may haul without a majority.
 pub const patience = 20s
 
-// A signal that the crew hasn't acted on yet.
-pub data Pull { signal: Signal, arrived: Moment, picks: List<Pick> = [] }
+// A signal that the crew hasn't acted on yet. `picks_dropped` is when someone last left while it
+// was waiting.
+pub data Pull {
+  signal: Signal,
+  arrived: Moment,
+  picks: List<Pick> = [],
+  picks_dropped: Moment? = none,
+}
 
 pub data Turn { signal: Signal, taken: Action, move: Move }
 

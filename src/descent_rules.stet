@@ -4,7 +4,7 @@
 import server/private_rows { Private, Reader }
 import ../share/cave { Spot }
 import ../share/code { Action, Code }
-import ./descent { Descent, Turn }
+import ./descent { Descent, Pull, Turn }
 import ./party { Party }
 import ./picks { Pick }
 import ./shaft
@@ -185,7 +185,8 @@ pub fn actions_are_picked(
     turn = new_turn(was, next) else return true
     (some(pull), some(party)) = (was.pull, before.parties.get(party_id)) else return false
     has_majority = hands_with(pull.picks, user_id, turn.taken) * 2 > crew_of(party).size
-    has_majority or (now - pull.arrived >= 20s and is_leading(pull.picks, user_id, turn.taken))
+    has_had_time = now - pull.arrived >= 20s and now - (pull.picks_dropped else pull.arrived) >= 20s
+    has_majority or (has_had_time and is_leading(pull.picks, user_id, turn.taken))
   })
 }
 
@@ -215,6 +216,42 @@ pub fn signals_keep_their_time(
     pull = next.pull else return true
     pull.arrived == (was.pull?.arrived else now)
   })
+}
+
+// Only a departure drops the picks of others, so this gives the crew its time after any such drop.
+// Nothing else may start the wait again, or a haul could be put off for no reason.
+pub fn departures_restart_the_wait(
+  before: State,
+  after: State,
+  now: Moment,
+  read_as: fn(Str) -> Reader,
+) -> Bool {
+  after.underway.all_changes(before.underway, (id, _, _) => {
+    is_drop_dated(before, after, id, now, read_as)
+  })
+    and after.parties.all_changes(before.parties, (id, _, _) => {
+      is_drop_dated(before, after, id, now, read_as)
+    })
+}
+
+fn is_drop_dated(
+  before: State,
+  after: State,
+  party_id: Str,
+  now: Moment,
+  read_as: fn(Str) -> Reader,
+) -> Bool {
+  pull = pull_in(after, party_id, read_as) else return true
+  if party_size(after, party_id) < party_size(before, party_id) {
+    pull.picks.is_empty() and pull.picks_dropped == some(now)
+  } else {
+    pull.picks_dropped == pull_in(before, party_id, read_as)?.picks_dropped
+  }
+}
+
+fn pull_in(db: State, party_id: Str, read_as: fn(Str) -> Reader) -> Pull? {
+  row = try db.underway.get(party_id)
+  row.read(read_as(row.owner))?.pull
 }
 
 // Otherwise a party could play on after its third bump.

@@ -41,6 +41,7 @@ spec fn feel_the_same(one: Descent, other: Descent) -> Bool {
     and one.pull?.signal.heard == other.pull?.signal.heard
     and one.pull?.arrived == other.pull?.arrived
     and one.pull?.picks == other.pull?.picks
+    and one.pull?.picks_dropped == other.pull?.picks_dropped
     and one.turns.size == other.turns.size
     and every i in 0..one.turns.size { felt_the_same(one.turns[i], other.turns[i]) }
 }

@@ -224,6 +224,12 @@ pub State is saved_state.Stored {
     )
     proved require signals_keep_their_time
 
+    departures_restart_the_wait = tx.keeps_rule(
+      "a departure drops the picks and starts the wait again, and nothing else restarts it",
+      descent_rules.departures_restart_the_wait(before, after, tx.now, private_rows.read_as),
+    )
+    proved require departures_restart_the_wait
+
     only_unfinished_go_on = tx.keeps_rule(
       "a descent that has ended doesn't go on",
       descent_rules.only_unfinished_go_on(before, after, private_rows.read_as),

@@ -228,6 +228,12 @@ fn picked(choices: [(Str, Action)]) -> Descent {
   descent
 }
 
+fn dropped_after(waited: Duration, descent: Descent) -> Descent {
+  var dropped = copy descent
+  if edit dropped.pull is some(pull) { pull.picks_dropped = Moment.epoch() + waited }
+  dropped
+}
+
 test "nobody outside a party picks, hauls or calls off" {
   rule = "nobody outside a party changes its descent"
   expect rule_against(picked([]), "mal", picked([("mal", :left)])) == rule
@@ -265,7 +271,9 @@ test "only the crew has picks, so the explorer can't make one, and nobody leaves
   are_forgotten = each(true, false)
   refusal = broken_rule(on_rope(picked([("ann", :hold), ("bo", :left)])), "bo", current => {
     _ = current.parties.update("moles", moles => { moles.member_ids = ["ann", "cy"] })
-    if are_forgotten { current.underway.put("moles", Private("cy", picked([]))) }
+    if are_forgotten {
+      current.underway.put("moles", Private("cy", dropped_after(0s, picked([]))))
+    }
   })
 
   expect refusal == if are_forgotten { none } else { some(rule) }
@@ -306,8 +314,9 @@ test "the lamp's last turn is lit, and the next can't be saved as if it were" {
 }
 
 // Whether Bo may lower the explorer after these picks, in a crew of four.
-fn may_lower(choices: [(Str, Action)], waited: Duration) -> Bool {
-  var before = on_rope(picked(choices))
+fn may_lower(choices: [(Str, Action)], waited: Duration, dropped: Duration? = none) -> Bool {
+  was = picked(choices)
+  var before = on_rope(if dropped is some(time) { dropped_after(time, was) } else { was })
   _ = before.parties.update("moles", moles => moles.member_ids.extend(["di", "ed"]))
   lowered = Private("cy", after_actions(straight_down(), [:lower]))
   refusal =
@@ -328,6 +337,44 @@ test "the rope moves only on a majority, or on a leading pick after 20 seconds" 
   expect not may_lower([("ann", :hold), ("di", :hold), ("bo", :lower)], 20s)
   expect not may_lower([("ann", :lower), ("bo", :hold)], 20s)
   expect not may_lower([], 20s)
+}
+
+test "a haul waits for 20 seconds since the picks were dropped too, but a majority doesn't" {
+  expect may_lower([("bo", :lower)], 45s, dropped: 25s)
+  expect not may_lower([("bo", :lower)], 44_999ms, dropped: 25s)
+  expect may_lower([("ann", :lower), ("di", :lower)], 25s, dropped: 25s)
+
+  // The clock may have been set back.
+  expect not may_lower([("bo", :lower)], 19s, dropped: -5s)
+}
+
+// Ann makes a change 25 seconds after the signal, which leaves these members and this descent.
+fn rule_against_roster(was: Descent, member_ids: [Str], next: Descent) -> Text? {
+  broken_rule(on_rope(was), "ann", current => {
+    _ = current.parties.update("moles", moles => {
+      moles.member_ids = member_ids.map(id => Text(id))
+    })
+
+    if next != was { current.underway.put("moles", Private("cy", next)) }
+  }, waited: 25s)
+}
+
+test "a departure drops the picks and starts the wait again, and nothing else restarts it" {
+  rule = "a departure drops the picks and starts the wait again, and nothing else restarts it"
+  was = each(picked([]), picked([("ann", :left)]), dropped_after(10s, picked([("ann", :left)])))
+  restarted = dropped_after(25s, picked([]))
+  expect rule_against_roster(was, ["ann", "cy"], restarted) is none
+  for unfair in [
+    was,
+    picked([]),
+    dropped_after(24s, picked([])),
+    dropped_after(25s, picked([("ann", :left)])),
+  ] {
+    expect rule_against_roster(was, ["ann", "cy"], unfair) == rule
+  }
+
+  expect rule_against_roster(was, ["ann", "bo", "cy"], restarted) == rule
+  expect rule_against(restarted, "bo", picked([])) == rule
 }
 
 test "a signal can't be backdated, when it's sent or later" {
