@@ -1,7 +1,7 @@
 # Notes
 
 ## Open questions
-- **Should the 20 seconds start again when someone leaves?** They don't. So once they're up, one of the crew who is outvoted can leave, which drops every pick, and then rejoin, pick and haul at once. The alternative is to start the wait again, or to drop only the leaver's pick.
+None.
 
 ## Rules that always hold
 
@@ -27,7 +27,7 @@ Nobody is in charge of the whole site. Friends play in a *party*, and each party
 7. Every shaft can be descended without a bump.
 8. The rope is the only way to reach the crew: underground, the explorer can't read or write the party's talk, or change the party. So a host who is exploring can't remove anyone or make a new invitation until the descent ends.
 9. A descent begins at the top of the planned cave. Nobody rewrites it, either on the way down or in the logbook, which has only descents that really took place.
-10. The rope moves as soon as more than half of the crew pick the same action. After 20 seconds, anyone whose pick has as many hands as any other may haul on it, so a tie or an absent friend can't stall the descent.
+10. The rope moves as soon as more than half of the crew pick the same action. Anyone whose pick has as many hands as any other may haul on it, so a tie or an absent friend can't stall the descent. But nobody hauls, or is offered a haul, until the crew has had 20 seconds since the signal arrived, and since its picks were last dropped.
 11. On the way down, the crew knows what arrived, what it did, how many ledges the rope has passed, and which turns were bumps. It isn't told what was hit.
 
 ### The party
@@ -54,7 +54,8 @@ Nobody is in charge of the whole site. Friends play in a *party*, and each party
 - The explorer learns what arrived only when the descent ends.
 - Anyone in the party may call a descent off, so that nobody is left waiting for a friend who has gone. It goes in the logbook with their name.
 - Someone may join during a descent, and joins the crew. That could be the explorer under a second account, which can't be told from a late friend.
-- If one of the crew leaves, the rest pick again for that turn. The explorer and the last of the crew can't leave until it ends.
+- If one of the crew leaves or is removed while a pattern is waiting, every pick is dropped and the 20 seconds start again, even if nobody had picked. Joining does neither.
+- The explorer and the last of the crew can't leave until the descent ends.
 - Removing someone changes the invitation, so that they can't come back by the old one.
 - If the host leaves, the member who has been there longest takes over. When the last one leaves, the party is deleted with its talk and its logbook. They're warned first, and a departure is refused if someone has come or gone so that its warning, or the lack of one, is no longer true.
 - The talk keeps its latest 100 messages, and the logbook lists its latest 200 descents.

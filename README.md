@@ -13,7 +13,8 @@ It needs Node 22.15 or later. Create an account with the code that the server pr
 No call to the server can break these, and each is also checked whenever something is saved. They're `State.rules`, in src/state.stet.
 - **Beginning.** Only the host begins a descent, names the explorer or chooses the cave. A descent begins with no turns, in the planned cave, with that cave's number of ledges, four different patterns, the explorer who was named and at least one other person. It's never left without that explorer or without a crew, and its code, explorer and cave don't change.
 - **Who acts.** Only the explorer sends a pattern. Only the crew picks or hauls, each has at most one pick, and nobody makes or changes another's. The picks of others are only dropped when the rope moves, someone leaves or the descent ends. Only a member calls off, in their own name.
-- **Each turn.** Its action had a majority of the crew, or else was the hauler's own pick, with as many hands as any other, at least 20 seconds after the signal. Its move is what that action does at the explorer's place in the shaft, with the lamp as it then was.
+- **Each turn.** Its action had a majority of the crew, or else was the hauler's own pick, with as many hands as any other, at least 20 seconds after the signal and after anyone last left. Its move is what that action does at the explorer's place in the shaft, with the lamp as it then was.
+- **The wait.** If someone leaves or is removed while a pattern is waiting, every pick is dropped and the 20 seconds start again. Nothing else restarts them.
 - **No rewriting.** A shaft, a past turn and a pattern that has been sent never change, and each pattern becomes at most one turn.
 - **Ending.** A descent stops as soon as it has ended, and only then goes in the logbook. The entry has that descent's shaft and turns, the code and the explorer that it had, and the crew at its end. It's never edited, and is only removed with its party.
 - **The party.** It has its host and up to seven others. An outsider can't change it, its descent, its logbook or its talk, except by joining. Only the host removes someone else. Nobody is added or quoted by someone else, and the explorer can't change the party or its talk from underground, even as its host.

@@ -19,6 +19,11 @@ pub data Pull {
   picks_dropped: Moment? = none,
 }
 
+fn Pull.has_waited_enough(self, now: Moment) -> Bool {
+  wait_began = max(@arrived, @picks_dropped else @arrived)
+  now - wait_began >= patience
+}
+
 pub data Turn { signal: Signal, taken: Action, move: Move }
 
 // `number` counts the party's descents from 1. It's the explorer's move while `pull` is none.
@@ -104,14 +109,21 @@ pub fn Descent.pick(edit self, pick: Pick, crew_size: Int) {
 
 // The action that this person could take now without a majority, if any.
 pub fn Descent.haulable(self, member_id: Str, now: Moment) -> Action? {
+  // No screen offers a haul until the crew has had its time.
+  claim if result is not none {
+    @pull is some(waiting)
+      and now - waiting.arrived >= 20s
+      and now - (waiting.picks_dropped else waiting.arrived) >= 20s
+  }
+
   pull = try @pull
-  if now - pull.arrived < patience { return none }
+  if not pull.has_waited_enough(now) { return none }
   picks.leading_pick(pull.picks, member_id)
 }
 
 pub fn Descent.haul(edit self, pick: Pick, now: Moment) {
   pull = @waiting_pull()
-  if now - pull.arrived < patience {
+  if not pull.has_waited_enough(now) {
     fail calls.invalid("Give the crew a little longer to agree.")
   }
 
@@ -130,9 +142,12 @@ pub fn Descent.call_off(edit self, number: Int, member_id: Str) {
   @called_off_by = Text(member_id)
 }
 
-// When someone leaves, a majority is no longer what it was.
-pub fn Descent.forget_picks(edit self) {
-  if edit @pull is some(pull) { pull.picks.clear() }
+// When someone leaves, a majority is no longer what it was, and the rest need time to pick again.
+pub fn Descent.forget_picks(edit self, now: Moment) {
+  if edit @pull is some(pull) {
+    pull.picks.clear()
+    pull.picks_dropped = now
+  }
 }
 
 fn Descent.waiting_pull(self) -> Pull {

@@ -82,7 +82,7 @@ fn let_go(edit db: State, party_id: Str, saved: Party, member_id: Str, now: Mome
       fail calls.invalid("The explorer is still on the rope. Call off the descent first.")
     }
 
-    access.change_descent(edit db, party_id, now, descent => descent.forget_picks())
+    access.change_descent(edit db, party_id, now, descent => descent.forget_picks(now))
   }
 
   match remaining {

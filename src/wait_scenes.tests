@@ -1,8 +1,8 @@
 // Scenes of the crew's 20 seconds, while people come and go.
+import tasks
 import test_tabs { css }
-import server/scenarios { TestClient, wait }
+import server/scenarios { becomes_true, kill, start, TestClient, wait }
 import ../share/code { Action }
-import ../share/tugs { all_short }
 import ./account { joined }
 import ./descent { TurnId }
 import ./friends { Friends }
@@ -10,8 +10,6 @@ import ./main { play }
 import ./parties
 import ./rope
 import ./roster
-import ./sight { CrewSight }
-import ./underground
 
 with scenarios
 
@@ -104,5 +102,51 @@ test "joining neither drops a pick nor starts the wait again" {
     wait(5s)
     haul(friends, bo, :left)
     expect actions_taken(friends) == [:left]
+  })
+}
+
+test "each departure starts the wait again, even across a restart, and then a haul is offered"
+    with test_tabs {
+  play(() => {
+    (bo, di, ed) = (joined("Bo"), joined("Di"), joined("Ed"))
+    friends = signalled_to(bo, joined("Cy"), [di, ed])
+    tab = bo.open_tab(friends.address())
+    for leaver in [di, ed] {
+      pick(friends, bo, :left)
+      expect becomes_true(25s, () => tab.is_visible("Swing left without waiting"))
+      leaver.send(Server.roster.leave(friends.party_id))
+      kill()
+      start([])
+      pick(friends, bo, :left)
+      wait(19s)
+      expect tab.texts(css(".option[aria-pressed=true] .action-name")) == ["Swing left"]
+      expect not tab.is_visible("Swing left without waiting")
+    }
+
+    wait(4s)
+    tab.click("Swing left without waiting")
+    expect actions_taken(friends) == [:left]
+  })
+}
+
+test "a haul that races a departure either comes first or is refused" {
+  haul_place = each(0, 1)
+  play(() => {
+    (bo, di) = (joined("Bo"), joined("Di"))
+    friends = signalled_to(bo, joined("Cy"), [di])
+    pick(friends, bo, :left)
+    wait(20s)
+    replies = tasks.map_index(2, i => if i == haul_place {
+      bo.post_call(Server.rope.haul(friends.party_id, first_turn, :left))
+    } else {
+      di.post_call(Server.roster.leave(friends.party_id))
+    })
+
+    expect replies[1 - haul_place].status() == 200
+    if replies[haul_place].status() == 200 {
+      expect actions_taken(friends) == [:left]
+    } else {
+      expect replies[haul_place].contains(too_soon) and actions_taken(friends).is_empty()
+    }
   })
 }
