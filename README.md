@@ -17,7 +17,7 @@ No call to the server can break these, and each is also checked whenever somethi
 - **The wait.** If someone leaves or is removed while a pattern is waiting, every pick is dropped and the 20 seconds start again. Nothing else restarts them.
 - **No rewriting.** A shaft, a past turn and a pattern that has been sent never change, and each pattern becomes at most one turn.
 - **Ending.** A descent stops as soon as it has ended, and only then goes in the logbook. The entry has that descent's shaft and turns, the code and the explorer that it had, and the crew at its end. It's never edited, and is only removed with its party.
-- **The party.** It has its host and up to seven others. An outsider can't change it, its descent, its logbook or its talk, except by joining. Only the host removes someone else. Nobody is added or quoted by someone else, and the explorer can't change the party or its talk from underground, even as its host.
+- **The party.** It has its host and up to seven others. An outsider can't change it, its descent, its logbook or its talk, except by joining. Only the host removes someone else, or changes the invitation. Nobody is added or quoted by someone else, and the explorer can't change the party or its talk from underground, even as its host.
 
 ### Of the game
 - A turn is a bump exactly when the explorer meets bats, loose rock, a ledge or a wall, or the lamp is out. Unless they've run into something, they go one step in the way that the crew chose.

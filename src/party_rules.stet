@@ -38,6 +38,13 @@ pub fn only_host_removes(before: State, after: State, user_id: Str) -> Bool {
   })
 }
 
+pub fn only_host_renews(before: State, after: State, user_id: Str) -> Bool {
+  after.parties.all_changes(before.parties, (_, old_party, new_party) => {
+    (some(was), some(party)) = (old_party, new_party) else return true
+    was.host_id == user_id or party.invitation == was.invitation
+  })
+}
+
 pub fn host_stays(before: State, after: State, user_id: Str) -> Bool {
   after.parties.all_changes(before.parties, (_, old_party, new_party) => {
     (some(was), some(party)) = (old_party, new_party) else return true

@@ -1,4 +1,4 @@
-// Joining a party, leaving one, and being removed from one.
+// Joining a party, leaving one, and being removed or shut out from one.
 import calls
 import server/backend { After, Tx, User }
 import ./access
@@ -72,6 +72,21 @@ pub Removal is backend.Change {
     _ = access.in_earshot(db, user, @party_id)
     if not saved.has(@member_id) { fail calls.invalid("They've already left the party.") }
     let_go(edit db, @party_id, Party { ..saved, invitation: @new_invitation }, @member_id, tx.now)
+  }
+}
+
+// This shuts out someone who left before they could be removed.
+export mutation renew_invitation(_user: User, party_id: Text) -> After<Renewal, ()> {
+  After(Renewal { party_id, new_invitation: invitation.random() })
+}
+
+pub data Renewal { party_id: Text, new_invitation: Text }
+
+pub Renewal is backend.Change {
+  fn save(self, user: User, edit db: State, edit _tx: Tx) {
+    saved = access.as_host(db, user, @party_id)
+    _ = access.in_earshot(db, user, @party_id)
+    db.parties.put(@party_id, Party { ..saved, invitation: @new_invitation })
   }
 }
 

@@ -100,27 +100,33 @@ test "a link with no invitation, or with a wrong one, is refused" with test_tabs
   })
 }
 
-// Returns a new invitation, from a new party or else from a removal.
-fn fresh_invitation(friends: Friends, is_new_party: Bool) -> Text {
-  if is_new_party {
+type Occasion = new_party | removal | renewal
+
+fn fresh_invitation(friends: Friends, occasion: Occasion) -> Text {
+  if occasion is :new_party {
     id = friends.ann.send(Server.parties.start("Bats"))
     shown = friends.ann.send(Server.parties.one(id))
     friends.ann.send(Server.roster.leave(id, is_last: true))
     return shown.invitation
   }
 
-  friends.ann.send(Server.roster.remove(friends.party_id, friends.id_of("Bo")))
-  friends.let_in(friends.bo)
+  if occasion is :removal {
+    friends.ann.send(Server.roster.remove(friends.party_id, friends.id_of("Bo")))
+    friends.let_in(friends.bo)
+  } else {
+    friends.ann.send(Server.roster.renew_invitation(friends.party_id))
+  }
+
   friends.party().invitation
 }
 
 test "however an invitation is made, it's one of too many to guess" {
   set_time_limit(2m)
-  is_new_party = each(true, false)
+  occasion = each(Occasion.all)
   play(() => {
     friends = gather()
     var drawn = List<Text>()
-    for _ in 0..200 { drawn.push(fresh_invitation(friends, is_new_party)) }
+    for _ in 0..200 { drawn.push(fresh_invitation(friends, occasion)) }
     expect Set.of(drawn).size == 200
 
     // This multiplies the number of characters that turned up in each place.

@@ -224,6 +224,12 @@ pub fn remove_tells_nothing(worlds: Worlds, change: roster.Removal) -> ProofOnly
   worlds.same_reply((user, db, tx) => change.save(user, edit db, edit tx))
 }
 
+pub fn renew_invitation_tells_nothing(worlds: Worlds, change: roster.Renewal) -> ProofOnly<Bool> {
+  claim result
+
+  worlds.same_reply((user, db, tx) => change.save(user, edit db, edit tx))
+}
+
 pub fn set_tug_tells_nothing(
   worlds: Worlds,
   id: Text,

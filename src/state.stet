@@ -106,6 +106,12 @@ pub State is saved_state.Stored {
     )
     proved require only_host_removes
 
+    only_host_renews = tx.keeps_rule(
+      "only the host changes the invitation",
+      party_rules.only_host_renews(before, after, user_id),
+    )
+    proved require only_host_renews
+
     host_stays =
       tx.keeps_rule("nobody takes the host's place", party_rules.host_stays(before, after, user_id))
     proved require host_stays

@@ -96,6 +96,13 @@ test "only the host removes someone else" {
   expect not is_allowed(in_camp(), "bo", current => current.parties.remove("moles"))
 }
 
+test "only the host changes the invitation" {
+  user_id = each("ann", "bo", "cy")
+  refusal = rule_against_party(in_camp(), user_id, moles => { moles.invitation = "AAAA-BBBB-CCCC" })
+  expect refusal
+    == if user_id == "ann" { none } else { some("only the host changes the invitation") }
+}
+
 test "nobody takes the host's place" {
   expect may_edit_party(in_camp(), "ann", moles => { moles.host_id = "bo" })
   expect not may_edit_party(in_camp(), "bo", moles => { moles.host_id = "bo" })

@@ -105,6 +105,21 @@ test "joining neither drops a pick nor starts the wait again" {
   })
 }
 
+test "a new invitation neither drops a pick nor starts the wait again" {
+  play(() => {
+    (bo, cy) = (joined("Bo"), joined("Cy"))
+    friends = signalled_to(bo, cy, [joined("Di")])
+    pick(friends, cy, :right)
+    wait(10s)
+    bo.send(Server.roster.renew_invitation(friends.party_id))
+    expect friends.crew_sight().picks.map(it => it.choice) == [:right]
+
+    wait(10s)
+    haul(friends, cy, :right)
+    expect actions_taken(friends) == [:right]
+  })
+}
+
 test "each departure starts the wait again, even across a restart, and then a haul is offered"
     with test_tabs {
   play(() => {
