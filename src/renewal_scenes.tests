@@ -1,14 +1,120 @@
 // Scenes of a host who makes a new invitation.
 import tasks
-import server/scenarios { kill, start, TestClient }
+import test_tabs { css }
+import server/scenarios { becomes_true, kill, start, TestClient, wait }
 import ./account { joined }
-import ./friends { gather }
+import ./friends { gather, ready, set_off }
 import ./main { play }
 import ./parties
 import ./roster
 import ./underground
+import ./talk
+import ./logbook
 
 with scenarios
+
+test "a host shuts out someone who called off a descent and left" with test_tabs {
+  set_time_limit(2m)
+  play(() => {
+    (friends, mal) = (ready(), joined("Mal"))
+    (id, former) = (friends.party_id, friends.party().invitation)
+    friends.bo.send(Server.talk.say(id, "Hello"))
+    friends.begin()
+    friends.let_in(mal)
+    mal.send(Server.underground.call_off(id, 1))
+    mal.send(Server.roster.leave(id))
+    before = friends.party()
+    (said, logged) =
+      (friends.bo.send(Server.talk.list(id)), friends.bo.send(Server.logbook.list(id)))
+
+    tabs = [friends.ann, friends.bo, friends.cy].map(member => member.open_tab(friends.address()))
+    (host, mals_tab) = (tabs[0], mal.open_tab("/join/{former}"))
+    expect tabs.map(tab => tab.is_visible("New invitation")) == [true, false, false]
+    host.click("New invitation")
+    expect host.has_text(css("dialog"), "The old invitation and its link will stop working.")
+    host.click("Cancel")
+    wait(1s)
+    expect friends.party() == before and mals_tab.is_visible("Ann hosts this party of 3.")
+
+    host.click("New invitation")
+    host.click("Make a new one")
+    wait(1s)
+    renewed = friends.party().invitation
+    expect renewed != former
+    for tab in tabs { expect tab.texts(css(".invitation code")) == [renewed] }
+    host.click("Copy link")
+    expect host.copied() is some(copied) and copied.ends_with("/join/{renewed}")
+
+    refusal = "No party has that invitation. Check it, or ask for a new one."
+    for tab in [mals_tab, mal.open_tab("/join/{former}")] {
+      shown = tab.title() + tab.screen()
+      expect tab.is_visible(refusal) and not shown.contains("Moles") and not shown.contains("Ann")
+    }
+
+    expect mal.send(Server.roster.join(former)) fails e and e.message == refusal
+    expect friends.party() == parties.ShownParty { ..before, invitation: renewed }
+    expect joined("Ed").send(Server.roster.join(renewed)) == id
+    expect said.size == 1 and friends.bo.send(Server.talk.list(id)) == said
+    expect logged.size == 1 and friends.bo.send(Server.logbook.list(id)) == logged
+  })
+}
+
+test "a host has the button on the crew, but not underground" with test_tabs {
+  explorer = each("Ann", "Cy")
+  play(() => {
+    friends = gather()
+    friends.plan_for(explorer)
+    friends.begin()
+    host = friends.ann.open_tab(friends.address())
+    expect host.is_visible("New invitation") == (explorer != "Ann")
+    expect not friends.bo.open_tab(friends.address()).is_visible("New invitation")
+  })
+}
+
+test "a host's answer counts for as long as the question is on the screen" with test_tabs {
+  meanwhile = each("fills up", "called off", "lost reply")
+  play(() => {
+    friends = set_off()
+    former = friends.party().invitation
+    host = friends.ann.open_tab(friends.address())
+    host.click("New invitation")
+    match meanwhile {
+      "fills up" => for name in ["Di", "Ed", "Flo", "Gus", "Hal"] { friends.let_in(joined(name)) }
+      "called off" => friends.bo.send(Server.underground.call_off(friends.party_id, 1))
+      else => {}
+    }
+
+    wait(1s)
+    if meanwhile == "called off" {
+      // Going to the report withdraws the question.
+      expect host.count(css("dialog")) == 0 and friends.party().invitation == former
+      return
+    }
+
+    if meanwhile == "lost reply" { host.set_network(:lost_reply(1)) }
+    host.click("Make a new one")
+    expect becomes_true(10s, () => host.is_visible("The old invitation no longer works."))
+    expect friends.party().invitation != former
+  })
+}
+
+test "a full party shows no invitation, but its host can still make a new one" with test_tabs {
+  play(() => {
+    friends = gather()
+    for name in ["Di", "Ed", "Flo", "Gus", "Hal"] { friends.let_in(joined(name)) }
+    former = friends.party().invitation
+    (host, bo) = (friends.ann.open_tab(friends.address()), friends.bo.open_tab(friends.address()))
+    for tab in [host, bo] {
+      expect not tab.screen().contains(former) and not tab.is_visible("Copy link")
+    }
+
+    host.click("New invitation")
+    host.click("Make a new one")
+    friends.cy.send(Server.roster.leave(friends.party_id))
+    renewed = friends.party().invitation
+    expect renewed != former and becomes_true(1s, () => bo.is_visible(renewed))
+  })
+}
 
 test "only the host makes a new invitation, and not from underground" {
   play(() => {

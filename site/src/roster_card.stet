@@ -14,7 +14,7 @@ pub view RosterCard(party: ShownParty) {
     <ul class="members" tabindex="-1">
       for member in party.members { <MemberRow party={party} member={member}/> }
     </ul>
-    if not party.is_full { <Invitation code={party.invitation}/> }
+    if not party.is_full or party.am_host { <Invitation party={party}/> }
     <LeaveButton party={party}/>
   </section>
 }
@@ -52,14 +52,40 @@ fn standing(party: ShownParty, member: Member) -> Text {
   words.join(" · ")
 }
 
-view Invitation(code: Str) {
+// A full party has no invitation to hand out, but its host may still want to end the old one.
+view Invitation(party: ShownParty) {
   <div class="invitation">
-    <div><small class="muted">"Invitation"</small><code>{code}</code></div>
-    <button class="small" on.click={await copy_link(code)}>
-      <Icon name={icons.link}/>
-      "Copy link"
-    </button>
+    <div>
+      <small class="muted">"Invitation"</small>
+      if party.is_full { "The party is full." } else { <code>{party.invitation}</code> }
+    </div>
+    <span class="row">
+      if not party.is_full {
+        <button class="small" on.click={await copy_link(party.invitation)}>
+          <Icon name={icons.link}/>
+          "Copy link"
+        </button>
+      }
+      if party.am_host { <NewInvitationButton party_id={party.id}/> }
+    </span>
   </div>
+}
+
+view NewInvitationButton(party_id: Str) {
+  <button
+    class="small"
+    on.click={
+      detail = "The old invitation and its link will stop working. Everyone in the party stays."
+      question = "Make a new invitation?"
+      if await dialog.confirm(question, detail, accept: "Make a new one", is_destructive: true) {
+        await Server.roster.renew_invitation(party_id)
+        toasts.show("The old invitation no longer works.", kind: :success)
+      }
+    }
+  >
+    <Icon name={icons.refresh_cw}/>
+    "New invitation"
+  </button>
 }
 
 fn copy_link(code: Str) {
