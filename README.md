@@ -24,12 +24,14 @@ No call to the server can break these, and each is also checked whenever somethi
 - A descent counts as won exactly when the explorer is past the last ledge with fewer than three bumps, and as lost exactly when there are three or more.
 - Every shaft that a descent can begin in can be descended without a bump, before the lamp goes out (src/way_down.stet).
 - On the explorer's move any pattern is accepted. The crew is then shown one that differs from it in at most one place, and the first pick is accepted, whatever it is (src/delivery.stet). A pattern's type has exactly four tugs.
+- A request for a new invitation is accepted exactly when it's the host's and they aren't exploring. It changes that party's invitation and nothing else.
 - Every code has two patterns that are at most two tugs apart, so none survives every flip.
 
 ### Of what people are told
 - No reply or refusal that the crew gets depends on the shaft, the sent patterns, the explorer's place across the shaft or what they hit. The crew does learn the depth, and which turns were bumps.
 - None that the explorer gets depends on what arrived, the crew's picks or the ledges that are more than three ahead. If they ask for the talk, they're refused.
-- An outsider who asks for a party's details, its descent, its talk or its logbook is refused, and the party isn't in their list. Joining takes that party's current invitation, which also shows its name, host and size.
+- An outsider who asks for a party's details, its descent, its talk or its logbook is refused, and the party isn't in their list.
+- Joining takes that party's current invitation, and only that shows its name, host and size. So one that has been replaced does neither.
 
 The first two are in src/secrecy.stet, which has a proof for each of today's queries and mutations about a party. The compiler checks that no other call can open a descent that's under way.
 
@@ -46,8 +48,9 @@ Everything else, including:
 - That a stranger can't tell what a party is doing from a refusal, and that nobody is shown another's email address. The tests in src/secrecy.tests also play whole scenes twice, with a different shaft, sent pattern, flip or pick, and find any new call by themselves.
 - That fair calls other than a send and its first pick are accepted, and that the pick which is saved is the one that was asked for.
 - How often the waterfall flips a tug, which kind of bump a turn is called, and that the explorer's view and a report show what was saved.
+- That the invitation is read rightly from what was typed or from a link, that a new one differs from the old, and that an old one is refused in the same words as one that never existed.
 - That an invitation is too long to guess, that a host can begin only so many descents, and that leaving does what its dialog said.
-- What each screen shows, and what happens with a late move, a lost reply, two people acting at once, or a crash.
+- What each screen shows, such as when it offers a haul, and what happens with a late move, a lost reply, two people acting at once, or a crash.
 
 The sound isn't checked by ear.
 

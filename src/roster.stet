@@ -12,6 +12,16 @@ import ./state { State }
 pub data Preview { name: Text, host_name: Text, member_count: Int, joined_id: Text? }
 
 export query preview(user: User, db: State, code: Text) -> Preview {
+  // Only a party's current invitation shows anything of it.
+  claim if succeeds {
+    any party_id: Text {
+      db.parties.row(party_id) is some(party)
+        and party.invitation == invitation.tidied(code)
+        and (result.name, result.member_count) == (party.name, party.member_ids.size)
+        and result.host_name == account.name_of(db, party.host_id)
+    }
+  }
+
   (id, saved) = access.as_invited(db, code)
   Preview {
     name: saved.name,
@@ -84,6 +94,22 @@ pub data Renewal { party_id: Text, new_invitation: Text }
 
 pub Renewal is backend.Change {
   fn save(self, user: User, edit db: State, edit _tx: Tx) {
+    spec was = (old db).parties.row(@party_id)
+    spec is_host = was is some(party) and party.host_id == user.id and party.member_ids.has(user.id)
+    spec is_exploring = (old db).underway.row(@party_id)?.owner == some(user.id)
+    claim succeeds == (is_host and not is_exploring)
+
+    // The party has the new invitation, and nothing else changes.
+    claim if succeeds and was is some(party) {
+      db.parties.row(@party_id) == some(Party { ..party, invitation: @new_invitation })
+    }
+
+    claim every id: Text {
+      id == @party_id or db.parties.row(id) == (old db).parties.row(id)
+    }
+
+    claim identical(db, State { ..old db, parties: db.parties })
+
     saved = access.as_host(db, user, @party_id)
     _ = access.in_earshot(db, user, @party_id)
     db.parties.put(@party_id, Party { ..saved, invitation: @new_invitation })
