@@ -12,21 +12,21 @@ Nobody is in charge of the whole site. Friends play in a *party*, and each party
 |-|-|-|
 | A visitor | How to play | Create an account, and sign in |
 | Anyone signed in | Their own parties, and the name, host and size of one whose invitation they have | Start a party, and join one by its invitation |
-| A member of a party | Its people, invitation, code, talk and logbook | Change the code in camp, talk, call off a descent, and leave |
-| The host | No more than any member | Name the explorer, choose the cave, begin a descent, remove a member, and make a new invitation |
+| A member of a party | Its people, invitation, code, expedition, talk and logbook | Change the code in camp, talk, call off a descent, and leave |
+| The host | No more than any member | Name the explorer, choose the cave, begin a descent, start or abandon an expedition, remove a member, and make a new invitation |
 | The explorer, underground | The ledges nearby, what they sent, and what the crew did | Send one pattern each turn |
 | The crew, during a descent | What arrived, each other's picks, the depth and the bumps | Pick an action each turn |
 
 ### The game
 1. A descent has exactly one explorer, whom the host named, and everyone else in the party is its crew. There's always at least one of them.
-2. The code locks when the descent begins, and so do the explorer and the cave.
+2. The code locks when the descent begins, and so do the explorer, the cave and the waterfall.
 3. The crew sees neither the shaft nor the original signals until the descent ends.
-4. A received pattern always has four tugs, and differs from the sent one in at most one place.
+4. A received pattern always has four tugs, and differs from the sent one in at most one place. A waterfall only makes a flip that the party was shown it could make before the code locked.
 5. Only the explorer sends a pattern, and only the crew picks an action. A pattern can't be taken back, and each leads to one action, which the crew picked. The shaft and the lamp alone decide what that action does.
 6. The party wins by reaching the bottom with fewer than three bumps. The third bump ends the descent, even at the bottom.
 7. Every shaft can be descended without a bump.
 8. The rope is the only way to reach the crew: underground, the explorer can't read or write the party's talk, or change the party. So a host who is exploring can't remove anyone or make a new invitation until the descent ends.
-9. A descent begins at the top of the planned cave. Nobody rewrites it, either on the way down or in the logbook, which has only descents that really took place.
+9. A descent begins at the top of the planned cave, which on an expedition is the leg's. Nobody rewrites it, either on the way down or in the logbook, which has only descents that really took place.
 10. The rope moves as soon as more than half of the crew pick the same action. Anyone whose pick has as many hands as any other may haul on it, so a tie or an absent friend can't stall the descent. But nobody hauls, or is offered a haul, until the crew has had 20 seconds since the signal arrived, and since its picks were last dropped.
 11. On the way down, the crew knows what arrived, what it did, how many ledges the rope has passed, and which turns were bumps. It isn't told what was hit.
 
@@ -37,6 +37,21 @@ Nobody is in charge of the whole site. Friends play in a *party*, and each party
 15. Nobody is put in a party, or quoted in its talk, by someone else. Nobody picks or calls off in another's name.
 16. Nobody is shown another person's email address.
 
+### Expeditions
+17. Only the host starts or abandons an expedition, and only in camp. A party is on one at most. It belongs to the party, whoever joins, leaves or hosts, and is deleted with it.
+18. While an expedition is under way, nobody chooses the cave, and every descent is its next leg. There are three, in order, and none is played twice.
+19. A leg's waterfall treats each of a pattern's four places in one way. A *steady* place never flips, one that *stretches* can only turn short into long, one that *clips* can only turn long into short, and a *wild* one can do either. Outside an expedition, all four are wild.
+20. A waterfall is drawn evenly from all that fit its leg in the table below, where each other place stretches or clips. Nobody learns it until its leg comes up, and it's never redrawn.
+21. A leg never begins with whoever explored the leg before it in the same expedition, even if they've left and come back.
+22. A leg that's won earns 3 stars less its bumps, and one that's lost or called off earns none. Either way the expedition goes on.
+23. A party's best is the highest total of the expeditions that it has finished. One that's abandoned never counts.
+
+| Leg | Cave | Wild places | Steady places |
+|-|-|-|-|
+| 1 | Dripstone Pot | 1 | 1 |
+| 2 | Thunder Well | 2 | 0 |
+| 3 | The Maelstrom | 3 | 0 |
+
 ## Other rules that a player would notice
 - A party has up to 8 people, and a person can be in up to 30 parties.
 - An invitation has 12 letters and digits, and doesn't expire. A party that was saved with one of 8 keeps it until the host makes a new one or removes someone.
@@ -45,7 +60,14 @@ Nobody is in charge of the whole site. Friends play in a *party*, and each party
 - A full party doesn't show its invitation. Its host can still make a new one, which shows once there's room.
 - A name can have up to 40 characters, and a message up to 300. Names needn't differ, or be made of characters that show.
 - A new party's four patterns are all the same, so that the code is theirs to invent. A descent can't begin until all four differ.
-- A descent doesn't begin if the code, the explorer or the cave has changed since the host saw it.
+- A descent doesn't begin if the code, the explorer, the cave, the leg or its waterfall has changed since the host saw it. Leg 1 of another expedition is another leg, even if it drew the same waterfall.
+- A waterfall garbles signals as often as its cave says, and chooses evenly among the sent tugs that it can flip.
+- A leg's waterfall is shown in a picture and in words, on the code board, at both ends of the rope and in its report. A single descent's isn't, since the forecast says that any tug can flip.
+- The forecast, its map and the crew's hints count only the flips that the waterfall can make. The verdict says whether the code survives every flip, and otherwise, if no flip misleads, whether another such code has fewer doubtful ones. It never names a code.
+- The host may still name the last leg's explorer, and camp then says why the leg can't begin.
+- An expedition can start before the plan is ready. Once it's finished or abandoned, the cave is the one that the host last chose.
+- Abandoning asks first, and is refused if the party is no longer at the leg that the host saw. The legs that were played stay in the logbook.
+- A finished expedition's ending stays in camp until the next descent or expedition starts. The first to be finished sets the party's best, even with no stars, and a tie doesn't beat it.
 - One person can begin up to 120 descents in any hour, across all of their parties. A try that's refused for another reason counts too, and a restart forgets the count.
 - The explorer may send any four tugs, whether or not they're in the code.
 - Bats bump an explorer who doesn't hold, and loose rock bumps one who does. The lamp lasts only so many turns, and every turn in the dark is a bump. Bumps are the only way to lose.
