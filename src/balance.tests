@@ -16,7 +16,7 @@ fn percent_won(code: Code, cave: Cave) -> Int {
     var descent = Descent { number: 1, cave, shaft: shaft.carve(cave, rng.next()) }
     while descent.outcome() is none {
       meaning = careful_action(descent.shaft[descent.spot().depth], descent.spot())
-      surge = Surge { roll: rng.below(12), place: rng.below(4) }
+      surge = Surge { roll: rng.below(12), aim: rng.below(4) }
       descent.send(code.pattern_for(meaning), surge, Moment.epoch())
       heard = descent.pull?.signal.heard else panic("it was just sent")
       choice = code.meaning_of(heard) else rng.choice(code.could_mean(heard)) else panic("one fits")

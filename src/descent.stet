@@ -2,6 +2,7 @@
 import calls
 import ../share/cave { bump_limit, Cave, Ledge, Move, Spot }
 import ../share/code { Action }
+import ../share/flips { all_wild }
 import ../share/tugs { Pattern }
 import ./descent_rules
 import ./picks { Pick }
@@ -73,7 +74,7 @@ pub fn Descent.send(edit self, pattern: Pattern, surge: Surge, now: Moment) {
     fail calls.invalid("You've already sent this turn's pattern.")
   }
 
-  @pull = Pull { signal: waterfall.carry(pattern, @cave, surge), arrived: now }
+  @pull = Pull { signal: waterfall.carry(pattern, @cave, all_wild, surge), arrived: now }
 }
 
 // The rope moves as soon as more than half of the crew agree.

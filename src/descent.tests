@@ -2,7 +2,7 @@ import random
 import ../share/tugs { written }
 import ./shaft
 
-const calm = Surge { roll: 1, place: 0 }
+const calm = Surge { roll: 1, aim: 0 }
 const start = Moment.epoch()
 
 // Every gap is right below the explorer.

@@ -13,7 +13,7 @@ import ./underground
 import ./waterfall { Surge }
 
 test "a report counts the garbled signals, and those that were still understood" {
-  (calm, surge) = (Surge { roll: 1, place: 1 }, Surge { roll: 0, place: 1 })
+  (calm, surge) = (Surge { roll: 1, aim: 1 }, Surge { roll: 0, aim: 1 })
   var played = straight_down()
   for (marks, luck, choice) in [
     ("....", calm, Action.lower),

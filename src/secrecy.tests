@@ -53,7 +53,7 @@ test "the crew can't tell one shaft from another" {
 }
 
 // Cy sends a pattern, and the waterfall flips the tug at `flipped`, or none. The two answers are
-// the roll and the place that `waterfall.random_surge` draws.
+// the roll and the aim that `waterfall.random_surge` draws.
 fn send_through(friends: Friends, marks: Str, flipped: Place?) -> Reply {
   send = Server.rope.send(friends.party_id, friends.turn(), written(marks))
   Random.below.answer_next(if flipped is none { 1 } else { 0 })

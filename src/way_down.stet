@@ -53,6 +53,6 @@ fn play_turn(edit descent: Descent, choice: Action) {
   claim if made.bump is none { descent.bumps() == old descent.bumps() }
   claim never panics
 
-  descent.send(all_short, Surge { roll: 0, place: 0 }, Moment.epoch())
+  descent.send(all_short, Surge { roll: 0, aim: 0 }, Moment.epoch())
   descent.pick(Pick { member_id: "", choice }, 1)
 }
