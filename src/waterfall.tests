@@ -59,3 +59,21 @@ test "a signal is given any of the surges" {
   Random.below.answer_next(11)
   expect random_surge() == Surge { roll: 11, aim: 11 }
 }
+
+test "a leg's waterfall is drawn evenly from all that fit" {
+  // There are 4 × 3, 6 and 4 ways to place the wild and steady ones, and two for each of the rest.
+  (stage, wild, steady, fitting) =
+    each((Stage.first, 1, 1, 12 * 4), (Stage.second, 2, 0, 6 * 4), (Stage.third, 3, 0, 4 * 2))
+  var counts = Map<Waterfall, Int>()
+  for lot in 0..48 {
+    Random.below.answer_next(lot)
+    counts.get_or_insert(draw(stage, random_lot()), 0) += 1
+  }
+
+  expect counts.size == fitting
+  for waterfall, count in counts {
+    expect count * fitting == 48
+    expect waterfall.count(it => it is :wild) == wild
+    expect waterfall.count(it => it is :steady) == steady
+  }
+}
