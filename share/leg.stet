@@ -12,3 +12,6 @@ pub table Stage | number: Int | cave: Cave | wild: Int | steady: Int {
 pub fn Stage.fits(self, waterfall: Waterfall) -> Bool {
   waterfall.count(it => it is :wild) == @wild and waterfall.count(it => it is :steady) == @steady
 }
+
+// A leg that has come up. `expedition` counts the party's expeditions from 1.
+pub data Leg { expedition: Int, stage: Stage, waterfall: Waterfall }

@@ -2,6 +2,7 @@ import server/access_test { Customer }
 import server/request_search
 import server/scenarios { wait }
 import ./account { joined }
+import ./expeditions
 import ./friends { Friends }
 import ./main { play }
 import ./parties
@@ -42,6 +43,8 @@ fn set_up_users(name: Str) -> Customer {
 
 // This leaves one descent in the logbook, and another waiting for the crew.
 fn play_every_move(friends: Friends) {
+  friends.ann.send(Server.expeditions.start(friends.party_id))
+  friends.abandon()
   friends.begin()
   friends.signal(:hold)
   friends.ann.send(Server.rope.pick(friends.party_id, friends.turn(), :hold))

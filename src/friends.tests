@@ -2,14 +2,18 @@
 import server/scenarios { TestClient }
 import ../share/cave { Ledge, Spot }
 import ../share/code { Action, Code, sturdy_code }
+import ../share/flips { Waterfall }
+import ../share/leg { Leg, Stage }
 import ./account { joined }
 import ./descent { TurnId }
+import ./expeditions
 import ./parties
 import ./planning
 import ./rope
 import ./roster
 import ./sight { CrewSight, ExplorerSight }
 import ./underground
+import ./waterfall
 
 // Ann hosts a party called Moles, which Bo and then Cy have joined.
 pub data Friends { party_id: Text, ann: TestClient, bo: TestClient, cy: TestClient }
@@ -44,6 +48,35 @@ pub fn Friends.plan_for(self, explorer: Str) {
 pub fn Friends.begin(self) {
   @ann.send(Server.underground.begin(@party_id, @party().plan))
 }
+
+pub fn Friends.call_off(self) {
+  look = Server.underground.look(@party_id)
+  number = match @ann.send(look) {
+    :crew(seen) => seen.progress.turn.descent
+    :explorer(seen) => seen.progress.turn.descent
+    :in_camp => panic("no descent is under way")
+  }
+
+  @ann.send(Server.underground.call_off(@party_id, number))
+}
+
+// The next lot that the server draws gives this waterfall.
+pub fn rig_lot(stage: Stage, wanted: Waterfall) {
+  for lot in 0..48 {
+    if waterfall.draw(stage, lot) == wanted { return Random.below.answer_next(lot) }
+  }
+
+  panic("that waterfall doesn't fit")
+}
+
+pub fn Friends.start_expedition(self, first: Waterfall) {
+  rig_lot(:first, first)
+  @ann.send(Server.expeditions.start(@party_id))
+}
+
+pub fn Friends.leg(self) -> Leg { @party().leg else panic("no expedition is under way") }
+
+pub fn Friends.abandon(self) { @ann.send(Server.expeditions.abandon(@party_id, @leg())) }
 
 pub fn Friends.let_in(self, newcomer: TestClient) {
   _ = newcomer.send(Server.roster.join(@party().invitation))

@@ -1,6 +1,7 @@
 // Starting a party, and seeing one's own.
 import calls
 import server/backend { After, Tx, User }
+import ../share/leg { Leg }
 import ./access
 import ./account
 import ./invitation
@@ -18,6 +19,7 @@ pub data ShownParty {
   invitation: Text,
   members: List<Member>,
   plan: Plan,
+  leg: Leg?,
   hitch: Text?,
   am_host: Bool,
   is_full: Bool,
@@ -53,6 +55,7 @@ export query one(user: User, db: State, party_id: Text) -> ShownParty {
       is_me: id == user.id,
     }),
     plan: saved.plan,
+    leg: db.leg_of(party_id),
     hitch: saved.hitch(),
     am_host: access.is_host(saved, user),
     is_full: saved.is_full(),

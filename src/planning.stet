@@ -33,11 +33,15 @@ export mutation name_explorer(user: User, edit db: State, party_id: Text, member
 export mutation choose_cave(user: User, edit db: State, party_id: Text, chosen: Cave) {
   var saved = access.as_host(db, user, party_id)
   check_in_camp(db, party_id)
+  if db.leg_of(party_id) is not none {
+    fail calls.invalid("On an expedition, each leg has its own cave.")
+  }
+
   saved.plan.cave = chosen
   db.parties.put(party_id, saved)
 }
 
-fn check_in_camp(db: State, party_id: Str) {
+pub fn check_in_camp(db: State, party_id: Str) {
   if db.underway.has(party_id) {
     fail calls.invalid("The descent has begun, so that's locked until it ends.")
   }

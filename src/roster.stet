@@ -134,6 +134,7 @@ fn let_go(edit db: State, party_id: Str, saved: Party, member_id: Str, now: Mome
 
 fn delete_party(edit db: State, party_id: Str) {
   db.parties.remove(party_id)
+  db.expeditions.remove(party_id)
   for key in db.logbook.all().under(party_id).keys() { db.logbook.remove(key) }
   for key in db.messages.all().under(party_id).keys() { db.messages.remove(key) }
 }

@@ -3,6 +3,7 @@ import server/backend
 import server/http
 import ./account
 import ./account_mail
+import ./expeditions
 import ./logbook
 import ./parties
 import ./planning
@@ -23,6 +24,7 @@ pub fn config() -> http.Config {
 // A file's add_routes serves its queries and mutations.
 pub fn add(edit router: backend.Router) {
   account.add_routes(edit router)
+  expeditions.add_routes(edit router)
   logbook.add_routes(edit router)
   parties.add_routes(edit router)
   planning.add_routes(edit router)

@@ -4,9 +4,11 @@ import server/backend { Now, Tx, User }
 import server/private_rows { Private }
 import ../share/cave { Cave }
 import ../share/code { Action }
+import ../share/leg { Leg }
 import ../share/tugs { Place, Tug }
 import ./account
 import ./descent { Descent, Turn, TurnId }
+import ./expeditions
 import ./logbook
 import ./parties
 import ./planning
@@ -252,6 +254,18 @@ pub fn choose_cave_tells_nothing(worlds: Worlds, id: Text, chosen: Cave) -> Proo
   claim result
 
   worlds.same_reply((user, db, _) => planning.choose_cave(user, edit db, id, chosen))
+}
+
+pub fn start_expedition_tells_nothing(worlds: Worlds, change: expeditions.Start) -> ProofOnly<Bool> {
+  claim result
+
+  worlds.same_reply((user, db, tx) => change.save(user, edit db, edit tx))
+}
+
+pub fn abandon_tells_nothing(worlds: Worlds, id: Text, shown: Leg) -> ProofOnly<Bool> {
+  claim result
+
+  worlds.same_reply((user, db, _) => expeditions.abandon(user, edit db, id, shown))
 }
 
 pub fn say_tells_nothing(worlds: Worlds, id: Text, words: Words) -> ProofOnly<Bool> {

@@ -5,8 +5,11 @@ import server/private_rows { Private }
 import server/saved_state
 import server/store
 import ../share/code { Code }
+import ../share/leg { Leg }
 import ./descent { Descent }
 import ./descent_rules
+import ./expedition { Expedition }
+import ./expedition_rules
 import ./party { Party }
 import ./party_rules
 
@@ -54,9 +57,15 @@ pub type State {
   pub underway: store.Table<Text, Private<Descent>> = store.Table(),
   pub logbook: store.Table<(Text, Int), Entry> = store.Table(),      // by party id and number
   pub messages: store.Table<(Text, Text), Message> = store.Table(),  // by party id and their own
+
+  // Each party's latest expedition, even if it's over, by the party's id.
+  pub expeditions: store.Table<Text, Expedition> = store.Table(),
 }
 
 pub State is store.Tables
+
+// The leg that a party is at, if it's on an expedition.
+pub fn State.leg_of(self, party_id: Str) -> Leg? { @expeditions.get(party_id)?.leg() }
 
 pub const database = saved_state.Database<State>.new()
 
@@ -73,7 +82,7 @@ pub State is saved_state.Stored {
   // nothing is saved, and `stet prove` shows that no mutation can break one. state.tests breaks
   // each on purpose.
   fn rules(before: State, after: State, edit tx: saved_state.Tx) {
-    State { names, parties: _, underway: _, logbook: _, messages: _ } = after
+    State { names, parties: _, underway: _, logbook: _, messages: _, expeditions: _ } = after
     user_id = tx.user_id
 
     only_own_name = tx.keeps_rule(
@@ -257,5 +266,23 @@ pub State is saved_state.Stored {
     logbook_is_fixed =
       tx.keeps_rule("nobody rewrites the logbook", descent_rules.logbook_is_fixed(before, after))
     proved require logbook_is_fixed
+
+    only_host_starts_or_abandons = tx.keeps_rule(
+      "only the host starts or abandons an expedition, and only in camp",
+      expedition_rules.only_host_starts_or_abandons(before, after, user_id),
+    )
+    proved require only_host_starts_or_abandons
+
+    only_started_or_abandoned = tx.keeps_rule(
+      "in camp, an expedition is only abandoned, or started afresh once the last is over",
+      expedition_rules.only_started_or_abandoned(before, after),
+    )
+    proved require only_started_or_abandoned
+
+    cave_is_not_chosen = tx.keeps_rule(
+      "nobody chooses the cave during an expedition",
+      expedition_rules.cave_is_not_chosen(before, after),
+    )
+    proved require cave_is_not_chosen
   }
 }

@@ -9,7 +9,7 @@ import ./picks { Pick }
 import ./waterfall
 
 // Ann hosts a party, which Bo and Cy are in. Cy is its explorer, and Mal is a stranger.
-fn in_camp() -> State {
+pub fn in_camp() -> State {
   var sample = State {}
   sample.parties.insert("moles", Party {
     name: "Moles",
@@ -22,7 +22,7 @@ fn in_camp() -> State {
   sample
 }
 
-fn on_rope(descent: Descent = straight_down()) -> State {
+pub fn on_rope(descent: Descent = straight_down()) -> State {
   var sample = in_camp()
   sample.underway.put("moles", Private("cy", descent))
   sample
@@ -30,7 +30,7 @@ fn on_rope(descent: Descent = straight_down()) -> State {
 
 // Returns the name of the rule that refuses a change. With so many rules, a test that only saw a
 // refusal could pass because of another one.
-fn broken_rule(
+pub fn broken_rule(
   before: State,
   user_id: Str,
   make_edit: fn(edit State),
@@ -50,7 +50,7 @@ fn may_edit_party(before: State, user_id: Str, make_edit: fn(edit Party)) -> Boo
   rule_against_party(before, user_id, make_edit) is none
 }
 
-fn rule_against_party(before: State, user_id: Str, make_edit: fn(edit Party)) -> Text? {
+pub fn rule_against_party(before: State, user_id: Str, make_edit: fn(edit Party)) -> Text? {
   broken_rule(before, user_id, current => {
     var moles = current.parties.get("moles") else panic("the sample has it")
     make_edit(edit moles)
