@@ -1,6 +1,6 @@
 // The three legs of an expedition, each of which is one descent.
 import ./cave { Cave }
-import ./flips { Waterfall }
+import ./flips { all_wild, Waterfall }
 
 // A stage's waterfall has this many wild and steady places. Each of the rest stretches or clips.
 pub table Stage | number: Int | cave: Cave | wild: Int | steady: Int {
@@ -15,3 +15,6 @@ pub fn Stage.fits(self, waterfall: Waterfall) -> Bool {
 
 // A leg that has come up. `expedition` counts the party's expeditions from 1.
 pub data Leg { expedition: Int, stage: Stage, waterfall: Waterfall }
+
+// A descent that isn't a leg has the waterfall whose places are all wild.
+pub fn waterfall_of(leg: Leg?) -> Waterfall { leg?.waterfall else all_wild }

@@ -2,7 +2,7 @@
 import calls
 import ../share/cave { bump_limit, Cave, Ledge, Move, Spot }
 import ../share/code { Action }
-import ../share/flips { all_wild }
+import ../share/leg { Leg, waterfall_of }
 import ../share/tugs { Pattern }
 import ./descent_rules
 import ./picks { Pick }
@@ -35,6 +35,7 @@ pub data Descent {
   turns: List<Turn> = [],
   pull: Pull? = none,
   called_off_by: Text? = none,
+  leg: Leg? = none,
 }
 
 // A move names its turn, so that one that's late can't count for another.
@@ -74,7 +75,7 @@ pub fn Descent.send(edit self, pattern: Pattern, surge: Surge, now: Moment) {
     fail calls.invalid("You've already sent this turn's pattern.")
   }
 
-  @pull = Pull { signal: waterfall.carry(pattern, @cave, all_wild, surge), arrived: now }
+  @pull = Pull { signal: waterfall.carry(pattern, @cave, waterfall_of(@leg), surge), arrived: now }
 }
 
 // The rope moves as soon as more than half of the crew agree.

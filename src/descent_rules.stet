@@ -4,6 +4,8 @@
 import server/private_rows { Private, Reader }
 import ../share/cave { Spot }
 import ../share/code { Action, Code }
+import ../share/flips { Treatment }
+import ../share/tugs { Tug }
 import ./descent { Descent, Pull, Turn }
 import ./party { Party }
 import ./picks { Pick }
@@ -38,8 +40,8 @@ pub fn begins_as_planned(before: State, after: State, read_as: fn(Str) -> Reader
     is_at_top = descent.turns.is_empty() and descent.pull is none and descent.called_off_by is none
     is_at_top
       and descent.number == before.logbook.count_under(party_id) + 1
-      and descent.cave == plan.cave
-      and descent.shaft.size == plan.cave.ledges
+      and descent.cave == (descent.leg?.stage.cave else plan.cave)
+      and descent.shaft.size == descent.cave.ledges
       and has_four_patterns(plan.code)
   })
 }
@@ -64,7 +66,7 @@ fn has_four_patterns(code: Code) -> Bool {
 // The shaft stays as it was carved, and a signal stays as it was sent until it becomes a turn.
 pub fn never_rewritten(before: State, after: State, read_as: fn(Str) -> Reader) -> Bool {
   all_steps(before, after, read_as, (_, _, was, next) => {
-    is_same_course = (next.number, next.cave) == (was.number, was.cave) and next.shaft == was.shaft
+    is_same_course = (next.number, next.cave, next.leg) == (was.number, was.cave, was.leg) and next.shaft == was.shaft
     is_same_turn =
       next.turns == was.turns and (was.pull is none or next.pull?.signal == was.pull?.signal)
     is_same_course and (is_same_turn or is_one_turn_on(was, next))
@@ -76,6 +78,23 @@ fn is_one_turn_on(was: Descent, next: Descent) -> Bool {
   next.turns[..next.turns.size - 1] == was.turns
     and turn.signal == pull.signal
     and next.pull is none
+}
+
+pub fn flips_follow_the_waterfall(before: State, after: State, read_as: fn(Str) -> Reader) -> Bool {
+  all_steps(before, after, read_as, (_, _, was, next) => {
+    (none, some(pull), some(leg)) = (was.pull, next.pull, was.leg) else return true
+    [0, 1, 2, 3].all(place => {
+      may_arrive(leg.waterfall[place], pull.signal.sent[place], pull.signal.heard[place])
+    })
+  })
+}
+
+pub fn may_arrive(treatment: Treatment, sent: Tug, heard: Tug) -> Bool {
+  match (sent, heard) {
+    (:short, :long) => treatment is :stretches | :wild
+    (:long, :short) => treatment is :clips | :wild
+    else => true
+  }
 }
 
 pub fn only_members_take_part(before: State, after: State, user_id: Str) -> Bool {

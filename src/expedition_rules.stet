@@ -1,6 +1,8 @@
 // How an expedition may change. `State.rules` asks each of these after every change. They spell out
 // what the mutations have helpers for, so that one slip can't change both.
+import server/private_rows { Reader }
 import ../share/flips { Waterfall }
+import ../share/leg { Leg }
 import ./expedition { Expedition }
 import ./state { State }
 
@@ -38,4 +40,16 @@ pub fn cave_is_not_chosen(before: State, after: State) -> Bool {
     expedition = before.expeditions.get(id) else return true
     party.plan.cave == was.plan.cave or not is_under_way(expedition)
   })
+}
+
+pub fn descents_are_legs(before: State, after: State, read_as: fn(Str) -> Reader) -> Bool {
+  after.underway.all_changes(before.underway, (id, old_row, new_row) => {
+    (none, some(row)) = (old_row, new_row) else return true
+    row.read(read_as(row.owner)) is some(descent) and descent.leg == next_leg(before, id)
+  })
+}
+
+fn next_leg(db: State, party_id: Str) -> Leg? {
+  expedition = try db.expeditions.get(party_id)
+  Leg { expedition: expedition.number, stage: :first, waterfall: try expedition.waterfall }
 }

@@ -1,5 +1,9 @@
 // As in state.tests, these break each rule on purpose.
+import server/private_rows { Private }
 import ../share/flips { all_wild, one_of_each }
+import ../share/tugs { written }
+import ./descent { Descent, Pull, straight_down }
+import ./waterfall { Signal }
 import ./state { broken_rule, in_camp, on_rope, rule_against_party }
 
 const fresh = Expedition { number: 1, waterfall: one_of_each }
@@ -46,4 +50,65 @@ test "nobody chooses the cave during an expedition" {
   before = with_expedition(in_camp(), if is_over { abandoned } else { fresh })
   expect rule_against_party(before, "ann", moles => { moles.plan.cave = :thunder })
     == if is_over { none } else { some("nobody chooses the cave during an expedition") }
+}
+
+const first_leg = Leg { expedition: 1, stage: :first, waterfall: one_of_each }
+
+fn down(leg: Leg?) -> Descent { Descent { ..straight_down(), leg } }
+
+fn rule_against_descent(before: State, user_id: Str, descent: Descent) -> Text? {
+  broken_rule(before, user_id, current => current.underway.put("moles", Private("cy", descent)))
+}
+
+test "on an expedition every descent is the leg that has come up, and otherwise none is a leg" {
+  rule = "on an expedition every descent is the leg that has come up, and otherwise none is a leg"
+  started = with_expedition(in_camp(), fresh)
+  expect rule_against_descent(started, "ann", down(first_leg)) is none
+  for unfair in [
+    none,
+    some(Leg { ..first_leg, waterfall: all_wild }),
+    some(Leg { ..first_leg, expedition: 2 }),
+  ] {
+    expect rule_against_descent(started, "ann", down(unfair)) == rule
+  }
+
+  over = each(in_camp(), with_expedition(in_camp(), abandoned))
+  expect rule_against_descent(over, "ann", down(first_leg)) == rule
+}
+
+test "a leg begins in its own cave, and keeps its waterfall" {
+  var started = with_expedition(in_camp(), fresh)
+  _ = started.parties.update("moles", moles => { moles.plan.cave = :thunder })
+  shaft = straight_down().shaft + straight_down().shaft[..2]
+  expect rule_against_descent(started, "ann", down(first_leg)) is none
+  expect rule_against_descent(started, "ann", Descent { ..down(first_leg), cave: :thunder, shaft })
+    == "a descent begins at the top of the planned cave, with four different patterns"
+  expect rule_against_descent(on_rope(down(first_leg)), "bo", down(none))
+    == "nobody rewrites a descent"
+}
+
+test "a waterfall only flips a tug in a way that its place allows" {
+  (sent, heard, is_allowed) = each(
+    ("....", "....", true),
+    ("....", "-...", false),
+    ("----", ".---", false),
+    ("....", ".-..", true),
+    ("----", "-.--", false),
+    ("....", "..-.", false),
+    ("----", "--.-", true),
+    ("....", "...-", true),
+    ("----", "---.", true),
+  )
+
+  pull = Pull {
+    signal: Signal { sent: written(sent), heard: written(heard) },
+    arrived: Moment.epoch(),
+  }
+
+  expect rule_against_descent(on_rope(down(first_leg)), "cy", Descent { ..down(first_leg), pull })
+    == if is_allowed {
+      none
+    } else {
+      some("a waterfall only flips a tug in a way that its place allows")
+    }
 }

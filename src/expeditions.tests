@@ -1,11 +1,15 @@
 import tasks
-import server/scenarios { stored_rows }
+import server/scenarios { kill, start, stored_rows }
+import ../share/code { sturdy_code }
 import ../share/flips { one_of_each }
+import ../share/tugs { written }
 import ./account { joined }
 import ./friends { gather, ready }
 import ./main { play }
 import ./parties
+import ./rope
 import ./roster
+import ./underground
 
 with scenarios
 
@@ -13,12 +17,12 @@ test "only the host starts an expedition, in camp, and the cave is then its own"
   play(() => {
     friends = ready()
     (id, ann) = (friends.party_id, friends.ann)
-    start = Server.expeditions.start(id)
+    call = Server.expeditions.start(id)
     ann.send(Server.planning.choose_cave(id, :maelstrom))
-    expect friends.bo.send(start) fails e and e.message == "Only the host can do that."
-    expect joined("Mal").send(start) fails e and e.kind is :not_found
+    expect friends.bo.send(call) fails e and e.message == "Only the host can do that."
+    expect joined("Mal").send(call) fails e and e.kind is :not_found
     friends.begin()
-    expect ann.send(start) fails e
+    expect ann.send(call) fails e
       and e.message == "The descent has begun, so that's locked until it ends."
     friends.call_off()
     expect friends.party().leg is none
@@ -31,7 +35,7 @@ test "only the host starts an expedition, in camp, and the cave is then its own"
 
     choose = Server.planning.choose_cave(id, :thunder)
     expect ann.send(choose) fails e and e.message == "On an expedition, each leg has its own cave."
-    expect ann.send(start) fails e and e.message == "An expedition is already under way."
+    expect ann.send(call) fails e and e.message == "An expedition is already under way."
     expect friends.leg().waterfall == one_of_each
 
     friends.abandon()
@@ -43,8 +47,8 @@ test "only the host starts an expedition, in camp, and the cave is then its own"
 test "of several starts at the same moment, one is accepted" {
   play(() => {
     friends = gather()
-    start = Server.expeditions.start(friends.party_id)
-    replies = tasks.map_index(4, _ => friends.ann.post_call(start))
+    call = Server.expeditions.start(friends.party_id)
+    replies = tasks.map_index(4, _ => friends.ann.post_call(call))
     expect replies.count(reply => reply.status() == 200) == 1 and friends.leg().expedition == 1
   })
 }
@@ -86,5 +90,74 @@ test "an expedition is deleted with its party" {
     expect stored_rows("expeditions").size == 1
     ann.send(Server.roster.leave(id, is_last: true))
     expect stored_rows("expeditions").is_empty()
+  })
+}
+
+test "an expedition outlasts a new code, a newcomer, its host and a restart" {
+  play(() => {
+    (friends, di) = (gather(), joined("Di"))
+    id = friends.party_id
+    friends.ann.send(Server.planning.choose_cave(id, :maelstrom))
+    friends.start_expedition(one_of_each)
+    (first, cy_id) = (friends.leg(), friends.id_of("Cy"))
+    friends.agree_on(sturdy_code())
+    friends.let_in(di)
+    friends.ann.send(Server.roster.leave(id))
+    kill()
+    start([])
+
+    for member in [friends.bo, friends.cy, di] {
+      seen = member.send(Server.parties.one(id))
+      expect seen.leg == some(first) and seen.plan.cave == :dripstone
+    }
+
+    friends.bo.send(Server.planning.name_explorer(id, cy_id))
+    shown = friends.bo.send(Server.parties.one(id))
+    friends.bo.send(Server.underground.begin(id, shown.plan, leg: shown.leg))
+    expect friends.crew_sight().progress.lamp_left == 18
+  })
+}
+
+test "a descent doesn't begin from a screen that showed another leg or waterfall, or none" {
+  play(() => {
+    friends = ready()
+    single = friends.party()
+    friends.start_expedition(one_of_each)
+    earlier = friends.party()
+    friends.abandon()
+    changed = "The plan has just changed. Look it over, and begin again."
+    stale = Server.underground.begin(friends.party_id, earlier.plan, leg: earlier.leg)
+    expect friends.ann.send(stale) fails e and e.message == changed
+
+    friends.start_expedition([:wild, :steady, :clips, :clips])
+    (plan, leg) = (friends.party().plan, friends.leg())
+    expect plan == single.plan and plan == earlier.plan
+    for shown in [
+      single.leg,
+      earlier.leg,
+      some(Leg { ..leg, waterfall: one_of_each }),
+      some(Leg { ..leg, stage: :second }),
+    ] {
+      expect friends.ann.send(Server.underground.begin(friends.party_id, plan, leg: shown)) fails e
+        and e.message == changed
+    }
+
+    expect friends.is_in_camp()
+    friends.begin()
+  })
+}
+
+test "a leg's signals come up through its own waterfall" {
+  play(() => {
+    friends = ready()
+    friends.start_expedition(one_of_each)
+    friends.begin()
+    for aim in 0..12 {
+      send = Server.rope.send(friends.party_id, friends.turn(), written("--.."))
+      for roll in [0, aim] { Random.below.answer_next(roll) }
+      friends.cy.send(send)
+      expect friends.crew_sight().heard == some(written("--.-"))
+      friends.take_action(:hold)
+    }
   })
 }

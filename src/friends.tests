@@ -46,7 +46,8 @@ pub fn Friends.plan_for(self, explorer: Str) {
 }
 
 pub fn Friends.begin(self) {
-  @ann.send(Server.underground.begin(@party_id, @party().plan))
+  shown = @party()
+  @ann.send(Server.underground.begin(@party_id, shown.plan, leg: shown.leg))
 }
 
 pub fn Friends.call_off(self) {

@@ -44,6 +44,7 @@ export query one(user: User, db: State, party_id: Text) -> ShownParty {
   claim if succeeds { access.is_member(db, user, party_id) }
 
   saved = access.as_member(db, user, party_id)
+  leg = db.leg_of(party_id)
   ShownParty {
     id: party_id,
     name: saved.name,
@@ -54,8 +55,8 @@ export query one(user: User, db: State, party_id: Text) -> ShownParty {
       is_host: id == saved.host_id,
       is_me: id == user.id,
     }),
-    plan: saved.plan,
-    leg: db.leg_of(party_id),
+    plan: saved.plan.on(leg),
+    leg,
     hitch: saved.hitch(),
     am_host: access.is_host(saved, user),
     is_full: saved.is_full(),

@@ -1,6 +1,7 @@
 // A party is a group of friends who play together.
 import ../share/cave { Cave }
 import ../share/code { Code }
+import ../share/leg { Leg }
 import ./descent_rules
 
 pub const max_members = 8
@@ -10,6 +11,9 @@ pub type PartyName = Text
 
 // What the party has settled for its next descent.
 pub data Plan { code: Code = Code {}, explorer_id: Text? = none, cave: Cave = :dripstone }
+
+// A leg has its own cave. The one that the host chose is kept for after the expedition.
+pub fn Plan.on(self, leg: Leg?) -> Plan { Plan { ..self, cave: leg?.stage.cave else @cave } }
 
 // `member_ids` is in the order that they joined. Whoever knows `invitation` may join.
 pub data Party {

@@ -39,7 +39,7 @@ pub type Worlds {
 // All that the crew may know. The shaft, the sent patterns, the explorer's place across the shaft
 // and what they hit may all differ.
 spec fn feel_the_same(one: Descent, other: Descent) -> Bool {
-  (one.number, one.cave) == (other.number, other.cave)
+  (one.number, one.cave, one.leg) == (other.number, other.cave, other.leg)
     and one.pull?.signal.heard == other.pull?.signal.heard
     and one.pull?.arrived == other.pull?.arrived
     and one.pull?.picks == other.pull?.picks
@@ -59,7 +59,7 @@ spec fn felt_the_same(one: Turn, other: Turn) -> Bool {
 // three ahead may all differ.
 spec fn look_the_same(one: Descent, other: Descent) -> Bool {
   depth = one.turns.last()?.move.to.depth else 0
-  (one.number, one.cave) == (other.number, other.cave)
+  (one.number, one.cave, one.leg) == (other.number, other.cave, other.leg)
     and 0 <= depth <= one.shaft.size
     and one.shaft.size == other.shaft.size
     and (every i in 0..min(depth + 3, one.shaft.size) { one.shaft[i] == other.shaft[i] })

@@ -284,5 +284,17 @@ pub State is saved_state.Stored {
       expedition_rules.cave_is_not_chosen(before, after),
     )
     proved require cave_is_not_chosen
+
+    descents_are_legs = tx.keeps_rule(
+      "on an expedition every descent is the leg that has come up, and otherwise none is a leg",
+      expedition_rules.descents_are_legs(before, after, private_rows.read_as),
+    )
+    proved require descents_are_legs
+
+    flips_follow_the_waterfall = tx.keeps_rule(
+      "a waterfall only flips a tug in a way that its place allows",
+      descent_rules.flips_follow_the_waterfall(before, after, private_rows.read_as),
+    )
+    proved require flips_follow_the_waterfall
   }
 }

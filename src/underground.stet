@@ -3,6 +3,7 @@ import calls
 import server/backend { After, Now, Tx, User }
 import server/private_rows { Private }
 import server/rate
+import ../share/leg { Leg }
 import ./access
 import ./descent { Descent }
 import ./party { Plan }
@@ -19,33 +20,40 @@ export query look(user: User, db: State, now: Now, party_id: Text) -> Sight {
 // Each descent stays in the logbook, which is kept in the memory that all parties share.
 const beginnings = rate.Rate { name: "beginnings", n: 120, per: 1h }
 
-// `shown` is the plan on the host's screen, so that they can't lock in a code that they haven't
-// seen.
-export mutation begin(user: User, party_id: Text, shown: Plan) -> After<Beginning, ()> {
+// `shown` and `leg` are what's on the host's screen, so that they can't lock in a code or a
+// waterfall that they haven't seen.
+export mutation begin(
+  user: User,
+  party_id: Text,
+  shown: Plan,
+  leg: Leg? = none,
+) -> After<Beginning, ()> {
   if not rate.spend(beginnings, user.id, 1) {
     fail calls.invalid(
       "You've begun {beginnings.n} descents within an hour. Rest a while, and try again."
     )
   }
 
-  After(Beginning { party_id, shown, seed: Random.bytes(8).load_le64(0) })
+  After(Beginning { party_id, shown, leg, seed: Random.bytes(8).load_le64(0) })
 }
 
-pub data Beginning { party_id: Text, shown: Plan, seed: u64 }
+pub data Beginning { party_id: Text, shown: Plan, leg: Leg?, seed: u64 }
 
 pub Beginning is backend.Change {
   fn save(self, user: User, edit db: State, edit _tx: Tx) {
     party = access.as_host(db, user, @party_id)
     if db.underway.has(@party_id) { fail calls.invalid("The descent has already begun.") }
-    if party.plan != @shown {
+    leg = db.leg_of(@party_id)
+    plan = party.plan.on(leg)
+    if plan != @shown or leg != @leg {
       fail calls.invalid("The plan has just changed. Look it over, and begin again.")
     }
 
     if party.hitch() is some(reason) { fail calls.invalid(reason) }
-    explorer_id = party.plan.explorer_id else panic("that would have been a hitch")
-    cave = party.plan.cave
+    explorer_id = plan.explorer_id else panic("that would have been a hitch")
+    cave = plan.cave
     number = db.logbook.count_under(@party_id) + 1
-    descent = Descent { number, cave, shaft: shaft.carve(cave, @seed) }
+    descent = Descent { number, cave, shaft: shaft.carve(cave, @seed), leg }
     db.underway.put(@party_id, Private(explorer_id, descent))
   }
 }

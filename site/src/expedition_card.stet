@@ -75,7 +75,7 @@ view SetOff(party: ShownParty) {
       <button
         class="primary"
         disabled={party.hitch is not none}
-        on.click={await Server.underground.begin(party.id, party.plan)}
+        on.click={await Server.underground.begin(party.id, party.plan, leg: party.leg)}
       >
         <Icon name={icons.lock}/>
         "Begin the descent"
