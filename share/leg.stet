@@ -18,3 +18,7 @@ pub data Leg { expedition: Int, stage: Stage, waterfall: Waterfall }
 
 // A descent that isn't a leg has the waterfall whose places are all wild.
 pub fn waterfall_of(leg: Leg?) -> Waterfall { leg?.waterfall else all_wild }
+
+pub const stars_per_leg = 3
+
+pub type Stars = Int where 0 <= it <= 3

@@ -112,6 +112,12 @@ pub fn change_descent<E>(
 
   party = db.parties.get(party_id) else panic("a party outlasts its descent")
   db.underway.remove(party_id)
+  if descent.leg is not none {
+    var expedition = db.expeditions.get(party_id) else panic("an expedition outlasts its legs")
+    expedition.finish_leg(descent, row.owner)
+    db.expeditions.put(party_id, expedition)
+  }
+
   db.logbook.insert((party_id, descent.number), Entry {
     descent,
     code: party.plan.code,

@@ -2,11 +2,11 @@
 import calls
 import ../share/cave { bump_limit, Cave, Ledge, Move, Spot }
 import ../share/code { Action }
-import ../share/leg { Leg, waterfall_of }
+import ../share/leg { Leg, Stars, stars_per_leg, waterfall_of }
 import ../share/tugs { Pattern }
 import ./descent_rules
 import ./picks { Pick }
-import ./waterfall { Signal, Surge }
+import ./waterfall { Lot, Signal, Surge }
 
 // How long a crew has to agree, before one of them may haul without a majority.
 pub const patience = 20s
@@ -36,6 +36,10 @@ pub data Descent {
   pull: Pull? = none,
   called_off_by: Text? = none,
   leg: Leg? = none,
+
+  // The next leg comes up in the change that ends this one, and a change can't draw random numbers.
+  // So its luck is kept here, where it's as secret as the shaft.
+  next_lot: Lot = 0,
 }
 
 // A move names its turn, so that one that's late can't count for another.
@@ -62,6 +66,11 @@ pub fn Descent.outcome(self) -> Outcome? {
   if @bumps() >= bump_limit { return :too_many_bumps }
   if @spot().depth >= @cave.ledges { return :reached_bottom }
   if @called_off_by is none { none } else { :called_off }
+}
+
+// What this earns as a leg.
+pub fn Descent.stars(self) -> Stars {
+  if @outcome() == some(:reached_bottom) { stars_per_leg - @bumps() } else { 0 }
 }
 
 pub fn Descent.check_turn(self, shown: TurnId) {

@@ -1,10 +1,12 @@
 // As in state.tests, these break each rule on purpose.
 import server/private_rows { Private }
-import ../share/flips { all_wild, one_of_each }
+import ../share/flips { all_wild, half_wild, one_of_each }
 import ../share/tugs { written }
-import ./descent { Descent, Pull, straight_down }
+import ./descent { after_actions, Descent, Pull, signalled, straight_down }
+import ./expedition { PlayedLeg }
+import ./picks { Pick }
 import ./waterfall { Signal }
-import ./state { broken_rule, in_camp, on_rope, rule_against_party }
+import ./state { broken_rule, entry_for, in_camp, on_rope, rule_against_party }
 
 const fresh = Expedition { number: 1, waterfall: one_of_each }
 const abandoned = Expedition { ..fresh, waterfall: none }
@@ -111,4 +113,59 @@ test "a waterfall only flips a tug in a way that its place allows" {
     } else {
       some("a waterfall only flips a tug in a way that its place allows")
     }
+}
+
+const two_stars = PlayedLeg { descent: 1, explorer_id: "cy", stars: 2 }
+
+// Bo casts the deciding pick of a descent that's won with one bump, and saves this expedition.
+fn rule_against_scoring(leg: Leg?, next: Expedition) -> Text? {
+  nearly = after_actions(down(leg), [:left, :lower, :right, :lower, :lower, :lower])
+  var was = signalled(nearly)
+  was.pick(Pick { member_id: "ann", choice: :lower }, 2)
+  broken_rule(with_expedition(on_rope(was), fresh), "bo", current => {
+    current.underway.remove("moles")
+    current.logbook.put(("moles", 1), entry_for(after_actions(nearly, [:lower])))
+    current.expeditions.put("moles", next)
+  })
+}
+
+test "a leg that ends earns its stars and brings up the next, and no other descent does" {
+  rule = "a leg that ends earns its stars and brings up the next, and no other descent does"
+  scored = Expedition { ..fresh, played: [two_stars], waterfall: half_wild }
+  expect rule_against_scoring(first_leg, scored) is none
+  expect rule_against_scoring(none, scored) == rule
+  for unfair in [
+    fresh,
+    Expedition { ..scored, played: [PlayedLeg { ..two_stars, stars: 3 }] },
+    Expedition { ..scored, played: [PlayedLeg { ..two_stars, explorer_id: "bo" }] },
+    Expedition { ..scored, played: [PlayedLeg { ..two_stars, descent: 2 }] },
+    Expedition { ..scored, played: List.filled(3, two_stars), waterfall: none },
+    Expedition { ..scored, waterfall: one_of_each },
+    Expedition { ..scored, waterfall: none },
+    Expedition { ..scored, earlier_best: 9 },
+    Expedition { ..scored, number: 2 },
+  ] {
+    expect rule_against_scoring(first_leg, unfair) == rule
+  }
+}
+
+test "a new expedition starts with no stars, and with the best of those that were finished" {
+  rule = "in camp, an expedition is only abandoned, or started afresh once the last is over"
+  (legs, earlier_best, best) = each(
+    (2, some(5), some(5)),
+    (2, none, none),
+    (3, some(5), some(6)),
+    (3, some(7), some(7)),
+    (3, none, some(6)),
+  )
+
+  last = Expedition { ..abandoned, played: List.filled(legs, two_stars), earlier_best }
+  (before, next) = (with_expedition(in_camp(), last), Expedition { ..fresh, number: 2 })
+  for carried in [none, some(4), some(5), some(6), some(7)] {
+    expect rule_against(before, "ann", Expedition { ..next, earlier_best: carried })
+      == if carried == best { none } else { some(rule) }
+  }
+
+  head_start = Expedition { ..next, earlier_best: best, played: [two_stars], waterfall: half_wild }
+  expect rule_against(before, "ann", head_start) == rule
 }

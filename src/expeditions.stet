@@ -1,12 +1,36 @@
-// Starting an expedition, and abandoning one. Its legs begin and end as any descent does.
+// Starting, showing and abandoning an expedition. Its legs begin and end as any descent does.
 import calls
 import server/backend { After, Tx, User }
 import ../share/leg { Leg }
 import ./access
+import ./account
 import ./expedition { Expedition }
 import ./planning
 import ./state { State }
 import ./waterfall { Lot }
+
+// `descent` is the leg's number in the logbook.
+pub data Score { descent: Int, explorer: Text, stars: Int }
+
+// `scores` has the legs that have ended, in order.
+pub data Scorecard { scores: List<Score>, total: Int, earlier_best: Int? }
+
+// Camp shows an expedition while it's under way, and its ending until the next descent.
+pub fn scorecard(db: State, party_id: Str) -> Scorecard? {
+  latest = try db.expeditions.get(party_id)
+  has_just_finished =
+    latest.is_finished() and latest.played.last()?.descent == some(db.logbook.count_under(party_id))
+  if latest.leg() is none and not has_just_finished { return none }
+  Scorecard {
+    scores: latest.played.map(leg => Score {
+      descent: leg.descent,
+      explorer: account.name_of(db, leg.explorer_id),
+      stars: leg.stars,
+    }),
+    total: latest.total(),
+    earlier_best: latest.earlier_best,
+  }
+}
 
 export mutation start(_user: User, party_id: Text) -> After<Start, ()> {
   After(Start { party_id, lot: waterfall.random_lot() })
@@ -26,6 +50,7 @@ pub Start is backend.Change {
     db.expeditions.put(@party_id, Expedition {
       number: (last?.number else 0) + 1,
       waterfall: waterfall.draw(:first, @lot),
+      earlier_best: last?.best(),
     })
   }
 }

@@ -1,10 +1,12 @@
 import tasks
 import server/scenarios { kill, start, stored_rows }
 import ../share/code { sturdy_code }
-import ../share/flips { one_of_each }
+import ../share/flips { half_wild, mostly_wild, one_of_each }
 import ../share/tugs { written }
 import ./account { joined }
-import ./friends { gather, ready }
+import ./friends { Friends, gather, ready, rig_lot }
+import ./legs { play_leg }
+import ./logbook
 import ./main { play }
 import ./parties
 import ./rope
@@ -159,5 +161,83 @@ test "a leg's signals come up through its own waterfall" {
       expect friends.crew_sight().heard == some(written("--.-"))
       friends.take_action(:hold)
     }
+  })
+}
+
+test "each leg comes up with its own cave and waterfall, whoever ends the one before" {
+  play(() => {
+    friends = ready()
+    friends.start_expedition(one_of_each)
+    rig_lot(:second, half_wild)
+    friends.begin()
+    expect friends.leg().waterfall == one_of_each
+    friends.cy.send(Server.underground.call_off(friends.party_id, 1))
+    expect friends.leg() == Leg { expedition: 1, stage: :second, waterfall: half_wild }
+    expect friends.party().plan.cave == :thunder
+
+    rig_lot(:third, mostly_wild)
+    play_leg(friends, "Bo", :won(0))
+    expect friends.leg() == Leg { expedition: 1, stage: :third, waterfall: mostly_wild }
+    expect friends.party().plan.cave == :maelstrom
+
+    play_leg(friends, "Cy", :called_off)
+    expect friends.party().leg is none
+    friends.ann.send(Server.planning.choose_cave(friends.party_id, :thunder))
+  })
+}
+
+test "a leg that several people call off at the same moment ends once" {
+  play(() => {
+    friends = ready()
+    friends.start_expedition(one_of_each)
+    friends.begin()
+    people = [copy friends.ann, copy friends.bo, copy friends.cy]
+    _ = tasks.map_index(
+      3,
+      i => people[i].post_call(Server.underground.call_off(friends.party_id, 1)),
+    )
+    expect friends.leg().stage is :second and stars(friends) == [0]
+  })
+}
+
+fn stars(friends: Friends) -> List<Int> {
+  friends.party().scorecard?.scores.map(score => score.stars) else panic("camp has no scorecard")
+}
+
+test "a party's best is the highest total that it has finished" {
+  set_time_limit(2m)
+  play(() => {
+    friends = ready()
+    friends.start_expedition(one_of_each)
+    play_leg(friends, "Cy", :won(1))
+    play_leg(friends, "Bo", :called_off)
+    expect friends.party().best is none
+    play_leg(friends, "Cy", :won(0))
+    expect stars(friends) == [2, 0, 3] and friends.party().best == some(5)
+
+    friends.start_expedition(one_of_each)
+    for explorer in ["Cy", "Bo"] { play_leg(friends, explorer, :won(0)) }
+    expect stars(friends) == [3, 3]
+    friends.abandon()
+    expect friends.party().best == some(5) and friends.party().scorecard is none
+
+    friends.start_expedition(one_of_each)
+    play_leg(friends, "Cy", :won(0))
+    play_leg(friends, "Bo", :lost_at_the_bottom)
+    lost = friends.ann.send(Server.logbook.report(friends.party_id, 7)).summary
+    expect (lost.depth, lost.bumps) == (6, 3)
+    play_leg(friends, "Cy", :won(1))
+    expect stars(friends) == [3, 0, 2] and friends.party().best == some(5)
+
+    friends.start_expedition(one_of_each)
+    for bumps, explorer in ["Cy", "Bo", "Cy"] { play_leg(friends, explorer, :won(bumps)) }
+    expect stars(friends) == [3, 2, 1] and friends.party().best == some(6)
+
+    // Neither a worse expedition nor a single descent changes it.
+    friends.start_expedition(one_of_each)
+    for explorer in ["Cy", "Bo", "Cy"] { play_leg(friends, explorer, :called_off) }
+    expect stars(friends) == [0, 0, 0]
+    play_leg(friends, "Cy", :won(0))
+    expect friends.party().best == some(6) and friends.party().scorecard is none
   })
 }

@@ -4,6 +4,7 @@ import server/backend { After, Tx, User }
 import ../share/leg { Leg }
 import ./access
 import ./account
+import ./expeditions { Scorecard }
 import ./invitation
 import ./party { Party, Plan }
 import ./state { State }
@@ -20,6 +21,8 @@ pub data ShownParty {
   members: List<Member>,
   plan: Plan,
   leg: Leg?,
+  scorecard: Scorecard?,
+  best: Int?,
   hitch: Text?,
   am_host: Bool,
   is_full: Bool,
@@ -57,6 +60,8 @@ export query one(user: User, db: State, party_id: Text) -> ShownParty {
     }),
     plan: saved.plan.on(leg),
     leg,
+    scorecard: expeditions.scorecard(db, party_id),
+    best: db.expeditions.get(party_id)?.best(),
     hitch: saved.hitch(),
     am_host: access.is_host(saved, user),
     is_full: saved.is_full(),

@@ -36,8 +36,8 @@ pub type Worlds {
     feel_the_same(@one, @other)
   }
 
-// All that the crew may know. The shaft, the sent patterns, the explorer's place across the shaft
-// and what they hit may all differ.
+// All that the crew may know. The shaft, the sent patterns, the explorer's place across the shaft,
+// what they hit and the next leg's lot may all differ.
 spec fn feel_the_same(one: Descent, other: Descent) -> Bool {
   (one.number, one.cave, one.leg) == (other.number, other.cave, other.leg)
     and one.pull?.signal.heard == other.pull?.signal.heard
@@ -55,8 +55,8 @@ spec fn felt_the_same(one: Turn, other: Turn) -> Bool {
     and (one.move.bump is none) == (other.move.bump is none)
 }
 
-// All that the explorer may know. What arrived, the crew's picks and the ledges that are more than
-// three ahead may all differ.
+// All that the explorer may know. What arrived, the crew's picks, the ledges that are more than
+// three ahead and the next leg's lot may all differ.
 spec fn look_the_same(one: Descent, other: Descent) -> Bool {
   depth = one.turns.last()?.move.to.depth else 0
   (one.number, one.cave, one.leg) == (other.number, other.cave, other.leg)
@@ -256,7 +256,10 @@ pub fn choose_cave_tells_nothing(worlds: Worlds, id: Text, chosen: Cave) -> Proo
   worlds.same_reply((user, db, _) => planning.choose_cave(user, edit db, id, chosen))
 }
 
-pub fn start_expedition_tells_nothing(worlds: Worlds, change: expeditions.Start) -> ProofOnly<Bool> {
+pub fn start_expedition_tells_nothing(
+  worlds: Worlds,
+  change: expeditions.Start,
+) -> ProofOnly<Bool> {
   claim result
 
   worlds.same_reply((user, db, tx) => change.save(user, edit db, edit tx))

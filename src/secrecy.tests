@@ -2,9 +2,12 @@
 // then sends an outsider something different.
 import server/scenarios { anonymous, Reply, TestClient, wait }
 import server/two_worlds
+import ../share/flips { one_of_each }
+import ../share/leg { Leg }
 import ../share/tugs { all_short, written }
 import ./account { joined }
 import ./descent { TurnId }
+import ./expeditions
 import ./friends { Friends, gather, ready, set_off }
 import ./main { play }
 import ./talk
@@ -25,11 +28,19 @@ fn try_hauling(friends: Friends, outsider: TestClient) {
   _ = outsider.post_call(Server.rope.haul(friends.party_id, first_turn, :left))
 }
 
-test "the crew can't tell one shaft from another" {
+fn try_abandoning(friends: Friends, outsider: TestClient) {
+  first_leg = Leg { expedition: 1, stage: :first, waterfall: one_of_each }
+  _ = outsider.post_call(Server.expeditions.abandon(friends.party_id, first_leg))
+}
+
+test "the crew can't tell one shaft from another, on an expedition or off one" {
   set_time_limit(5m)
+  is_leg = each(false, true)
   two_worlds.run(play, except: [ending], worlds => {
     friends = ready()
-    begin = Server.underground.begin(friends.party_id, friends.party().plan)
+    if is_leg { friends.start_expedition(one_of_each) }
+    shown = friends.party()
+    begin = Server.underground.begin(friends.party_id, shown.plan, leg: shown.leg)
     _ = worlds.secretly_either(
       owner: friends.cy,
       outsiders: [friends.ann, friends.bo],
@@ -42,7 +53,10 @@ test "the crew can't tell one shaft from another" {
     )
 
     friends.signal(:hold)
-    for crew in [friends.ann, friends.bo] { try_hauling(friends, crew) }
+    for crew in [friends.ann, friends.bo] {
+      try_hauling(friends, crew)
+      try_abandoning(friends, crew)
+    }
 
     // The first ledge has no hazard, so this swing is safe in both shafts.
     friends.ann.send(Server.rope.pick(friends.party_id, first_turn, :left))
@@ -68,6 +82,7 @@ fn try_each_move(friends: Friends, outsider: TestClient) {
   _ = outsider.post_call(Server.rope.haul(id, turn, :left))
   _ = outsider.post_call(Server.rope.pick(id, first_turn, :left))
   _ = outsider.post_call(Server.underground.call_off(id, 2))
+  try_abandoning(friends, outsider)
 }
 
 test "the crew can't tell a pattern that arrived whole from one that was garbled into it" {
@@ -176,6 +191,7 @@ test "a stranger can't tell that a party has begun a descent" {
       _ = outsider.post_call(Server.rope.pick(friends.party_id, first_turn, :left))
       _ = outsider.post_call(Server.underground.call_off(friends.party_id, 1))
       try_hauling(friends, outsider)
+      try_abandoning(friends, outsider)
     }
   })
 }

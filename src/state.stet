@@ -296,5 +296,11 @@ pub State is saved_state.Stored {
       descent_rules.flips_follow_the_waterfall(before, after, private_rows.read_as),
     )
     proved require flips_follow_the_waterfall
+
+    legs_are_scored = tx.keeps_rule(
+      "a leg that ends earns its stars and brings up the next, and no other descent does",
+      expedition_rules.legs_are_scored(before, after, private_rows.read_as),
+    )
+    proved require legs_are_scored
   }
 }

@@ -399,7 +399,7 @@ fn rule_against_ending(was: Descent, user_id: Str, entry: Entry) -> Text? {
   })
 }
 
-fn entry_for(descent: Descent) -> Entry {
+pub fn entry_for(descent: Descent) -> Entry {
   Entry {
     descent,
     code: sturdy_code(),

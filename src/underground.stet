@@ -10,6 +10,7 @@ import ./party { Plan }
 import ./shaft
 import ./sight { Sight }
 import ./state { State }
+import ./waterfall { Lot }
 
 export query look(user: User, db: State, now: Now, party_id: Text) -> Sight {
   claim if succeeds { access.is_member(db, user, party_id) }
@@ -34,10 +35,11 @@ export mutation begin(
     )
   }
 
-  After(Beginning { party_id, shown, leg, seed: Random.bytes(8).load_le64(0) })
+  seed = Random.bytes(8).load_le64(0)
+  After(Beginning { party_id, shown, leg, seed, next_lot: waterfall.random_lot() })
 }
 
-pub data Beginning { party_id: Text, shown: Plan, leg: Leg?, seed: u64 }
+pub data Beginning { party_id: Text, shown: Plan, leg: Leg?, seed: u64, next_lot: Lot }
 
 pub Beginning is backend.Change {
   fn save(self, user: User, edit db: State, edit _tx: Tx) {
@@ -53,7 +55,7 @@ pub Beginning is backend.Change {
     explorer_id = plan.explorer_id else panic("that would have been a hitch")
     cave = plan.cave
     number = db.logbook.count_under(@party_id) + 1
-    descent = Descent { number, cave, shaft: shaft.carve(cave, @seed), leg }
+    descent = Descent { number, cave, shaft: shaft.carve(cave, @seed), leg, next_lot: @next_lot }
     db.underway.put(@party_id, Private(explorer_id, descent))
   }
 }
