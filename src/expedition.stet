@@ -23,6 +23,11 @@ pub fn Expedition.leg(self) -> Leg? {
 
 fn Expedition.next_stage(self) -> Stage? { Stage.all.get(@played.size) }
 
+// Whoever explored the last leg, if there's another to come.
+pub fn Expedition.resting_id(self) -> Text? {
+  if @leg() is none { none } else { @played.last()?.explorer_id }
+}
+
 pub fn Expedition.is_finished(self) -> Bool { @next_stage() is none }
 
 pub fn Expedition.total(self) -> Int { @played.sum(leg => leg.stars) }

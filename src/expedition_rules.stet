@@ -89,6 +89,14 @@ fn next_leg(db: State, party_id: Str) -> Leg? {
   Leg { expedition: expedition.number, stage, waterfall: try expedition.waterfall }
 }
 
+pub fn explorers_take_turns(before: State, after: State) -> Bool {
+  after.underway.all_changes(before.underway, (id, old_row, new_row) => {
+    (none, some(row)) = (old_row, new_row) else return true
+    expedition = before.expeditions.get(id) else return true
+    not is_under_way(expedition) or expedition.played.last()?.explorer_id != some(row.owner)
+  })
+}
+
 // `entries_are_true` and `never_rewritten` tie the logbook's entry to the descent that was played.
 pub fn legs_are_scored(before: State, after: State, read_as: fn(Str) -> Reader) -> Bool {
   after.underway.all_changes(before.underway, (id, old_row, new_row) => {

@@ -1,5 +1,6 @@
 // As in state.tests, these break each rule on purpose.
 import server/private_rows { Private }
+import ../share/cave { Ledge }
 import ../share/flips { all_wild, half_wild, one_of_each }
 import ../share/tugs { written }
 import ./descent { after_actions, Descent, Pull, signalled, straight_down }
@@ -168,4 +169,21 @@ test "a new expedition starts with no stars, and with the best of those that wer
 
   head_start = Expedition { ..next, earlier_best: best, played: [two_stars], waterfall: half_wild }
   expect rule_against(before, "ann", head_start) == rule
+}
+
+test "a leg doesn't begin with whoever explored the one before it" {
+  explorer_id = each("bo", "cy")
+  played = [PlayedLeg { ..two_stars, explorer_id }]
+  before = with_expedition(in_camp(), Expedition { ..fresh, played, waterfall: half_wild })
+  leg = Leg { ..first_leg, stage: :second, waterfall: half_wild }
+  second = Descent { ..down(leg), cave: :thunder, shaft: List.filled(6, Ledge { gaps: [2] }) }
+  expect rule_against_descent(before, "ann", second)
+    == if explorer_id == "bo" {
+      none
+    } else {
+      some("a leg doesn't begin with whoever explored the one before it")
+    }
+
+  over = with_expedition(in_camp(), Expedition { ..abandoned, played })
+  expect rule_against_descent(over, "ann", down(none)) is none
 }

@@ -5,7 +5,7 @@ import ../share/flips { half_wild, mostly_wild, one_of_each }
 import ../share/tugs { written }
 import ./account { joined }
 import ./friends { Friends, gather, ready, rig_lot }
-import ./legs { play_leg }
+import ./legs { name_explorer, play_leg }
 import ./logbook
 import ./main { play }
 import ./parties
@@ -239,5 +239,39 @@ test "a party's best is the highest total that it has finished" {
     expect stars(friends) == [0, 0, 0]
     play_leg(friends, "Cy", :won(0))
     expect friends.party().best == some(6) and friends.party().scorecard is none
+  })
+}
+
+test "nobody explores two legs running, even if they leave and come back" {
+  play(() => {
+    friends = ready()
+    friends.start_expedition(one_of_each)
+    play_leg(friends, "Cy", :called_off)
+    cys_rest = "Cy explored the last leg, so it's someone else's turn."
+    expect friends.begin() fails e and e.message == cys_rest
+    friends.cy.send(Server.roster.leave(friends.party_id))
+    friends.let_in(friends.cy)
+    name_explorer(friends, "Cy")
+    expect friends.party().hitch == some(cys_rest)
+    expect friends.begin() fails e and e.message == cys_rest
+
+    play_leg(friends, "Bo", :called_off)
+    expect friends.begin() fails e
+      and e.message == "Bo explored the last leg, so it's someone else's turn."
+    play_leg(friends, "Cy", :called_off)
+
+    if each(true, false) { friends.start_expedition(one_of_each) }
+    play_leg(friends, "Cy", :called_off)
+  })
+}
+
+test "whoever explored the last leg of an abandoned expedition may go straight down again" {
+  play(() => {
+    friends = ready()
+    friends.start_expedition(one_of_each)
+    play_leg(friends, "Cy", :called_off)
+    friends.abandon()
+    if each(true, false) { friends.start_expedition(one_of_each) }
+    play_leg(friends, "Cy", :called_off)
   })
 }

@@ -7,6 +7,7 @@ import ./account
 import ./expeditions { Scorecard }
 import ./invitation
 import ./party { Party, Plan }
+import ./planning
 import ./state { State }
 
 pub type PartyName = party.PartyName
@@ -62,7 +63,7 @@ export query one(user: User, db: State, party_id: Text) -> ShownParty {
     leg,
     scorecard: expeditions.scorecard(db, party_id),
     best: db.expeditions.get(party_id)?.best(),
-    hitch: saved.hitch(),
+    hitch: planning.hitch(db, party_id, saved),
     am_host: access.is_host(saved, user),
     is_full: saved.is_full(),
   }

@@ -5,6 +5,8 @@ import ../share/cave { Cave }
 import ../share/code { Action }
 import ../share/tugs { Place, Tug }
 import ./access
+import ./account
+import ./party { Party }
 import ./state { State }
 
 // This sets one tug, so that several people can work on the code without undoing each other.
@@ -39,6 +41,15 @@ export mutation choose_cave(user: User, edit db: State, party_id: Text, chosen: 
 
   saved.plan.cave = chosen
   db.parties.put(party_id, saved)
+}
+
+// Returns why the party's next descent can't begin yet, or none if it can.
+pub fn hitch(db: State, party_id: Str, party: Party) -> Text? {
+  if db.expeditions.get(party_id)?.resting_id() is some(id) and party.is_explorer(id) {
+    return "{account.name_of(db, id)} explored the last leg, so it's someone else's turn."
+  }
+
+  party.hitch()
 }
 
 pub fn check_in_camp(db: State, party_id: Str) {

@@ -302,5 +302,11 @@ pub State is saved_state.Stored {
       expedition_rules.legs_are_scored(before, after, private_rows.read_as),
     )
     proved require legs_are_scored
+
+    explorers_take_turns = tx.keeps_rule(
+      "a leg doesn't begin with whoever explored the one before it",
+      expedition_rules.explorers_take_turns(before, after),
+    )
+    proved require explorers_take_turns
   }
 }

@@ -7,6 +7,7 @@ import ../share/leg { Leg }
 import ./access
 import ./descent { Descent }
 import ./party { Plan }
+import ./planning
 import ./shaft
 import ./sight { Sight }
 import ./state { State }
@@ -51,7 +52,7 @@ pub Beginning is backend.Change {
       fail calls.invalid("The plan has just changed. Look it over, and begin again.")
     }
 
-    if party.hitch() is some(reason) { fail calls.invalid(reason) }
+    if planning.hitch(db, @party_id, party) is some(reason) { fail calls.invalid(reason) }
     explorer_id = plan.explorer_id else panic("that would have been a hitch")
     cave = plan.cave
     number = db.logbook.count_under(@party_id) + 1
