@@ -1,4 +1,6 @@
 // A party's code gives each of the four actions a pattern of tugs.
+import ./flips { can_arrive_as, Waterfall }
+import ./leg { Leg, waterfall_of }
 import ./tugs { all_short, distance, Pattern, Place, Tug }
 
 pub table Action | label: Str {
@@ -39,8 +41,9 @@ pub fn Code.meaning_of(self, pattern: Pattern) -> Action? {
 }
 
 // The actions that the explorer may have meant if this arrives, with any exact match first.
-pub fn Code.could_mean(self, heard: Pattern) -> List<Action> {
-  var meanings = Action.all.filter(meaning => distance(@pattern_for(meaning), heard) <= 1)
+pub fn Code.could_mean(self, heard: Pattern, waterfall: Waterfall) -> List<Action> {
+  var meanings =
+    Action.all.filter(meaning => can_arrive_as(waterfall, @pattern_for(meaning), heard))
   meanings.sort_by(meaning => distance(@pattern_for(meaning), heard))
   meanings
 }
@@ -66,28 +69,42 @@ pub fn Code.twins(self) -> (Action, Action)? {
 // `misleading` if it has become another action's pattern.
 pub type Damage = clear | doubtful | misleading
 
-// Of the 16 ways to flip one of a code's tugs, at most this many are clear if none is misleading. A
-// code can have more by taking that risk.
-pub const most_clear_flips = 8
-
-// What each of those 16 flips would do.
-pub fn Code.damages(self) -> List<Damage> {
-  var damages = List<Damage>()
-  for meaning in Action.all {
-    for place in 0..4 {
-      damages.push(@damage(tugs.flipped_at(@pattern_for(meaning), place)))
-    }
-  }
-
-  damages
+// What each of the flips that this waterfall can make would do.
+pub fn Code.damages(self, waterfall: Waterfall) -> List<Damage> {
+  Action.all
+    .flat_map(meaning => flips.garblings(waterfall, @pattern_for(meaning)))
+    .map(garbled => @damage(garbled, waterfall))
 }
 
-fn Code.damage(self, garbled: Pattern) -> Damage {
+fn Code.damage(self, garbled: Pattern, waterfall: Waterfall) -> Damage {
   if @meaning_of(garbled) is not none { return :misleading }
-  if @could_mean(garbled).size == 1 { :clear } else { :doubtful }
+  if @could_mean(garbled, waterfall).size == 1 { :clear } else { :doubtful }
 }
 
-// Four tugs are too few for a code that survives every flip, which is what makes this a game.
+// If a code never misleads but does leave doubt, this says whether another such code leaves less.
+pub type Verdict = survives | misleads | can_be_bettered | cannot_be_bettered
+
+pub fn Code.verdict(self, leg: Leg?) -> Verdict {
+  damages = @damages(waterfall_of(leg))
+  doubts = damages.count(it => it is :doubtful)
+  if damages.has(:misleading) { return :misleads }
+  if doubts == 0 { return :survives }
+  if doubts > fewest_doubts(leg) { :can_be_bettered } else { :cannot_be_bettered }
+}
+
+// A code that never misleads has at least this many doubtful flips, whichever of its stage's
+// waterfalls a leg drew. A code can have fewer by taking that risk.
+fn fewest_doubts(leg: Leg?) -> Int {
+  match leg?.stage {
+    some(:first) => 0
+    some(:second) => 2
+    some(:third) => 4
+    none => 8
+  }
+}
+
+// Four tugs are too few for a code that survives every flip of four wild places, which is what
+// makes this a game.
 pub proof fn no_code_is_perfect(code: Code) {
   claim any first: Action {
     any second: Action {

@@ -23,3 +23,7 @@ pub fn garblings(waterfall: Waterfall, sent: Pattern) -> List<Pattern> {
     .filter(place => waterfall[place].can_flip(sent[place]))
     .map(place => flipped_at(sent, place))
 }
+
+pub fn can_arrive_as(waterfall: Waterfall, sent: Pattern, heard: Pattern) -> Bool {
+  heard == sent or garblings(waterfall, sent).has(heard)
+}

@@ -2,6 +2,7 @@
 import random
 import ../share/cave { Cave }
 import ../share/code { Code, sturdy_code }
+import ../share/flips { all_wild }
 import ../share/tugs { written }
 import ./descent { Descent }
 import ./friends { careful_action }
@@ -19,7 +20,9 @@ fn percent_won(code: Code, cave: Cave) -> Int {
       surge = Surge { roll: rng.below(12), aim: rng.below(4) }
       descent.send(code.pattern_for(meaning), surge, Moment.epoch())
       heard = descent.pull?.signal.heard else panic("it was just sent")
-      choice = code.meaning_of(heard) else rng.choice(code.could_mean(heard)) else panic("one fits")
+      choice = code.meaning_of(heard)
+        else rng.choice(code.could_mean(heard, all_wild))
+        else panic("one fits")
       descent.pick(Pick { member_id: "bo", choice }, 1)
     }
 

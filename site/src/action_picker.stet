@@ -1,6 +1,8 @@
 // The four actions that the crew picks from, and who has their hands on each.
 import avatar { Avatar }
 import ../../share/code { Action }
+import ../../share/flips { can_arrive_as, Waterfall }
+import ../../share/leg { waterfall_of }
 import ../../share/tugs { distance, Pattern }
 import ../../src/parties { Member, ShownParty }
 import ../../src/rope
@@ -26,7 +28,7 @@ pub view ActionPicker(party: ShownParty, seen: CrewSight) {
       >
         <ActionName meaning={choice}/>
         <span class="about" id="about-{choice.name}">
-          <Likeness agreed={party.plan.code.pattern_for(choice)} heard={seen.heard}/>
+          <Likeness agreed={party.plan.code.pattern_for(choice)} waterfall={waterfall_of(party.leg)} heard={seen.heard}/>
           if @crew_size > 1 { <Hands members={hands}/> }
         </span>
       </button>
@@ -53,14 +55,16 @@ pub view ActionPicker(party: ShownParty, seen: CrewSight) {
   }
 }
 
-view Likeness(agreed: Pattern, heard: Pattern?) {
+view Likeness(agreed: Pattern, waterfall: Waterfall, heard: Pattern?) {
   live tugs_off = heard.map(pattern => distance(agreed, pattern))
+  live is_possible = heard is some(pattern) and can_arrive_as(waterfall, agreed, pattern)
 
   <Marks pattern={agreed} against={heard}/>
-  <small class="likeness" class.possible={(@tugs_off else 4) <= 1}>
+  <small class="likeness" class.possible={@is_possible}>
     match @tugs_off {
       none => ""
       some(0) => "Exact match"
+      some(1) if not @is_possible => "Can't flip that way"
       some(count) => "{count.with_noun("tug", "tugs")} off"
     }
   </small>

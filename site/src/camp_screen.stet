@@ -18,7 +18,7 @@ pub view CampScreen(party: ShownParty, summaries: List<Summary>) {
     <div class="main-and-side">
       <div class="stack">
         <CodeBoard party_id={party.id} saved={party.plan.code}/>
-        <ForecastCard code={party.plan.code}/>
+        <ForecastCard code={party.plan.code} leg={party.leg}/>
         <ExpeditionCard party={party}/>
         if not summaries.is_empty() {
           <div class="narrow-last"><LogbookCard party_id={party.id} summaries={summaries}/></div>

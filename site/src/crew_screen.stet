@@ -1,5 +1,7 @@
 // What the crew sees, at the top of the rope.
 import ../../share/code { Code }
+import ../../share/flips { Waterfall }
+import ../../share/leg { waterfall_of }
 import ../../share/tugs { Pattern }
 import ../../src/parties { ShownParty }
 import ../../src/sight { CrewSight, CrewTurn }
@@ -25,7 +27,7 @@ pub view CrewScreen(party: ShownParty, seen: CrewSight) {
           if seen.progress.lamp_left == 0 { <p class="alert danger">{narration.lamp_is_out}</p> }
           <div class="arrival" role="status">
             match seen.heard {
-              some(heard) => <Arrival code={party.plan.code} heard={heard}/>
+              some(heard) => <Arrival code={party.plan.code} waterfall={waterfall_of(party.leg)} heard={heard}/>
               none => <Stillness explorer={@explorer} last={seen.past.last()}/>
             }
           </div>
@@ -48,7 +50,7 @@ pub view CrewScreen(party: ShownParty, seen: CrewSight) {
   </main>
 }
 
-view Arrival(code: Code, heard: Pattern) {
+view Arrival(code: Code, waterfall: Waterfall, heard: Pattern) {
   task ring {
     restart on heard
 
@@ -57,7 +59,7 @@ view Arrival(code: Code, heard: Pattern) {
 
   <title>"Your pick!"</title>
   <Marks pattern={heard} class="arriving"/>
-  <p>{narration.first_impression(code, heard)}</p>
+  <p>{narration.first_impression(code, waterfall, heard)}</p>
 }
 
 view Stillness(explorer: Str, last: CrewTurn?) {

@@ -1,6 +1,7 @@
 // The words for what's in the shaft, and what happens there.
 import ../../share/cave { danger, Ledge, Move, Spot }
 import ../../share/code { Code }
+import ../../share/flips { Waterfall }
 import ../../share/tugs { Pattern }
 
 pub const lamp_is_out = "The lamp is out! Every turn is a bump now."
@@ -23,11 +24,11 @@ pub fn warning(ledge: Ledge, spot: Spot) -> Str? {
   }
 }
 
-// What the crew can tell from the code alone.
-pub fn first_impression(code: Code, heard: Pattern) -> Text {
+// What the crew can tell from the code and the waterfall alone.
+pub fn first_impression(code: Code, waterfall: Waterfall, heard: Pattern) -> Text {
   exact = code.meaning_of(heard) else return "That isn't in your code. What did they mean?"
 
-  is_sure = code.could_mean(heard).size == 1
+  is_sure = code.could_mean(heard, waterfall).size == 1
   "That's your pattern for {exact.label}{if is_sure { "." } else { ", unless a tug has flipped." }}"
 }
 
