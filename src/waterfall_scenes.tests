@@ -101,3 +101,29 @@ test "the crew is sure of a pattern that's one tug from another, if that tug can
       == ["That's your pattern for Lower{if is_leg { "." } else { ", unless a tug has flipped." }}"]
   })
 }
+
+test "everyone sees a leg's waterfall in camp and at both ends of the rope" {
+  play(() => {
+    friends = ready()
+    tabs = [friends.ann, friends.bo, friends.cy].map(friend => friend.open_tab(friends.address()))
+    expect tabs[0].count(css(".waterfall")) == 0
+    friends.start_expedition(one_of_each)
+    for is_underground in [false, true] {
+      if is_underground { friends.begin() }
+      wait(1s)
+      for tab in tabs {
+        expect tab.is_visible("In camp") != is_underground and tab.is_visible("Leg 1's waterfall")
+        expect tab.texts(css(".waterfall strong, .waterfall small")) == [
+          "Tug 1: Steady", "Never flips",
+          "Tug 2: Stretches", "Can only turn short into long",
+          "Tug 3: Clips", "Can only turn long into short",
+          "Tug 4: Wild", "Can flip either way",
+        ]
+
+        for place, treatment in one_of_each {
+          expect tab.count(css(".waterfall li:nth-child({place + 1}) svg.{treatment.name}")) == 1
+        }
+      }
+    }
+  })
+}

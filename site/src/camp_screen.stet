@@ -17,7 +17,7 @@ pub view CampScreen(party: ShownParty, summaries: List<Summary>) {
     </div>
     <div class="main-and-side">
       <div class="stack">
-        <CodeBoard party_id={party.id} saved={party.plan.code}/>
+        <CodeBoard party_id={party.id} saved={party.plan.code} leg={party.leg}/>
         <ForecastCard code={party.plan.code} leg={party.leg}/>
         <ExpeditionCard party={party}/>
         if not summaries.is_empty() {

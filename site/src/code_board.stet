@@ -1,9 +1,11 @@
 // The board on which a party invents its code. Everyone can press its tugs at once.
 import ../../share/code { Action, Code }
+import ../../share/leg { Leg }
 import ../../src/planning
 import ./signs { ActionName, TugMark }
+import ./waterfall_picture { WaterfallPicture }
 
-pub view CodeBoard(party_id: Str, saved: Code) {
+pub view CodeBoard(party_id: Str, saved: Code, leg: Leg?) {
   live shown = with_unsaved_tugs(party_id, saved)
 
   <section class="card stack" aria-label="Your code">
@@ -12,6 +14,12 @@ pub view CodeBoard(party_id: Str, saved: Code) {
       <p>"Press a tug to make it short or long. The whole party shares this board."</p>
     </hgroup>
     <div class="board">
+      if leg is some(coming) {
+        <div class="line falls">
+          <strong>"Leg {coming.stage.number}'s waterfall"</strong>
+          <WaterfallPicture waterfall={coming.waterfall}/>
+        </div>
+      }
       for meaning in Action.all {
         <div class="line">
           <ActionName meaning={meaning}/>

@@ -13,6 +13,7 @@ import ./signs { ActionName, Marks }
 import ./sound
 import ./surface_picture { SurfacePicture }
 import ./talk_card { TalkCard }
+import ./waterfall_picture { WaterfallCard }
 
 pub view CrewScreen(party: ShownParty, seen: CrewSight) {
   live explorer =
@@ -33,6 +34,7 @@ pub view CrewScreen(party: ShownParty, seen: CrewSight) {
           </div>
           <ActionPicker party={party} seen={seen}/>
         </section>
+        <WaterfallCard leg={party.leg}/>
         <div class="stack narrow-last">
           <History past={seen.past}/>
           <CallOffButton party_id={party.id} number={seen.progress.turn.descent}/>

@@ -9,6 +9,7 @@ import ./narration
 import ./shaft_picture { ShaftPicture }
 import ./signs { ActionName, Marks }
 import ./tug_pad { TugPad }
+import ./waterfall_picture { WaterfallCard }
 
 type Key = tug(Tug) | undo
 
@@ -64,6 +65,7 @@ pub view ExplorerScreen(party: ShownParty, seen: ExplorerSight) {
           }
         </section>
         <LastTurn turn={seen.past.last()}/>
+        <WaterfallCard leg={party.leg}/>
         <CallOffButton party_id={party.id} number={seen.progress.turn.descent}/>
       </div>
     </div>
