@@ -4,9 +4,9 @@ import ./flips { all_wild, Waterfall }
 
 // A stage's waterfall has this many wild and steady places. Each of the rest stretches or clips.
 pub table Stage | number: Int | cave: Cave | wild: Int | steady: Int {
-  first | 1 | :dripstone | 1 | 1
-  second | 2 | :thunder | 2 | 0
-  third | 3 | :maelstrom | 3 | 0
+  first         | 1           | :dripstone | 1         | 1
+  second        | 2           | :thunder   | 2         | 0
+  third         | 3           | :maelstrom | 3         | 0
 }
 
 pub fn Stage.fits(self, waterfall: Waterfall) -> Bool {

@@ -66,7 +66,8 @@ fn has_four_patterns(code: Code) -> Bool {
 // The shaft stays as it was carved, and a signal stays as it was sent until it becomes a turn.
 pub fn never_rewritten(before: State, after: State, read_as: fn(Str) -> Reader) -> Bool {
   all_steps(before, after, read_as, (_, _, was, next) => {
-    is_same_course = (next.number, next.cave, next.leg) == (was.number, was.cave, was.leg) and next.shaft == was.shaft
+    is_same_course = (next.number, next.cave, next.leg) == (was.number, was.cave, was.leg)
+      and next.shaft == was.shaft
     is_same_turn =
       next.turns == was.turns and (was.pull is none or next.pull?.signal == was.pull?.signal)
     is_same_course and (is_same_turn or is_one_turn_on(was, next))

@@ -14,7 +14,12 @@ pub fn play_leg(friends: Friends, explorer: Str, ending: Ending) {
   friends.begin()
 
   // The helpers take Cy for the explorer.
-  team = if explorer == "Cy" { copy friends } else { Friends { ..friends, bo: copy friends.cy, cy: copy friends.bo } }
+  team = if explorer == "Cy" {
+    copy friends
+  } else {
+    Friends { ..friends, bo: copy friends.cy, cy: copy friends.bo }
+  }
+
   match ending {
     :won(bumps) => {
       bump_the_first_ledge(team, bumps)

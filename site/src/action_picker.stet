@@ -28,7 +28,11 @@ pub view ActionPicker(party: ShownParty, seen: CrewSight) {
       >
         <ActionName meaning={choice}/>
         <span class="about" id="about-{choice.name}">
-          <Likeness agreed={party.plan.code.pattern_for(choice)} waterfall={waterfall_of(party.leg)} heard={seen.heard}/>
+          <Likeness
+            agreed={party.plan.code.pattern_for(choice)}
+            waterfall={waterfall_of(party.leg)}
+            heard={seen.heard}
+          />
           if @crew_size > 1 { <Hands members={hands}/> }
         </span>
       </button>

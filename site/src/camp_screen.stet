@@ -2,7 +2,7 @@
 import ../../src/logbook { Summary }
 import ../../src/parties { ShownParty }
 import ./code_board { CodeBoard }
-import ./expedition_card { ExpeditionCard }
+import ./descent_card { DescentCard }
 import ./forecast_card { ForecastCard }
 import ./logbook_card { LogbookCard }
 import ./roster_card { RosterCard }
@@ -19,7 +19,7 @@ pub view CampScreen(party: ShownParty, summaries: List<Summary>) {
       <div class="stack">
         <CodeBoard party_id={party.id} saved={party.plan.code} leg={party.leg}/>
         <ForecastCard code={party.plan.code} leg={party.leg}/>
-        <ExpeditionCard party={party}/>
+        <DescentCard party={party}/>
         if not summaries.is_empty() {
           <div class="narrow-last"><LogbookCard party_id={party.id} summaries={summaries}/></div>
         }

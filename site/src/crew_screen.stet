@@ -28,7 +28,11 @@ pub view CrewScreen(party: ShownParty, seen: CrewSight) {
           if seen.progress.lamp_left == 0 { <p class="alert danger">{narration.lamp_is_out}</p> }
           <div class="arrival" role="status">
             match seen.heard {
-              some(heard) => <Arrival code={party.plan.code} waterfall={waterfall_of(party.leg)} heard={heard}/>
+              some(heard) => <Arrival
+                code={party.plan.code}
+                waterfall={waterfall_of(party.leg)}
+                heard={heard}
+              />
               none => <Stillness explorer={@explorer} last={seen.past.last()}/>
             }
           </div>

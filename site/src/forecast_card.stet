@@ -53,9 +53,9 @@ view Damages(damages: List<Damage>) {
 }
 
 table in_words(verdict: Verdict) -> Str {
-  :survives => "This code survives every flip that this waterfall can make."
-  :misleads => "Two of your patterns are only one tug apart, so the crew can be fooled and never know it."
-  :can_be_bettered => "The crew will always notice a flip, but there are codes that leave less to guess."
+  :survives           => "This code survives every flip that this waterfall can make."
+  :misleads           => "Two of your patterns are only one tug apart, so the crew can be fooled and never know it."
+  :can_be_bettered    => "The crew will always notice a flip, but there are codes that leave less to guess."
   :cannot_be_bettered => "The crew will always notice a flip, and no such code leaves less to guess. Agree on what to do when in doubt."
 }
 

@@ -28,17 +28,17 @@ pub view WaterfallPicture(waterfall: Waterfall) {
 }
 
 table title(treatment: Treatment) -> Str {
-  :steady => "Steady"
+  :steady    => "Steady"
   :stretches => "Stretches"
-  :clips => "Clips"
-  :wild => "Wild"
+  :clips     => "Clips"
+  :wild      => "Wild"
 }
 
 table in_words(treatment: Treatment) -> Str {
-  :steady => "Never flips"
+  :steady    => "Never flips"
   :stretches => "Can only turn short into long"
-  :clips => "Can only turn long into short"
-  :wild => "Can flip either way"
+  :clips     => "Can only turn long into short"
+  :wild      => "Can flip either way"
 }
 
 // A steady stream falls straight, one that stretches fans out, and one that clips narrows.
@@ -59,7 +59,10 @@ view Stream(treatment: Treatment) {
       }
       :wild => {
         <path class="water" d="M20 4 H60 q8 7 0 14 t2 13 t4 13 H14 q12 -6 5 -13 t1 -13 t0 -14 Z"/>
-        <path class="foam" d="M29 4 q7 7 0 14 t0 13 t-2 13 M40 4 q-7 7 0 14 t0 13 t0 13 M51 4 q7 7 0 14 t0 13 t3 13"/>
+        <path
+          class="foam"
+          d="M29 4 q7 7 0 14 t0 13 t-2 13 M40 4 q-7 7 0 14 t0 13 t0 13 M51 4 q7 7 0 14 t0 13 t3 13"
+        />
         <path class="spray" d="M10 20 h0 M6 33 h0 M71 14 h0 M74 30 h0"/>
       }
     }
@@ -72,9 +75,15 @@ view Effect(treatment: Treatment) {
   <span class="effect" aria-hidden="true">
     match treatment {
       :steady => <Icon name={icons.shield_check}/>
-      :stretches => { <TugMark tug={:short}/><Icon name={icons.arrow_right}/><TugMark tug={:long}/> }
-      :clips => { <TugMark tug={:long}/><Icon name={icons.arrow_right}/><TugMark tug={:short}/> }
-      :wild => { <TugMark tug={:short}/><Icon name={icons.arrow_left_right}/><TugMark tug={:long}/> }
+      :stretches => {
+        <TugMark tug={:short}/><Icon name={icons.arrow_right}/><TugMark tug={:long}/>
+      }
+      :clips => {
+        <TugMark tug={:long}/><Icon name={icons.arrow_right}/><TugMark tug={:short}/>
+      }
+      :wild => {
+        <TugMark tug={:short}/><Icon name={icons.arrow_left_right}/><TugMark tug={:long}/>
+      }
     }
   </span>
 }

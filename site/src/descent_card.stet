@@ -6,7 +6,7 @@ import ../../src/parties { ShownParty }
 import ../../src/planning
 import ../../src/underground
 
-pub view ExpeditionCard(party: ShownParty) {
+pub view DescentCard(party: ShownParty) {
   <section class="card stack" aria-label="The descent">
     <hgroup>
       <h2>"The descent"</h2>
