@@ -20,5 +20,6 @@ pub data Leg { expedition: Int, stage: Stage, waterfall: Waterfall }
 pub fn waterfall_of(leg: Leg?) -> Waterfall { leg?.waterfall else all_wild }
 
 pub const stars_per_leg = 3
+pub const most_stars = 3 * stars_per_leg
 
 pub type Stars = Int where 0 <= it <= 3

@@ -3,6 +3,7 @@ import ../../src/logbook { Summary }
 import ../../src/parties { ShownParty }
 import ./code_board { CodeBoard }
 import ./descent_card { DescentCard }
+import ./expedition_card { ExpeditionCard }
 import ./forecast_card { ForecastCard }
 import ./logbook_card { LogbookCard }
 import ./roster_card { RosterCard }
@@ -17,6 +18,7 @@ pub view CampScreen(party: ShownParty, summaries: List<Summary>) {
     </div>
     <div class="main-and-side">
       <div class="stack">
+        <ExpeditionCard party={party}/>
         <CodeBoard party_id={party.id} saved={party.plan.code} leg={party.leg}/>
         <ForecastCard code={party.plan.code} leg={party.leg}/>
         <DescentCard party={party}/>

@@ -1,4 +1,4 @@
-// Who goes down, and into which cave. Only the host can change them.
+// Who goes down, and into which cave. Only the host can change them, and a leg has its own cave.
 import avatar { Avatar }
 import icons { Icon }
 import ../../share/cave { Cave }
@@ -13,6 +13,8 @@ pub view DescentCard(party: ShownParty) {
       <p>
         if party.am_host {
           "Name one explorer. Everyone else works the rope."
+        } else if party.leg is not none {
+          "The host names the explorer."
         } else {
           "The host names the explorer and chooses the cave."
         }
@@ -49,12 +51,12 @@ view ExplorerChoice(party: ShownParty) {
 
 view CaveChoice(party: ShownParty) {
   <div class="caves" role="group" aria-label="Cave">
-    for option in Cave.all {
+    for option in Cave.all if party.leg is none or option == party.plan.cave {
       <button
         class="plain choice"
         aria-label={option.title}
         aria-pressed={party.plan.cave == option}
-        disabled={not party.am_host}
+        disabled={not party.am_host or party.leg is not none}
         on.click={await Server.planning.choose_cave(party.id, option)}
       >
         <span>
@@ -78,7 +80,7 @@ view SetOff(party: ShownParty) {
         on.click={await Server.underground.begin(party.id, party.plan, leg: party.leg)}
       >
         <Icon name={icons.lock}/>
-        "Begin the descent"
+        if party.leg is some(leg) { "Begin leg {leg.stage.number}" } else { "Begin the descent" }
       </button>
     }
     <p class="muted" role="status">

@@ -29,3 +29,6 @@
 .hold { color: #f7c873 }
 .left { color: #c3a6ff }
 .right { color: #ff9ec1 }
+
+.stars { display: inline-flex; gap: 0.125em; color: var(--input); vertical-align: middle }
+.stars > :global(.earned) { color: var(--primary); fill: currentColor }

@@ -1,6 +1,7 @@
-// How tugs and actions are drawn, wherever they appear.
+// How tugs, actions and stars are drawn, wherever they appear.
 import icons { Icon }
 import ../../share/code { Action }
+import ../../share/leg { stars_per_leg }
 import ../../share/tugs { Pattern, Tug }
 
 pub view TugMark(tug: Tug, ...span) {<span class="tug {tug.name}" ...></span>}
@@ -27,4 +28,10 @@ pub view ActionIcon(meaning: Action) {
 
 pub view ActionName(meaning: Action) {
   <span class="action-name"><ActionIcon meaning={meaning}/>{meaning.label}</span>
+}
+
+pub view StarRow(stars: Int) {
+  <span class="stars" role="img" aria-label={stars.with_noun("star", "stars")}>
+    for i in 0..stars_per_leg { <Icon name={icons.star} class.earned={i < stars}/> }
+  </span>
 }
