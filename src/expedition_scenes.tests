@@ -2,8 +2,8 @@
 import test_tabs { BrowserTab, css }
 import server/scenarios { wait }
 import ../share/flips { one_of_each }
-import ./friends { ready }
-import ./legs { play_leg }
+import ./friends { Friends, ready }
+import ./legs { Ending, play_leg }
 import ./main { play }
 
 with scenarios, test_tabs
@@ -110,5 +110,85 @@ test "a leg doesn't begin if another tab drew a new waterfall while the press wa
     friends.start_expedition([:wild, :steady, :clips, :clips])
     wait(3s)
     expect tab.has_text(css("body"), "The plan has just changed.") and friends.is_in_camp()
+  })
+}
+
+fn play_expedition(friends: Friends, endings: [Ending; 3]) {
+  friends.start_expedition(one_of_each)
+  for i, explorer in ["Cy", "Bo", "Cy"] { play_leg(friends, explorer, endings[i]) }
+}
+
+test "everyone sees the ending, which stays until the next descent or expedition" {
+  play(() => {
+    friends = ready()
+    play_expedition(friends, [:won(1), :called_off, :won(0)])
+    tabs = [friends.ann, friends.bo, friends.cy].map(friend => friend.open_tab(friends.address()))
+    for i, tab in tabs {
+      expect tab.texts(css(".ending p")) == [
+        "Expedition finished",
+        "5 of 9 stars",
+        "That's the party's first finish, and now the score to beat.",
+      ]
+
+      expect tab.count(css(".ending .earned")) == 5 and tab.is_visible("Party best: 5 of 9")
+      expect legs_on(tab) == [
+        "Dripstone Pot: Cy explored: 2",
+        "Thunder Well: Bo explored: 0",
+        "The Maelstrom: Cy explored: 3",
+      ]
+
+      tab.click("Report on leg {i + 1}")
+      expect tab.address() == "{friends.address()}/descents/{i + 1}"
+    }
+
+    tab = tabs[0]
+    tab.click("Back to camp")
+    for button in ["Thunder Well", "Bo explores"] { tab.click(button) }
+    expect tab.is_visible("5 of 9 stars")
+    if each(true, false) {
+      friends.start_expedition(one_of_each)
+      friends.abandon()
+    } else {
+      play_leg(friends, "Cy", :called_off)
+    }
+
+    tab.visit(friends.address())
+    wait(1s)
+    expect tab.count(css(".ending, .legs")) == 0 and tab.is_visible("Party best: 5 of 9")
+  })
+}
+
+fn standing(friends: Friends) -> List<Text> {
+  tab = friends.bo.open_tab(friends.address())
+  words = tab.texts(css(".best, .final, .standing"))
+  tab.close()
+  words
+}
+
+test "an ending says whether it beat the party's best" {
+  set_time_limit(2m)
+  play(() => {
+    friends = ready()
+    play_expedition(friends, [:called_off, :called_off, :called_off])
+    expect standing(friends) == [
+      "Party best: 0 of 9",
+      "0 of 9 stars",
+      "That's the party's first finish, and now the score to beat.",
+    ]
+    play_expedition(friends, [:won(1), :called_off, :won(0)])
+    expect standing(friends)
+      == ["Party best: 5 of 9", "5 of 9 stars", "A new best! That beats the party's 0."]
+    play_expedition(friends, [:won(0), :lost_at_the_bottom, :won(1)])
+    expect standing(friends) == [
+      "Party best: 5 of 9",
+      "5 of 9 stars",
+      "That equals the party's best, but doesn't beat it.",
+    ]
+    play_expedition(friends, [:won(0), :won(1), :won(2)])
+    expect standing(friends)
+      == ["Party best: 6 of 9", "6 of 9 stars", "A new best! That beats the party's 5."]
+    play_expedition(friends, [:won(2), :called_off, :called_off])
+    expect standing(friends)
+      == ["Party best: 6 of 9", "1 of 9 stars", "That doesn't beat the party's best of 6."]
   })
 }

@@ -4,6 +4,7 @@ import widgets/dialog
 import ../../share/leg { Leg, most_stars, Stage }
 import ../../src/expeditions { Scorecard }
 import ../../src/parties { ShownParty }
+import ./ending { Ending }
 import ./signs { StarRow }
 
 pub view ExpeditionCard(party: ShownParty) {
@@ -25,7 +26,10 @@ pub view ExpeditionCard(party: ShownParty) {
         <span class="badge best"><Icon name={icons.trophy}/>"Party best: {best} of {most_stars}"</span>
       }
     </div>
-    if party.scorecard is some(scorecard) { <Legs party={party} scorecard={scorecard}/> }
+    if party.scorecard is some(scorecard) {
+      if party.leg is none { <Ending scorecard={scorecard}/> }
+      <Legs party={party} scorecard={scorecard}/>
+    }
     match party.leg {
       some(leg) => if party.am_host { <AbandonButton party_id={party.id} leg={leg}/> }
       none if party.am_host => <button class="start" on.click={await Server.expeditions.start(party.id)}>
