@@ -1,8 +1,8 @@
 // Scenes of an expedition, as camp and the logbook show it.
 import test_tabs { BrowserTab, css }
 import server/scenarios { wait }
-import ../share/flips { one_of_each }
-import ./friends { Friends, ready }
+import ../share/flips { half_wild, mostly_wild, one_of_each, Waterfall }
+import ./friends { Friends, ready, rig_lot }
 import ./legs { Ending, play_leg }
 import ./main { play }
 
@@ -36,7 +36,7 @@ test "the host starts an expedition, and everyone sees its first leg in place of
       ]
 
       expect tab.texts(css(".caves strong")) == ["Dripstone Pot"]
-      expect tab.texts(css(".waterfall strong")) == ann.texts(css(".waterfall strong"))
+      expect tab.texts(css(".streams strong")) == ann.texts(css(".streams strong"))
       expect tab.count(css(".stream.wild")) == 1 and tab.count(css(".stream.steady")) == 1
     }
 
@@ -44,7 +44,7 @@ test "the host starts an expedition, and everyone sees its first leg in place of
     expect not bo.is_visible("Abandon the expedition")
     ann.click("Begin leg 1")
     wait(1s)
-    expect bo.texts(css("h1")) == ["Dripstone Pot"]
+    expect bo.texts(css("h1")) == ["Leg 1: Dripstone Pot"]
   })
 }
 
@@ -77,7 +77,7 @@ test "the host is asked before abandoning an expedition, and then chooses the ca
     expect friends.party().leg is not none
     tab.click("Abandon the expedition")
     tab.click("Abandon it")
-    expect tab.count(css(".legs, .waterfall, .best")) == 0
+    expect tab.count(css(".legs, .streams, .best")) == 0
     tab.click("Thunder Well")
     expect friends.party().plan.cave == :thunder
   })
@@ -119,6 +119,7 @@ fn play_expedition(friends: Friends, endings: [Ending; 3]) {
 }
 
 test "everyone sees the ending, which stays until the next descent or expedition" {
+  set_time_limit(2m)
   play(() => {
     friends = ready()
     play_expedition(friends, [:won(1), :called_off, :won(0)])
@@ -190,5 +191,65 @@ test "an ending says whether it beat the party's best" {
     play_expedition(friends, [:won(2), :called_off, :called_off])
     expect standing(friends)
       == ["Party best: 6 of 9", "1 of 9 stars", "That doesn't beat the party's best of 6."]
+  })
+}
+
+test "the logbook marks each leg, even of an abandoned expedition, and its report has its waterfall and stars" {
+  set_time_limit(2m)
+  play(() => {
+    friends = ready()
+    drawn: [Waterfall] = [
+      one_of_each,
+      half_wild,
+      mostly_wild,
+      [:wild, :steady, :clips, :clips],
+      [:wild, :wild, :clips, :clips],
+    ]
+
+    friends.start_expedition(drawn[0])
+    rig_lot(:second, drawn[1])
+    play_leg(friends, "Cy", :won(1))
+    rig_lot(:third, drawn[2])
+    play_leg(friends, "Bo", :called_off)
+    play_leg(friends, "Cy", :won(0))
+    friends.start_expedition(drawn[3])
+    rig_lot(:second, drawn[4])
+    for explorer in ["Cy", "Bo"] { play_leg(friends, explorer, :won(0)) }
+    friends.abandon()
+    play_leg(friends, "Cy", :won(0))
+
+    tab = friends.bo.open_tab(friends.address())
+    expect tab.is_visible("Party best: 5 of 9")
+    expect tab.texts(css(".logbook tbody td:nth-child(2)")) == [
+      "Dripstone Pot",
+      "Thunder Well Leg 2", "Dripstone Pot Leg 1",
+      "The Maelstrom Leg 3", "Thunder Well Leg 2", "Dripstone Pot Leg 1",
+    ]
+
+    for i, stars in ["2 stars", "0 stars", "3 stars", "3 stars", "3 stars"] {
+      tab.visit("{friends.address()}/descents/{i + 1}")
+      expect tab.attribute(css(".stats .stars"), "aria-label") == some(stars)
+      expect tab.texts(css(".streams strong")).map(title => title[7..].lower_ascii())
+        == drawn[i].map(it => Text(it.name))
+    }
+
+    expect tab.is_visible("Descent 5 · Leg 2 of 3 · Thunder Well")
+    tab.visit("{friends.address()}/descents/6")
+    expect tab.is_visible("Descent 6 · Dripstone Pot") and tab.count(css(".stars, .streams")) == 0
+  })
+}
+
+test "whoever calls off a leg is warned that it can't be played again" {
+  play(() => {
+    friends = ready()
+    friends.start_expedition(one_of_each)
+    friends.begin()
+    tab = friends.cy.open_tab(friends.address())
+    tab.click("Call off the descent")
+    expect tab.has_text(css("dialog"), "This leg will earn no stars, and can't be played again.")
+    tab.click("Call it off")
+    wait(1s)
+    tab.click("Back to camp")
+    expect tab.is_visible("Expedition: leg 2 of 3")
   })
 }

@@ -3,6 +3,7 @@ import calls
 import server/backend { User }
 import ../share/cave { Cave, Ledge, Move }
 import ../share/code { Action, Code }
+import ../share/leg { Leg }
 import ../share/tugs { Pattern }
 import ./access
 import ./account
@@ -12,6 +13,7 @@ import ./state { Entry, State }
 pub data Summary {
   number: Int,
   cave: Cave,
+  leg: Leg?,
   explorer: Text,
   outcome: Outcome,
   depth: Int,
@@ -23,7 +25,7 @@ pub data Summary {
 pub data ReportedTurn { sent: Pattern, meant: Action?, heard: Pattern, taken: Action, move: Move }
 
 // `garbled` counts the turns in which a tug was flipped, and `understood` those of them in which
-// the crew still did what was meant.
+// the crew still did what was meant. Only a leg has `stars`.
 pub data Report {
   summary: Summary,
   code: Code,
@@ -33,6 +35,7 @@ pub data Report {
   turns: List<ReportedTurn>,
   garbled: Int,
   understood: Int,
+  stars: Int?,
 }
 
 const most_listed = 200
@@ -60,6 +63,7 @@ fn summary(db: State, entry: Entry) -> Summary {
   Summary {
     number: descent.number,
     cave: descent.cave,
+    leg: descent.leg,
     explorer: account.name_of(db, entry.explorer_id),
     outcome: descent.outcome() else panic("only a descent that has ended is in the logbook"),
     depth: descent.spot().depth,
@@ -87,5 +91,6 @@ fn report_on(db: State, entry: Entry) -> Report {
     turns,
     garbled: garbled.size,
     understood: garbled.count(turn => turn.meant == some(turn.taken)),
+    stars: entry.descent.leg.map(_ => entry.descent.stars()),
   }
 }

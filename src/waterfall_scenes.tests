@@ -106,14 +106,14 @@ test "everyone sees a leg's waterfall in camp and at both ends of the rope" {
   play(() => {
     friends = ready()
     tabs = [friends.ann, friends.bo, friends.cy].map(friend => friend.open_tab(friends.address()))
-    expect tabs[0].count(css(".waterfall")) == 0
+    expect tabs[0].count(css(".streams")) == 0
     friends.start_expedition(one_of_each)
     for is_underground in [false, true] {
       if is_underground { friends.begin() }
       wait(1s)
       for tab in tabs {
         expect tab.is_visible("In camp") != is_underground and tab.is_visible("Leg 1's waterfall")
-        expect tab.texts(css(".waterfall strong, .waterfall small")) == [
+        expect tab.texts(css(".streams strong, .streams small")) == [
           "Tug 1: Steady", "Never flips",
           "Tug 2: Stretches", "Can only turn short into long",
           "Tug 3: Clips", "Can only turn long into short",
@@ -121,7 +121,7 @@ test "everyone sees a leg's waterfall in camp and at both ends of the rope" {
         ]
 
         for place, treatment in one_of_each {
-          expect tab.count(css(".waterfall li:nth-child({place + 1}) svg.{treatment.name}")) == 1
+          expect tab.count(css(".streams li:nth-child({place + 1}) svg.{treatment.name}")) == 1
         }
       }
     }

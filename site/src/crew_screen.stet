@@ -41,7 +41,7 @@ pub view CrewScreen(party: ShownParty, seen: CrewSight) {
         <WaterfallCard leg={party.leg}/>
         <div class="stack narrow-last">
           <History past={seen.past}/>
-          <CallOffButton party_id={party.id} number={seen.progress.turn.descent}/>
+          <CallOffButton party={party} number={seen.progress.turn.descent}/>
         </div>
       </div>
       <div class="stack">

@@ -24,7 +24,10 @@ pub view DescentHeader(party: ShownParty, progress: Progress, duty: Str) {
   <header>
     <hgroup>
       <p class="eyebrow">{duty}</p>
-      <h1>{party.plan.cave.title}</h1>
+      <h1>
+        if party.leg is some(leg) { "Leg {leg.stage.number}: " }
+        {party.plan.cave.title}
+      </h1>
     </hgroup>
     <Gauges chosen={party.plan.cave} progress={progress}/>
   </header>
@@ -62,14 +65,19 @@ view Pips(lit: Int, total: Int) {
   </span>
 }
 
-pub view CallOffButton(party_id: Str, number: Int) {
+pub view CallOffButton(party: ShownParty, number: Int) {
   <button
     class="ghost small call-off"
     on.click={
-      detail = "It will end for everyone, and go in the logbook as it stands."
+      detail = if party.leg is none {
+        "It will end for everyone, and go in the logbook as it stands."
+      } else {
+        "It will end for everyone. This leg will earn no stars, and can't be played again."
+      }
+
       question = "Call off the descent?"
       if await dialog.confirm(question, detail, "Call it off", "Keep going", is_destructive: true) {
-        await Server.underground.call_off(party_id, number)
+        await Server.underground.call_off(party.id, number)
       }
     }
   >

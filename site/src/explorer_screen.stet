@@ -66,7 +66,7 @@ pub view ExplorerScreen(party: ShownParty, seen: ExplorerSight) {
         </section>
         <LastTurn turn={seen.past.last()}/>
         <WaterfallCard leg={party.leg}/>
-        <CallOffButton party_id={party.id} number={seen.progress.turn.descent}/>
+        <CallOffButton party={party} number={seen.progress.turn.descent}/>
       </div>
     </div>
   </main>

@@ -5,13 +5,13 @@ import widgets/relative_time { RelativeTime }
 import ../../src/descent { Outcome }
 import ../../src/logbook { Summary }
 
-data Line { number: Int, cave: Text, explorer: Text, outcome: Outcome, bumps: Int, ended: Moment }
+data Line { number: Int, leg: Int?, cave: Text, explorer: Text, outcome: Outcome, bumps: Int, ended: Moment }
 
 Line is fields.Fields
 
 fn line_for(summary: Summary) -> Line {
-  Summary { number, cave, explorer, outcome, bumps, ended, .. } = summary
-  Line { number, cave: cave.title, explorer, outcome, bumps, ended }
+  Summary { number, leg, cave, explorer, outcome, bumps, ended, .. } = summary
+  Line { number, leg: leg?.stage.number, cave: cave.title, explorer, outcome, bumps, ended }
 }
 
 pub view LogbookCard(party_id: Str, summaries: List<Summary>) {
@@ -47,6 +47,10 @@ pub view LogbookCard(party_id: Str, summaries: List<Summary>) {
           "number" => <a class="row-link" href="/parties/{party_id}/descents/{line.number}">
             "Descent {line.number}"
           </a>
+          "cave" => {
+            "{line.cave}"
+            if line.leg is some(leg) { " " <span class="badge primary">"Leg {leg}"</span> }
+          }
           "outcome" => <OutcomeBadge outcome={line.outcome}/>
           "ended" => <RelativeTime at={line.ended} is_past={true}/>
           else => "{@lines.cell_text(line, field)}"

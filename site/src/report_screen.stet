@@ -6,8 +6,9 @@ import ../../src/underground
 import ./layout { Shell }
 import ./narration
 import ./shaft_picture { ShaftPicture }
-import ./signs { ActionName, Marks }
+import ./signs { ActionName, Marks, StarRow }
 import ./turn_table { TurnTable }
+import ./waterfall_picture { WaterfallCard }
 
 view ReportScreen(id: Text, number: Int) at "/parties/{id}/descents/{number}" in Shell {
   live report = await Server.logbook.report(id, number)
@@ -26,7 +27,11 @@ view ReportScreen(id: Text, number: Int) at "/parties/{id}/descents/{number}" in
     }
     <header>
       <hgroup>
-        <p class="eyebrow">"Descent {number} · {@report.summary.cave.title}"</p>
+        <p class="eyebrow">
+          "Descent {number} · "
+          if @report.summary.leg is some(leg) { "Leg {leg.stage.number} of 3 · " }
+          {@report.summary.cave.title}
+        </p>
         <h1 class={@report.summary.outcome.name}>{headline(@report)}</h1>
         <p>
           "{@report.summary.explorer} explored, with {narration.listed(@report.crew)} on the rope."
@@ -38,6 +43,7 @@ view ReportScreen(id: Text, number: Int) at "/parties/{id}/descents/{number}" in
     <div class="story">
       <Replay report={@report} turns_shown={@turns_shown} on.scrub={@replayed = value}/>
       <div class="stack">
+        <WaterfallCard leg={@report.summary.leg}/>
         <CodeUsed report={@report}/>
         <TurnTable turns={@report.turns} current={@replayed}/>
       </div>
@@ -56,6 +62,7 @@ fn headline(report: Report) -> Text {
 
 view Figures(report: Report) {
   <dl class="stats">
+    if report.stars is some(stars) { <div><dt>"Stars"</dt><dd><StarRow stars={stars}/></dd></div> }
     <div>
       <dt>"Ledges passed"</dt><dd>"{report.summary.depth} of {report.summary.cave.ledges}"</dd>
     </div>

@@ -1,7 +1,7 @@
-.waterfall { display: grid; grid-template-columns: repeat(4, minmax(0, 1fr)); gap: 0.5rem; margin: 0; padding: 0.625rem 0; border-radius: var(--radius); background: var(--night); list-style: none }
-.waterfall li { display: grid; align-content: start; justify-items: center; gap: 0.125rem; margin: 0; line-height: 1.25; text-align: center }
-.waterfall strong { font-size: 0.85rem }
-.waterfall small { max-width: 7rem; color: var(--muted-foreground); font-size: 0.75rem }
+.streams { display: grid; grid-template-columns: repeat(4, minmax(0, 1fr)); gap: 0.5rem; margin: 0; padding: 0.625rem 0; border-radius: var(--radius); background: var(--night); list-style: none }
+.streams li { display: grid; align-content: start; justify-items: center; gap: 0.125rem; margin: 0; line-height: 1.25; text-align: center }
+.streams strong { font-size: 0.85rem }
+.streams small { max-width: 7rem; color: var(--muted-foreground); font-size: 0.75rem }
 .place { display: block; color: var(--muted-foreground); font-size: 0.75rem; font-weight: 400 }
 .effect { display: flex; align-items: center; gap: 0.25em; height: 1.5rem; color: var(--rope) }
 
@@ -20,5 +20,5 @@
 @keyframes fall { to { stroke-dashoffset: -12 } }
 
 @media (width < 36rem) {
-  .waterfall { gap: 0.125rem }
+  .streams { gap: 0.125rem }
 }

@@ -15,7 +15,7 @@ pub view WaterfallCard(leg: Leg?) {
 }
 
 pub view WaterfallPicture(waterfall: Waterfall) {
-  <ol class="waterfall" aria-label="What the waterfall does to each tug">
+  <ol class="streams" aria-label="What the waterfall does to each tug">
     for place, treatment in waterfall key place {
       <li>
         <Stream treatment={treatment}/>
