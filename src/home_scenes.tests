@@ -1,8 +1,10 @@
 // Scenes of the first screen, and of what every screen shares.
 import test_tabs { css, open_tab }
 import server/scenarios { wait }
+import ../share/flips { one_of_each }
 import ./account { joined }
 import ./friends { Friends, gather, ready, set_off }
+import ./legs { name_explorer }
 import ./main { play }
 import ./parties
 import ./talk
@@ -28,6 +30,14 @@ test "the rules can be read in the middle of a descent" {
     expect tab.is_visible("Bump fewer than three times")
     tab.click("Got it")
     expect not tab.is_visible("Bump fewer than three times")
+  })
+}
+
+test "the rules explain expeditions, and each way that a waterfall can treat a tug" {
+  play(() => {
+    tab = open_tab("/")
+    expect tab.is_visible("Go on an expedition") and tab.count(css(".expeditions .stream")) == 4
+    expect tab.has_text(css(".expeditions"), "earns 3 stars less its bumps")
   })
 }
 
@@ -100,6 +110,34 @@ test "every screen fits a phone with the widest names and words that are allowed
     wait(2s)
     if tab.overflows_horizontally(css("html")) { too_wide.push("the crew's screen") }
     expect too_wide == []
+  })
+}
+
+test "an expedition fits a phone with the widest names, from its first leg to its ending" {
+  set_time_limit(2m)
+  play(() => {
+    (friends, names) = (ready(), ["D", "E"].map(initial => initial + "W".repeat(39)))
+    explorers = names.map(name => joined(name))
+    for newcomer in explorers { friends.let_in(newcomer) }
+    friends.start_expedition(one_of_each)
+    tabs = [friends.ann, explorers[0]].map(friend => friend.open_tab(friends.address()))
+    for tab in tabs { tab.resize(360, 740) }
+    for step in [
+      "first", "begin", "call off", "camp", "other", "begin", "call off", "first", "begin",
+      "call off", "camp",
+    ] {
+      match step {
+        "begin" => friends.begin()
+        "call off" => friends.call_off()
+        "camp" => for tab in tabs { tab.visit(friends.address()) }
+        else => name_explorer(friends, names[Int(step == "other")])
+      }
+
+      wait(2s)
+      for tab in tabs { expect not tab.overflows_horizontally(css("html")) }
+    }
+
+    expect tabs[0].is_visible("Expedition finished")
   })
 }
 

@@ -4,6 +4,7 @@ import widgets/dialog
 import ../../share/tugs { written }
 import ./signs { ActionIcon, Marks }
 import ./sprites { Bats, LooseRock }
+import ./waterfall_picture { WaterfallPicture }
 
 pub view HowToPlay() {
   <ol class="steps">
@@ -36,6 +37,18 @@ pub view HowToPlay() {
       </p>
     </li>
   </ol>
+  <div class="expeditions">
+    <div>
+      <h3>"Go on an expedition"</h3>
+      <p>
+        "In camp, the host can start an expedition: three legs, in ever deeper caves, and nobody explores two in a row. Each leg has a new waterfall, which treats each of the four tugs in one of these ways. Everyone sees it first, so invent a code to suit it."
+      </p>
+      <p>
+        "A leg that you win earns 3 stars less its bumps. One that's lost or called off earns none, and no leg is played twice. Finish all three for a total out of 9, and try to beat your party's best."
+      </p>
+    </div>
+    <WaterfallPicture waterfall={[:steady, :stretches, :clips, :wild]}/>
+  </div>
 }
 
 pub view HowToPlayButton() {

@@ -49,7 +49,7 @@ pub view LogbookCard(party_id: Str, summaries: List<Summary>) {
           </a>
           "cave" => {
             "{line.cave}"
-            if line.leg is some(leg) { " " <span class="badge primary">"Leg {leg}"</span> }
+            if line.leg is some(leg) { " " <span class="badge primary leg">"Leg {leg}"</span> }
           }
           "outcome" => <OutcomeBadge outcome={line.outcome}/>
           "ended" => <RelativeTime at={line.ended} is_past={true}/>

@@ -1,7 +1,7 @@
 .streams { display: grid; grid-template-columns: repeat(4, minmax(0, 1fr)); gap: 0.5rem; margin: 0; padding: 0.625rem 0; border-radius: var(--radius); background: var(--night); list-style: none }
 .streams li { display: grid; align-content: start; justify-items: center; gap: 0.125rem; margin: 0; line-height: 1.25; text-align: center }
 .streams strong { font-size: 0.85rem }
-.streams small { max-width: 7rem; color: var(--muted-foreground); font-size: 0.75rem }
+.streams small { max-width: 7.5rem; padding-inline: 0.25rem; color: var(--muted-foreground); font-size: 0.75rem; white-space: normal }
 .place { display: block; color: var(--muted-foreground); font-size: 0.75rem; font-weight: 400 }
 .effect { display: flex; align-items: center; gap: 0.25em; height: 1.5rem; color: var(--rope) }
 
