@@ -77,7 +77,7 @@ pub fn descents_are_legs(before: State, after: State, read_as: fn(Str) -> Reader
   })
 }
 
-fn next_leg(db: State, party_id: Str) -> Leg? {
+pub fn next_leg(db: State, party_id: Str) -> Leg? {
   expedition = try db.expeditions.get(party_id)
   stage: Stage = match expedition.played.size {
     0 => :first
@@ -115,8 +115,16 @@ pub fn legs_are_scored(before: State, after: State, read_as: fn(Str) -> Reader) 
   })
 }
 
-pub fn stars_for(descent: Descent) -> Int {
+fn stars_for(descent: Descent) -> Int {
   bumps = descent.turns.count(turn => turn.move.bump is not none)
   is_at_bottom = descent.turns.last() is some(last) and last.move.to.depth >= descent.cave.ledges
   if is_at_bottom and bumps < 3 { 3 - bumps } else { 0 }
+}
+
+pub fn best_never_falls(before: State, after: State) -> Bool {
+  after.expeditions.all_changes(before.expeditions, (_, old_row, new_row) => {
+    (some(was), some(next)) = (old_row, new_row) else return true
+    earlier = best_after(was) else return true
+    best_after(next) is some(best) and best >= earlier
+  })
 }

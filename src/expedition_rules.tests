@@ -163,8 +163,15 @@ test "a new expedition starts with no stars, and with the best of those that wer
   last = Expedition { ..abandoned, played: List.filled(legs, two_stars), earlier_best }
   (before, next) = (with_expedition(in_camp(), last), Expedition { ..fresh, number: 2 })
   for carried in [none, some(4), some(5), some(6), some(7)] {
+    has_fallen = (carried else 0) < (best else 0)
     expect rule_against(before, "ann", Expedition { ..next, earlier_best: carried })
-      == if carried == best { none } else { some(rule) }
+      == if carried == best {
+        none
+      } else if has_fallen {
+        some("a party's best never falls")
+      } else {
+        some(rule)
+      }
   }
 
   head_start = Expedition { ..next, earlier_best: best, played: [two_stars], waterfall: half_wild }

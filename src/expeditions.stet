@@ -5,6 +5,7 @@ import ../share/leg { Leg }
 import ./access
 import ./account
 import ./expedition { Expedition }
+import ./expedition_rules { next_leg }
 import ./planning
 import ./state { State }
 import ./waterfall { Lot }
@@ -40,6 +41,10 @@ pub data Start { party_id: Text, lot: Lot }
 
 pub Start is backend.Change {
   fn save(self, user: User, edit db: State, edit _tx: Tx) {
+    claim succeeds
+      == (is_host_in_camp(old db, user, @party_id) and next_leg(old db, @party_id) is none)
+    claim if succeeds { next_leg(db, @party_id)?.stage == some(:first) }
+
     _ = access.as_host(db, user, @party_id)
     planning.check_in_camp(db, @party_id)
     if db.leg_of(@party_id) is not none {
@@ -57,6 +62,10 @@ pub Start is backend.Change {
 
 // `shown` is the leg on the host's screen, so that they can't give up more than they've seen.
 export mutation abandon(user: User, edit db: State, party_id: Text, shown: Leg) {
+  claim succeeds
+    == (is_host_in_camp(old db, user, party_id) and next_leg(old db, party_id) == some(shown))
+  claim if succeeds { next_leg(db, party_id) is none }
+
   _ = access.as_host(db, user, party_id)
   planning.check_in_camp(db, party_id)
   if db.leg_of(party_id) != some(shown) {
@@ -64,4 +73,10 @@ export mutation abandon(user: User, edit db: State, party_id: Text, shown: Leg) 
   }
 
   _ = db.expeditions.update(party_id, abandoned => { abandoned.waterfall = none })
+}
+
+spec fn is_host_in_camp(db: State, user: User, party_id: Str) -> Bool {
+  access.is_member(db, user, party_id)
+    and db.parties.row(party_id)?.host_id == some(user.id)
+    and db.underway.row(party_id) is none
 }

@@ -4,6 +4,7 @@ import server/backend { After, Tx, User }
 import ../share/leg { Leg }
 import ./access
 import ./account
+import ./expedition_rules
 import ./expeditions { Scorecard }
 import ./invitation
 import ./party { Party, Plan }
@@ -46,6 +47,15 @@ export query mine(user: User, db: State) -> List<ListedParty> {
 
 export query one(user: User, db: State, party_id: Text) -> ShownParty {
   claim if succeeds { access.is_member(db, user, party_id) }
+  claim if succeeds { result.leg == expedition_rules.next_leg(db, party_id) }
+  claim if succeeds {
+    result.best
+      == if db.expeditions.row(party_id) is some(latest) {
+        expedition_rules.best_after(latest)
+      } else {
+        none
+      }
+  }
 
   saved = access.as_member(db, user, party_id)
   leg = db.leg_of(party_id)

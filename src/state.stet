@@ -273,6 +273,10 @@ pub State is saved_state.Stored {
     )
     proved require only_host_starts_or_abandons
 
+    best_never_falls =
+      tx.keeps_rule("a party's best never falls", expedition_rules.best_never_falls(before, after))
+    proved require best_never_falls
+
     only_started_or_abandoned = tx.keeps_rule(
       "in camp, an expedition is only abandoned, or started afresh once the last is over",
       expedition_rules.only_started_or_abandoned(before, after),

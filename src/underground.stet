@@ -6,6 +6,7 @@ import server/rate
 import ../share/leg { Leg }
 import ./access
 import ./descent { Descent }
+import ./expedition_rules
 import ./party { Plan }
 import ./planning
 import ./shaft
@@ -44,6 +45,9 @@ pub data Beginning { party_id: Text, shown: Plan, leg: Leg?, seed: u64, next_lot
 
 pub Beginning is backend.Change {
   fn save(self, user: User, edit db: State, edit _tx: Tx) {
+    // `State.rules` then gives the descent that leg, and holds every flip to its waterfall.
+    claim if succeeds { @leg == expedition_rules.next_leg(old db, @party_id) }
+
     party = access.as_host(db, user, @party_id)
     if db.underway.has(@party_id) { fail calls.invalid("The descent has already begun.") }
     leg = db.leg_of(@party_id)

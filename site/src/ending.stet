@@ -9,7 +9,9 @@ pub view Ending(scorecard: Scorecard) {
   <div class="ending" class.record={@is_record} role="status">
     <p class="eyebrow">"Expedition finished"</p>
     <span class="sky" aria-hidden="true">
-      for i in 0..most_stars { <Icon name={icons.star} class.earned={i < scorecard.total}/> }
+      for i in 0..most_stars {
+        <Icon name={icons.star} class.earned={i < scorecard.total}/>
+      }
     </span>
     <p class="final">"{scorecard.total} of {most_stars} stars"</p>
     <p class="standing">{standing(scorecard)}</p>

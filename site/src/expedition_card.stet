@@ -23,7 +23,9 @@ pub view ExpeditionCard(party: ShownParty) {
         }
       </hgroup>
       if party.best is some(best) {
-        <span class="badge best"><Icon name={icons.trophy}/>"Party best: {best} of {most_stars}"</span>
+        <span class="badge best">
+          <Icon name={icons.trophy}/>"Party best: {best} of {most_stars}"
+        </span>
       }
     </div>
     if party.scorecard is some(scorecard) {
@@ -32,7 +34,10 @@ pub view ExpeditionCard(party: ShownParty) {
     }
     match party.leg {
       some(leg) => if party.am_host { <AbandonButton party_id={party.id} leg={leg}/> }
-      none if party.am_host => <button class="start" on.click={await Server.expeditions.start(party.id)}>
+      none if party.am_host => <button
+        class="start"
+        on.click={await Server.expeditions.start(party.id)}
+      >
         <Icon name={icons.map}/>
         "Start an expedition"
       </button>
@@ -55,11 +60,20 @@ view Legs(party: ShownParty, scorecard: Scorecard) {
             <small>"{score.explorer} explored"</small>
             <span class="result">
               <StarRow stars={score.stars}/>
-              <a href="/parties/{party.id}/descents/{score.descent}" aria-label="Report on leg {stage.number}">"Report"</a>
+              <a
+                href="/parties/{party.id}/descents/{score.descent}"
+                aria-label="Report on leg {stage.number}"
+              >
+                "Report"
+              </a>
             </span>
           }
           none if is_next => <small>
-            if party.hitch is none and @named is some(name) { "Up next, with {name} exploring" } else { "Up next" }
+            if party.hitch is none and @named is some(name) {
+              "Up next, with {name} exploring"
+            } else {
+              "Up next"
+            }
           </small>
           none => <small class="muted">"Still to come"</small>
         }

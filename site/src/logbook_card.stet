@@ -5,7 +5,15 @@ import widgets/relative_time { RelativeTime }
 import ../../src/descent { Outcome }
 import ../../src/logbook { Summary }
 
-data Line { number: Int, leg: Int?, cave: Text, explorer: Text, outcome: Outcome, bumps: Int, ended: Moment }
+data Line {
+  number: Int,
+  leg: Int?,
+  cave: Text,
+  explorer: Text,
+  outcome: Outcome,
+  bumps: Int,
+  ended: Moment,
+}
 
 Line is fields.Fields
 

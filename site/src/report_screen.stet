@@ -62,7 +62,9 @@ fn headline(report: Report) -> Text {
 
 view Figures(report: Report) {
   <dl class="stats">
-    if report.stars is some(stars) { <div><dt>"Stars"</dt><dd><StarRow stars={stars}/></dd></div> }
+    if report.stars is some(stars) {
+      <div><dt>"Stars"</dt><dd><StarRow stars={stars}/></dd></div>
+    }
     <div>
       <dt>"Ledges passed"</dt><dd>"{report.summary.depth} of {report.summary.cave.ledges}"</dd>
     </div>
