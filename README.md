@@ -1,6 +1,6 @@
 # Tugs on the Rope
 
-A cooperative cave descent for 2 to 8 friends, written in Stet. The party invents a code of four-tug patterns, and one explorer goes down a shaft that only they can see. A waterfall sometimes flips a tug on its way up, and the crew has to work the rope from what arrives. Reach the bottom with fewer than three bumps, and then replay the descent to see what was really sent.
+A cooperative cave descent for 2 to 8 friends, written in Stet. The party invents a code of four-tug patterns, and one explorer goes down a shaft that only they can see. A waterfall sometimes flips a tug on its way up, and the crew has to work the rope from what arrives. Reach the bottom with fewer than three bumps, and then replay the descent to see what was really sent. An expedition is three descents, each with its own waterfall to invent a code for, and a score to beat.
 
     stet run --watch    # serves it at http://127.0.0.1:8081, with no settings and no data
     stet test           # checks the code and runs its tests
@@ -11,34 +11,41 @@ It needs Node 22.15 or later. Create an account with the code that the server pr
 ## What's proved
 ### Of everything that's saved
 No call to the server can break these, and each is also checked whenever something is saved. They're `State.rules`, in src/state.stet.
-- **Beginning.** Only the host begins a descent, names the explorer or chooses the cave. A descent begins with no turns, in the planned cave, with that cave's number of ledges, four different patterns, the explorer who was named and at least one other person. It's never left without that explorer or without a crew, and its code, explorer and cave don't change.
+- **Beginning.** Only the host begins a descent, names the explorer or chooses the cave. A descent begins with no turns, in the planned cave or its leg's, with that cave's number of ledges, four different patterns, the explorer who was named and at least one other person. It's never left without that explorer or without a crew, and its code, explorer, cave and waterfall don't change.
 - **Who acts.** Only the explorer sends a pattern. Only the crew picks or hauls, each has at most one pick, and nobody makes or changes another's. The picks of others are only dropped when the rope moves, someone leaves or the descent ends. Only a member calls off, in their own name.
 - **Each turn.** Its action had a majority of the crew, or else was the hauler's own pick, with as many hands as any other, at least 20 seconds after the signal and after anyone last left. Its move is what that action does at the explorer's place in the shaft, with the lamp as it then was.
 - **The wait.** If someone leaves or is removed while a pattern is waiting, every pick is dropped and the 20 seconds start again. Nothing else restarts them.
 - **No rewriting.** A shaft, a past turn and a pattern that has been sent never change, and each pattern becomes at most one turn.
 - **Ending.** A descent stops as soon as it has ended, and only then goes in the logbook. The entry has that descent's shaft and turns, the code and the explorer that it had, and the crew at its end. It's never edited, and is only removed with its party.
+- **Expeditions.** Only the host starts or abandons one, in camp, and none starts while another is under way. While it lasts, nobody chooses the cave, every descent is its next leg, and no leg begins with whoever explored the one before. A leg that ends is scored once, with 3 stars less its bumps if it was won and otherwise none, and the next comes up. Nothing else changes an expedition, so none is lost when people come and go.
+- **Waterfalls.** A leg's has as many wild and steady places as that leg should, is never redrawn, and only flips a tug in a way that its place allows.
+- **The best.** It's the highest total of the expeditions that were finished, and never falls.
 - **The party.** It has its host and up to seven others. An outsider can't change it, its descent, its logbook or its talk, except by joining. Only the host removes someone else, or changes the invitation. Nobody is added or quoted by someone else, and the explorer can't change the party or its talk from underground, even as its host.
 
 ### Of the game
 - A turn is a bump exactly when the explorer meets bats, loose rock, a ledge or a wall, or the lamp is out. Unless they've run into something, they go one step in the way that the crew chose.
 - A descent counts as won exactly when the explorer is past the last ledge with fewer than three bumps, and as lost exactly when there are three or more.
 - Every shaft that a descent can begin in can be descended without a bump, before the lamp goes out (src/way_down.stet).
-- On the explorer's move any pattern is accepted. The crew is then shown one that differs from it in at most one place, and the first pick is accepted, whatever it is (src/delivery.stet). A pattern's type has exactly four tugs.
+- On the explorer's move any pattern is accepted. The crew is then shown one that differs from it in at most one place, in a way that a leg's waterfall allows, and the first pick is accepted, whatever it is (src/delivery.stet). A pattern's type has exactly four tugs.
 - A request for a new invitation is accepted exactly when it's the host's and they aren't exploring. It changes that party's invitation and nothing else.
-- Every code has two patterns that are at most two tugs apart, so none survives every flip.
+- A request to start an expedition is accepted exactly when it's the host's, in camp, and none is under way. One to abandon it is accepted exactly when it's the host's, in camp, and names the leg that the party is at.
+- Members are sent the party's true leg, waterfall and best, and a descent only begins if the host's request names that leg and waterfall. That the page draws them, and sends back what it drew, is only tested.
+- When a pattern of the code is sent, its action is always among those that the forecast's map has for what arrives.
+- Every code has two patterns that are at most two tugs apart, so none survives every flip of four wild places.
 
 ### Of what people are told
 - No reply or refusal that the crew gets depends on the shaft, the sent patterns, the explorer's place across the shaft or what they hit. The crew does learn the depth, and which turns were bumps.
 - None that the explorer gets depends on what arrived, the crew's picks or the ledges that are more than three ahead. If they ask for the talk, they're refused.
+- Nobody's reply or refusal depends on the next leg's waterfall, until the leg before it has ended.
 - An outsider who asks for a party's details, its descent, its talk or its logbook is refused, and the party isn't in their list.
 - Joining takes that party's current invitation, and only that shows its name, host and size. So one that has been replaced does neither.
 
-The first two are in src/secrecy.stet, which has a proof for each of today's queries and mutations about a party. The compiler checks that no other call can open a descent that's under way.
+The first three are in src/secrecy.stet, which has a proof for each of today's queries and mutations about a party. The compiler checks that no other call can open a descent that's under way.
 
 ### Where the proofs stop
 - They trust Stet's store, and its word on who is signed in. They say nothing of a call that panics, or of how long one takes.
 - The rules on what's saved are about changes. Nothing tests rows that another release saved.
-- The rules would let a host delete a party that others are still in, a member wipe the talk, or a removal keep the old invitation. That no call does so is only tested.
+- The rules would let a host delete a party that others are still in, a member wipe the talk, a deleted party leave its expedition behind, or a removal keep the old invitation. That no call does so is only tested.
 - That a reply about one party holds nothing of another's is only tested.
 - The proofs about replies cover one call at a time, while the descent is under way. That a mutation doesn't copy a secret to somewhere that can be read is only tested, and a new call isn't covered until it's added.
 - Nothing stops friends from shouting across the room, talking in a second party or by a second account, or signalling by how long they take.
@@ -47,6 +54,10 @@ The first two are in src/secrecy.stet, which has a proof for each of today's que
 Everything else, including:
 - That a stranger can't tell what a party is doing from a refusal, and that nobody is shown another's email address. The tests in src/secrecy.tests also play whole scenes twice, with a different shaft, sent pattern, flip or pick, and find any new call by themselves.
 - That fair calls other than a send and its first pick are accepted, and that the pick which is saved is the one that was asked for.
+- That a waterfall is drawn evenly from all that fit, and chooses evenly among the tugs that it can flip.
+- The forecast's counts and its verdict, which are compared with a plain model for every set of four patterns under every waterfall that can come up.
+- What camp says of each leg and of the ending, how long the ending stays, and that a leg can begin with anyone but the last leg's explorer.
+- That data from before expeditions still opens. test/before_expeditions/ is a data folder that the last such release wrote.
 - How often the waterfall flips a tug, which kind of bump a turn is called, and that the explorer's view and a report show what was saved.
 - That the invitation is read rightly from what was typed or from a link, that a new one differs from the old, and that an old one is refused in the same words as one that never existed.
 - That an invitation is too long to guess, that a host can begin only so many descents, and that leaving does what its dialog said.
@@ -55,11 +66,11 @@ Everything else, including:
 The sound isn't checked by ear.
 
 ## Finding your way
-- share/ has the tugs, the code and the caves, which both the server and the page use.
-- src/ is the server. Start at descent.stet for the game, state.stet for what's saved and its rules, and access.stet for who may see and do what.
+- share/ has the tugs, the code, the caves, the legs and what a waterfall can flip, which both the server and the page use.
+- src/ is the server. Start at descent.stet and expedition.stet for the game, state.stet for what's saved and its rules, and access.stet for who may see and do what.
 - site/src/ is the page, which starts in app.stet.
 
-The page uses Stet's look, data tables, dialogs, toasts, shortcuts, avatars and icons. It leaves widgets/tabs and widgets/menus, since the party should see its code, its forecast and every choice of explorer and cave at once.
+The page uses Stet's look, data tables, dialogs, toasts, shortcuts, avatars and icons. It leaves widgets/tabs and widgets/menus, since the party should see its code, its forecast and every choice of explorer and cave at once. An expedition's three legs are cards and not a data table, since there's nothing to sort or page.
 
 ## Putting it online
 **Many accounts together can fill the server's memory,** and then nobody can save anything. Anyone who can reach the site may make an account, and every descent is kept in memory for as long as its party lasts. The limit of 120 descents an hour is for each account, so watch the memory if strangers can reach it.

@@ -41,7 +41,7 @@ fn set_up_users(name: Str) -> Customer {
   }
 }
 
-// This leaves one descent in the logbook, and another waiting for the crew.
+// This leaves one descent in the logbook, and a leg waiting for the crew.
 fn play_every_move(friends: Friends) {
   friends.ann.send(Server.expeditions.start(friends.party_id))
   friends.abandon()
@@ -51,6 +51,7 @@ fn play_every_move(friends: Friends) {
   wait(20s)
   friends.ann.send(Server.rope.haul(friends.party_id, friends.turn(), :hold))
   friends.ann.send(Server.underground.call_off(friends.party_id, 1))
+  friends.ann.send(Server.expeditions.start(friends.party_id))
   friends.begin()
   friends.signal(:lower)
 }
