@@ -30,7 +30,7 @@ No call to the server can break these, and each is also checked whenever somethi
 - A request for a new invitation is accepted exactly when it's the host's and they aren't exploring. It changes that party's invitation and nothing else.
 - A request to start an expedition is accepted exactly when it's the host's, in camp, and none is under way. One to abandon it is accepted exactly when it's the host's, in camp, and names the leg that the party is at.
 - Members are sent the party's true leg, waterfall and best, and a descent only begins if the host's request names that leg and waterfall. That the page draws them, and sends back what it drew, is only tested.
-- When a pattern of the code is sent, its action is always among those that the forecast's map has for what arrives.
+- When a pattern of the code is sent, its action is always among those that the forecast works out for what arrives.
 - Every code has two patterns that are at most two tugs apart, so none survives every flip of four wild places.
 
 ### Of what people are told

@@ -12,13 +12,6 @@
 .rock { stroke: #545267; stroke-width: 6 }
 .pool { stroke: #3c9cc4; stroke-width: 4 }
 
-@media (prefers-reduced-motion: no-preference) {
-  .foam { animation: fall 1.2s linear infinite }
-  .wild .foam { animation-duration: 0.5s }
-}
-
-@keyframes fall { to { stroke-dashoffset: -12 } }
-
 @media (width < 36rem) {
   .streams { gap: 0.125rem }
 }
