@@ -1,7 +1,9 @@
 # Notes
 
 ## Open questions
-None.
+- **Is it all right that an explorer can't change their name until their descent ends?** The ticket on names makes no exception, but the crew sees a new name at once, so "Swing left" would get past the rope. Rule 8 is kept, and that one change is refused.
+- **Should the crew's names be locked during a descent too?** Today they aren't, since rule 8 is about reaching the crew. The explorer's screen names nobody, but their list of parties does, so one of the crew could tell them something there.
+- **Should someone who has left a party, or was removed, keep their old name in it?** Today they don't, since the ticket says that a new name replaces the old everywhere. So they still choose the name on their old messages and descents.
 
 ## Rules that always hold
 
@@ -11,7 +13,7 @@ Nobody is in charge of the whole site. Friends play in a *party*, and each party
 | Who | May see | May do |
 |-|-|-|
 | A visitor | How to play | Create an account, and sign in |
-| Anyone signed in | Their own parties, and the name, host and size of one whose invitation they have | Start a party, and join one by its invitation |
+| Anyone signed in | Their own parties, and the name, host and size of one whose invitation they have | Start a party, join one by its invitation, and change their own name |
 | A member of a party | Its people, invitation, code, expedition, talk and logbook | Change the code in camp, talk, call off a descent, and leave |
 | The host | No more than any member | Name the explorer, choose the cave, begin a descent, start or abandon an expedition, remove a member, and make a new invitation |
 | The explorer, underground | The ledges nearby, what they sent, and what the crew did | Send one pattern each turn |
@@ -25,7 +27,7 @@ Nobody is in charge of the whole site. Friends play in a *party*, and each party
 5. Only the explorer sends a pattern, and only the crew picks an action. A pattern can't be taken back, and each leads to one action, which the crew picked. The shaft and the lamp alone decide what that action does.
 6. The party wins by reaching the bottom with fewer than three bumps. The third bump ends the descent, even at the bottom.
 7. Every shaft can be descended without a bump.
-8. The rope is the only way to reach the crew: underground, the explorer can't read or write the party's talk, or change the party. So a host who is exploring can't remove anyone or make a new invitation until the descent ends.
+8. The rope is the only way to reach the crew: underground, the explorer can't read or write the party's talk, change the party, or change their own name. So a host who is exploring can't remove anyone or make a new invitation until the descent ends.
 9. A descent begins at the top of the planned cave, which on an expedition is the leg's. Nobody rewrites it, either on the way down or in the logbook, which has only descents that really took place.
 10. The rope moves as soon as more than half of the crew pick the same action. Anyone whose pick has as many hands as any other may haul on it, so a tie or an absent friend can't stall the descent. But nobody hauls, or is offered a haul, until the crew has had 20 seconds since the signal arrived, and since its picks were last dropped.
 11. On the way down, the crew knows what arrived, what it did, how many ledges the rope has passed, and which turns were bumps. It isn't told what was hit.
@@ -52,6 +54,11 @@ Nobody is in charge of the whole site. Friends play in a *party*, and each party
 | 2 | Thunder Well | 2 | 0 |
 | 3 | The Maelstrom | 3 | 0 |
 
+### Names
+24. Nobody changes anyone else's name.
+25. A name is only a label. Taking someone's gives you nothing of theirs, and changing yours loses you nothing of your own: you stay signed in, with the same email address, password and place in every party.
+26. A person has one name, in all of their parties. A new one replaces the old wherever they're named, even for what they said and did before. The words of a message stay as they were written.
+
 ## Other rules that a player would notice
 - A party has up to 8 people, and a person can be in up to 30 parties.
 - An invitation has 12 letters and digits, and doesn't expire. A party that was saved with one of 8 keeps it until the host makes a new one or removes someone.
@@ -59,6 +66,8 @@ Nobody is in charge of the whole site. Friends play in a *party*, and each party
 - "New invitation" asks first, and then changes nothing but the invitation: nobody leaves, and the picks and the wait stay as they are.
 - A full party doesn't show its invitation. Its host can still make a new one, which shows once there's room.
 - A name can have up to 40 characters, and a message up to 300. Names needn't differ, or be made of characters that show.
+- "Your account" changes a name, with no password and no mail, and friends see it without reloading. A name that's refused stays in the field, with the reason beside it.
+- Someone who is exploring in any party is refused a new name, and told which party that is. Saving the name that they already have is always fine.
 - A new party's four patterns are all the same, so that the code is theirs to invent. A descent can't begin until all four differ.
 - A descent doesn't begin if the code, the explorer, the cave, the leg or its waterfall has changed since the host saw it. Leg 1 of another expedition is another leg, even if it drew the same waterfall.
 - A waterfall garbles signals as often as its cave says, and chooses evenly among the sent tugs that it can flip.
