@@ -78,6 +78,15 @@ pub fn explorer_leaves_party_alone(before: State, after: State, user_id: Str) ->
   })
 }
 
+// The crew sees the explorer's name too, so a new one could say anything.
+pub fn explorer_keeps_name(before: State, after: State) -> Bool {
+  after.names.all_changes(before.names, (id, old_name, _) => {
+    if old_name is none { return true }
+    party_ids = before.parties.all_with_key(it => it.member, id).keys()
+    party_ids.all(party_id => before.underway.get(party_id)?.owner != some(id))
+  })
+}
+
 pub fn only_host_begins(before: State, after: State, user_id: Str) -> Bool {
   after.underway.all_changes(before.underway, (id, old_row, _) => {
     old_row is not none or before.parties.get(id)?.host_id == some(user_id)

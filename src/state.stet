@@ -143,6 +143,12 @@ pub State is saved_state.Stored {
     )
     proved require explorer_leaves_party_alone
 
+    explorer_keeps_name = tx.keeps_rule(
+      "an explorer's name doesn't change while they're underground",
+      party_rules.explorer_keeps_name(before, after),
+    )
+    proved require explorer_keeps_name
+
     only_host_begins = tx.keeps_rule(
       "only the host begins a descent",
       party_rules.only_host_begins(before, after, user_id),

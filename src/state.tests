@@ -140,6 +140,17 @@ test "the explorer changes nothing in the party from underground, even as its ho
   expect refusal == if is_underground { some(rule) } else { none }
 }
 
+test "an explorer's name doesn't change while they're underground" {
+  (user_id, is_underground) = (each("bo", "cy"), each(true, false))
+  var before = if is_underground { on_rope() } else { in_camp() }
+  before.names.put(user_id, "Sam")
+  expect is_allowed(before, user_id, current => current.names.put(user_id, "Sam"))
+
+  rule = "an explorer's name doesn't change while they're underground"
+  expect broken_rule(before, user_id, current => current.names.put(user_id, "Swing left!"))
+    == if is_underground and user_id == "cy" { some(rule) } else { none }
+}
+
 test "only the host begins a descent" {
   row = Private("cy", straight_down())
   expect is_allowed(in_camp(), "ann", current => current.underway.put("moles", row))
