@@ -70,6 +70,16 @@ pub fn in_earshot(db: State, user: User, party_id: Str) -> Party {
   party
 }
 
+// Each of the user's parties is shown their name, so an explorer could signal with a new one.
+pub fn check_may_change_name(db: State, user: User) {
+  for (party_id, party) in own_parties(db, user) {
+    if db.underway.get(party_id)?.owner == some(user.id) {
+      reason = "You're exploring with {party.name}. Change your name when that descent has ended."
+      fail calls.invalid(reason, field: "name")
+    }
+  }
+}
+
 // Returns the party that an invitation is to, and its id.
 pub fn as_invited(db: State, typed: Str) -> (Text, Party) {
   claim if succeeds {

@@ -15,7 +15,7 @@ import ./planning
 import ./rope
 import ./roster
 import ./sight
-import ./state { State, Words }
+import ./state { State, UserName, Words }
 import ./talk
 import ./underground
 
@@ -269,6 +269,12 @@ pub fn abandon_tells_nothing(worlds: Worlds, id: Text, shown: Leg) -> ProofOnly<
   claim result
 
   worlds.same_reply((user, db, _) => expeditions.abandon(user, edit db, id, shown))
+}
+
+pub fn change_name_tells_nothing(worlds: Worlds, name: UserName) -> ProofOnly<Bool> {
+  claim result
+
+  worlds.same_reply((user, db, _) => account.change_name(user, edit db, name))
 }
 
 pub fn say_tells_nothing(worlds: Worlds, id: Text, words: Words) -> ProofOnly<Bool> {
