@@ -34,8 +34,9 @@ export mutation sign_in(edit session: Session, email: Text, password: Password) 
   backend.sign_in(edit session, email, password, database)
 }
 
-// All else that's saved knows a person by their id, so nothing else has to change. This doesn't take
-// a calls.Edit, which would refuse the same name a second time, and nobody else's save can be undone.
+// All else that's saved knows a person by their id, so nothing else has to change. This doesn't
+// take a calls.Edit, which would refuse the same name a second time, and nobody else's save can be
+// undone.
 export mutation change_name(user: User, edit db: State, name: UserName) {
   if db.names.get(user.id) == some(name) { return }
   access.check_may_change_name(db, user)
