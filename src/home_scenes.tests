@@ -101,7 +101,13 @@ test "every screen fits a phone with the widest names and words that are allowed
     tab.resize(360, 740)
     var too_wide = List<Text>()
     camp = friends.address()
-    for address in ["/", "/join/{friends.party().invitation}", "{camp}/descents/1", camp] {
+    for address in [
+      "/",
+      "/account",
+      "/join/{friends.party().invitation}",
+      "{camp}/descents/1",
+      camp,
+    ] {
       tab.visit(address)
       if tab.overflows_horizontally(css("html")) { too_wide.push(address) }
     }

@@ -1,9 +1,17 @@
 // Scenes of people who change their name.
 import test_tabs { BrowserTab, css }
 import server/scenarios { becomes_true, wait }
+import ../share/flips { one_of_each }
 import ./account { joined }
-import ./friends { gather, set_off }
+import ./friends { gather, ready, set_off }
+import ./legs { play_leg }
 import ./main { play }
+import ./underground
+import ./talk
+import ./logbook
+import ./parties
+import ./roster
+import ./planning
 
 with scenarios, test_tabs
 
@@ -89,5 +97,101 @@ test "the field follows a change from another device, even after a save whose re
     bo.send(Server.account.change_name("Bob"))
     wait(1s)
     expect tab.value("Name") == "Bob" and name_at_top(tab) == "Bob"
+  })
+}
+
+test "new names replace the old in the logbook, the report and the talk, but not in its words" {
+  play(() => {
+    friends = set_off()
+    id = friends.party_id
+    friends.play_turn(:left)
+    friends.bo.send(Server.underground.call_off(id, 1))
+    friends.bo.send(Server.talk.say(id, "Bo here, sorry Cy"))
+    var expected = friends.ann.send(Server.logbook.report(id, 1))
+    camp = friends.ann.open_tab(friends.address())
+    report = friends.ann.open_tab("{friends.address()}/descents/1")
+
+    friends.bo.send(Server.account.change_name("Bodhi"))
+    friends.cy.send(Server.account.change_name("Cyrus"))
+    wait(1s)
+    expect camp.texts(css(".logbook tbody td:nth-child(3)")) == ["Cyrus"]
+    expect camp.texts(css(".remark > *")) == ["Bodhi", "Bo here, sorry Cy"]
+    expect report.is_visible("Cyrus explored, with Ann and Bodhi on the rope.")
+    expect report.texts(css("h1")) == ["Bodhi called it off."]
+
+    expected.summary.explorer = "Cyrus"
+    expected.crew = ["Ann", "Bodhi"]
+    expected.called_off_by = "Bodhi"
+    expect expected.turns.size == 1 and friends.ann.send(Server.logbook.report(id, 1)) == expected
+  })
+}
+
+test "a new name shows in each of a person's parties, and on the invitation that they had" {
+  play(() => {
+    (friends, di) = (gather(), joined("Di"))
+    voles = di.send(Server.parties.one(di.send(Server.parties.start("Voles"))))
+    _ = friends.ann.send(Server.roster.join(voles.invitation))
+    invitation = friends.party().invitation
+    (listed, invited) = (di.open_tab("/"), joined("Ed").open_tab("/join/{invitation}"))
+
+    friends.ann.send(Server.account.change_name("Annika"))
+    wait(1s)
+    expect listed.texts(css(".parties hgroup > *")) == ["Voles", "Di and Annika"]
+    expect invited.is_visible("Annika hosts this party of 3.")
+    expect friends.party().invitation == invitation and friends.party().am_host
+  })
+}
+
+test "someone who takes the host's name gets nothing of hers" {
+  play(() => {
+    friends = gather()
+    (id, bo_id, cy_id) = (friends.party_id, friends.id_of("Bo"), friends.id_of("Cy"))
+    friends.ann.send(Server.talk.say(id, "I'm the host"))
+    friends.bo.send(Server.talk.say(id, "So am I"))
+    friends.bo.send(Server.account.change_name("Ann"))
+    for call in [Server.planning.name_explorer(id, bo_id), Server.roster.remove(id, cy_id)] {
+      expect friends.bo.send(call) fails e and e.message == "Only the host can do that."
+    }
+
+    (ann, bo) = (friends.ann.open_tab(friends.address()), friends.bo.open_tab(friends.address()))
+    expect bo.texts(css(".member-name")) == ["Ann", "Ann", "Cy"]
+    expect bo.texts(css(".member-name + small")) == ["host", "you", ""]
+    expect bo.texts(css(".remark.mine span")) == ["So am I"]
+    expect ann.texts(css(".remark.mine span")) == ["I'm the host"]
+
+    ann.click(css(".explorers button:nth-child(2)"))
+    expect friends.party().plan.explorer_id == some(bo_id)
+  })
+}
+
+test "whose turn it is on an expedition goes by the person, and not by their name" {
+  play(() => {
+    friends = ready()
+    bo_id = friends.id_of("Bo")
+    friends.start_expedition(one_of_each)
+    play_leg(friends, "Cy", :won(1))
+    ann = friends.ann.open_tab(friends.address())
+    friends.cy.send(Server.account.change_name("Cyrus"))
+    friends.bo.send(Server.account.change_name("Cy"))
+    wait(1s)
+    expect ann.has_text(css(".legs li:nth-child(1)"), "Cyrus explored")
+    expect ann.count(css(".legs .earned")) == 2
+
+    reason = "Cyrus explored the last leg, so it's someone else's turn."
+    expect ann.is_visible(reason) and ann.is_disabled("Begin leg 2")
+    expect friends.begin() fails e and e.message == reason
+    ann.click("Cy explores")
+    ann.click("Begin leg 2")
+    expect not friends.is_in_camp() and friends.party().plan.explorer_id == some(bo_id)
+  })
+}
+
+test "someone who has left a party goes by their new name in its talk" {
+  play(() => {
+    friends = gather()
+    friends.bo.send(Server.talk.say(friends.party_id, "Goodbye"))
+    friends.bo.send(Server.roster.leave(friends.party_id))
+    friends.bo.send(Server.account.change_name("Bodhi"))
+    expect friends.ann.open_tab(friends.address()).texts(css(".remark > *")) == ["Bodhi", "Goodbye"]
   })
 }
