@@ -35,8 +35,7 @@ export mutation sign_in(edit session: Session, email: Text, password: Password) 
 }
 
 // All else that's saved knows a person by their id, so nothing else has to change. This doesn't
-// take a calls.Edit, which would refuse the same name a second time, and nobody else's save can be
-// undone.
+// take a calls.Edit, since that would refuse the same request a second time.
 export mutation change_name(user: User, edit db: State, name: UserName) {
   if db.names.get(user.id) == some(name) { return }
   access.check_may_change_name(db, user)
