@@ -16,6 +16,7 @@ view AccountScreen() at "/account" in Shell {
 view NameForm(name: Str) {
   var is_changed = false
 
+  // allow(unchecked-edit): nobody else can change this name, so no save of theirs can be undone.
   <form
     class="card"
     on.submit={
@@ -26,7 +27,6 @@ view NameForm(name: Str) {
     }
   >
     // It isn't `required`, or an empty name would get the browser's message in place of ours.
-    // allow(unchecked-edit): nobody else can change this name, so no save of theirs can be undone.
     <Field label="Name" name="name" value={name} autocomplete="name"/>
     <button class="primary">"Change name"</button>
     <p role="status">
