@@ -25,7 +25,7 @@
 }
 
 /* A name may be 40 characters with no space. */
-h1, p { overflow-wrap: anywhere }
+h1, p, .field-error { overflow-wrap: anywhere }
 
 .account { display: flex; align-items: center; gap: 0.5rem; color: inherit; text-decoration: none }
 .eyebrow { color: var(--primary-text); font-size: 0.75rem; font-weight: 700; letter-spacing: 0.12em; text-transform: uppercase }

@@ -115,6 +115,13 @@ test "every screen fits a phone with the widest names and words that are allowed
     friends.begin()
     wait(2s)
     if tab.overflows_horizontally(css("html")) { too_wide.push("the crew's screen") }
+
+    refused = friends.cy.open_tab("/account")
+    refused.resize(360, 740)
+    refused.type("Name", "Cyrus")
+    refused.click("Change name")
+    expect refused.has_text(css(".field-error"), "W".repeat(40))
+    if refused.overflows_horizontally(css("html")) { too_wide.push("a refused name") }
     expect too_wide == []
   })
 }
