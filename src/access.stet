@@ -13,6 +13,12 @@ pub spec fn is_member(db: State, user: User, party_id: Str) -> Bool {
   db.parties.row(party_id) is some(party) and party.member_ids.has(user.id)
 }
 
+pub spec fn is_exploring(db: State, user: User) -> Bool {
+  any party_id: Text {
+    is_member(db, user, party_id) and db.underway.row(party_id)?.owner == some(user.id)
+  }
+}
+
 // Returns the user's parties with their ids, newest first.
 pub fn own_parties(db: State, user: User) -> List<(Text, Party)> {
   claim every own in result { is_member(db, user, own.0) }
@@ -72,11 +78,12 @@ pub fn in_earshot(db: State, user: User, party_id: Str) -> Party {
 
 // Each of the user's parties is shown their name, so an explorer could signal with a new one.
 pub fn check_may_change_name(db: State, user: User) {
-  for (party_id, party) in own_parties(db, user) {
-    if db.underway.get(party_id)?.owner == some(user.id) {
-      reason = "You're exploring with {party.name}. Change your name when that descent has ended."
-      fail calls.invalid(reason, field: "name")
-    }
+  claim fails == is_exploring(db, user)
+
+  joined = own_parties(db, user)
+  if joined.first_where(own => db.underway.get(own.0)?.owner == some(user.id)) is some((_, party)) {
+    reason = "You're exploring with {party.name}. Change your name when that descent has ended."
+    fail calls.invalid(reason, field: "name")
   }
 }
 

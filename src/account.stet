@@ -37,6 +37,14 @@ export mutation sign_in(edit session: Session, email: Text, password: Password) 
 // All else that's saved knows a person by their id, so nothing else has to change. This doesn't
 // take a calls.Edit, since that would refuse the same request a second time.
 export mutation change_name(user: User, edit db: State, name: UserName) {
+  spec is_same = (old db).names.row(user.id) == some(name)
+  claim succeeds == (is_same or not access.is_exploring(old db, user))
+
+  // They have the name that they asked for, and nothing else changes.
+  claim if succeeds { db.names.row(user.id) == some(name) }
+  claim every id: Text { id == user.id or db.names.row(id) == (old db).names.row(id) }
+  claim identical(db, State { ..old db, names: db.names })
+
   if db.names.get(user.id) == some(name) { return }
   access.check_may_change_name(db, user)
   db.names.put(user.id, name)
