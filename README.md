@@ -20,6 +20,7 @@ No call to the server can break these, and each is also checked whenever somethi
 - **Expeditions.** Only the host starts or abandons one, in camp, and none starts while another is under way. While it lasts, nobody chooses the cave, every descent is its next leg, and no leg begins with whoever explored the one before. A leg that ends is scored once, with 3 stars less its bumps if it was won and otherwise none, and the next comes up. Nothing else changes an expedition, so none is lost when people come and go.
 - **Waterfalls.** A leg's has as many wild and steady places as that leg should, is never redrawn, and only flips a tug in a way that its place allows.
 - **The best.** It's the highest total of the expeditions that were finished, and never falls.
+- **Names.** Nobody sets or changes anyone else's, and an explorer's doesn't change while they're underground in any of their parties.
 - **The party.** It has its host and up to seven others. An outsider can't change it, its descent, its logbook or its talk, except by joining. Only the host removes someone else, or changes the invitation. Nobody is added or quoted by someone else, and the explorer can't change the party or its talk from underground, even as its host.
 
 ### Of the game
@@ -28,6 +29,7 @@ No call to the server can break these, and each is also checked whenever somethi
 - Every shaft that a descent can begin in can be descended without a bump, before the lamp goes out (src/way_down.stet).
 - On the explorer's move any pattern is accepted. The crew is then shown one that differs from it in at most one place, in a way that a leg's waterfall allows, and the first pick is accepted, whatever it is (src/delivery.stet). A pattern's type has exactly four tugs.
 - A request for a new invitation is accepted exactly when it's the host's and they aren't exploring. It changes that party's invitation and nothing else.
+- A request for a name of up to 40 characters that isn't blank is accepted exactly when the person isn't exploring, or has that name already. It gives them that name, and changes nobody else's and nothing in any party, descent, expedition, logbook or talk.
 - A request to start an expedition is accepted exactly when it's the host's, in camp, and none is under way. One to abandon it is accepted exactly when it's the host's, in camp, and names the leg that the party is at.
 - Members are sent the party's true leg, waterfall and best, and a descent only begins if the host's request names that leg and waterfall. That the page draws them, and sends back what it drew, is only tested.
 - When a pattern of the code is sent, its action is always among those that the forecast works out for what arrives.
@@ -48,12 +50,15 @@ The first three are in src/secrecy.stet, which has a proof for each of today's q
 - The rules would let a host delete a party that others are still in, a member wipe the talk, a deleted party leave its expedition behind, or a removal keep the old invitation. That no call does so is only tested.
 - That a reply about one party holds nothing of another's is only tested.
 - The proofs about replies cover one call at a time, while the descent is under way. That a mutation doesn't copy a secret to somewhere that can be read is only tested, and a new call isn't covered until it's added.
-- Nothing stops friends from shouting across the room, talking in a second party or by a second account, or signalling by how long they take.
+- Nothing stops friends from shouting across the room, talking in a second party or by a second account, or signalling by how long they take. One of the crew could also tell the explorer something by changing their own name.
+- A party saves who did something, and not their name. So someone who has left it can still change the name that its talk and logbook show for them.
 
 ## What's only tested
 Everything else, including:
 - That a stranger can't tell what a party is doing from a refusal, and that nobody is shown another's email address. The tests in src/secrecy.tests also play whole scenes twice, with a different shaft, sent pattern, flip or pick, and find any new call by themselves.
 - That fair calls other than a send and its first pick are accepted, and that the pick which is saved is the one that was asked for.
+- That a new name shows wherever the old one did, with no reload, that a blank or long one is refused, and that the person keeps their session, address and password.
+- That someone with another's name isn't shown that person's messages or place as their own.
 - That a waterfall is drawn evenly from all that fit, and chooses evenly among the tugs that it can flip.
 - The forecast's counts and its verdict, which are compared with a plain model for every set of four patterns under every waterfall that can come up.
 - What camp says of each leg and of the ending, how long the ending stays, and that a leg can begin with anyone but the last leg's explorer.
