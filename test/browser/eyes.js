@@ -35,7 +35,11 @@ window.look = async png => {
       range.selectNodeContents(walker.currentNode)
       const lights = [...range.getClientRects()].flatMap(points).map(([x, y]) => light(x, y)).sort((a, b) => a - b)
       const words = walker.currentNode.data.trim()
-      if (/\w/.test(words) && lights.length > 0 && contrast(lights[0], lights.at(-1)) < 4.5) found.push(words)
+      const parent = walker.currentNode.parentElement
+
+      // A button that's out of use is meant to be faint, unless it's there to be read.
+      const isForReading = parent.checkVisibility() && !parent.closest(".sr-only, :disabled:not(.plain)")
+      if (isForReading && /\w/.test(words) && contrast(lights[0], lights.at(-1)) < 4.5) found.push(words)
     }
     return found
   }
@@ -50,12 +54,33 @@ window.look = async png => {
     return edge(one).filter((mine, i) => contrast(mine, theirs[i]) >= 3).length >= 2
   }
 
+  const marked = "[aria-pressed=true], [aria-current], .next, .lit, tr:has(.current)"
   const standsOut = element =>
-    [...element.parentElement.children].every(other => other === element || differ(element, other))
+    [...element.parentElement.children].every(other => other.matches(marked) || differ(element, other))
+
+  const meant = ({ classList }) =>
+    (classList.contains("differs") ? "hollow-" : "") + (classList.contains("long") ? "long" : "short")
+
+  // A shape with no words is only its paint, which forced colors may have taken away.
+  const isBlank = element => {
+    const box = element.getBoundingClientRect()
+    const around = light(box.left + box.width / 2, box.top - 2)
+    return box.width > 0 && points(box).every(([x, y]) => contrast(light(x, y), around) < 3)
+  }
+
+  const nameOf = element => element.classList[0] ?? element.localName
 
   window.seen = {
     tugs: selector => shown(`:is(${selector}) .tug`).map(tug).join(" "),
     unreadable: selector => shown(selector).flatMap(unreadable),
     standOut: selector => shown(selector).map(standsOut),
+
+    // All that's wrong anywhere in an element.
+    faults: within => [...new Set([
+      ...shown(`${within} .tug`).filter(it => tug(it) !== meant(it)).map(it => `${meant(it)} looks like ${tug(it)}`),
+      ...shown(`${within} span:empty`).filter(isBlank).map(it => `blank in ${nameOf(it.parentElement)}`),
+      ...shown(`${within} :is(${marked})`).filter(it => !standsOut(it)).map(it => `no choice shows in ${nameOf(it.parentElement)}`),
+      ...shown(within).flatMap(unreadable).map(words => `can't read ${words}`),
+    ])],
   }
 }
