@@ -82,6 +82,7 @@ Nobody is in charge of the whole site. Friends play in a *party*, and each party
 - Bats bump an explorer who doesn't hold, and loose rock bumps one who does. The lamp lasts only so many turns, and every turn in the dark is a bump. Bumps are the only way to lose.
 - A pattern or a pick that arrives after its turn is refused, and never counts for a later one.
 - A party's tab says in its title when it's that person's move, even while it's hidden. It's then up to 3 seconds late, or more if the browser slows it down.
+- With forced colors, light or dark, every tug shows as short or long, a flipped one is hollow, and whatever is chosen has a thick frame. The forecast has its counts, and no colored meter.
 - The explorer learns what arrived only when the descent ends.
 - Anyone in the party may call a descent off, so that nobody is left waiting for a friend who has gone. It goes in the logbook with their name.
 - Someone may join during a descent, and joins the crew. That could be the explorer under a second account, which can't be told from a late friend.

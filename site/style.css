@@ -24,6 +24,12 @@
   .narrow-last { order: 1 }
 }
 
+/* A tint can't show what's chosen when colors are forced, so it gets a thick frame. */
+@media (forced-colors: active) {
+  .plain[aria-pressed=true], li[aria-current] { position: relative; forced-color-adjust: auto; color: CanvasText }
+  :is(.plain[aria-pressed=true], li[aria-current])::after { content: ""; position: absolute; inset: -1px; border: 4px solid Highlight; border-radius: inherit }
+}
+
 /* A name may be 40 characters with no space. */
 h1, p, .field-error { overflow-wrap: anywhere }
 

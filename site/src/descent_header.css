@@ -19,3 +19,8 @@ dd { margin: 0; font-size: 1.15rem; font-weight: 700; font-variant-numeric: tabu
   h1 { font-size: 1.1rem }
   dd { font-size: 1rem }
 }
+
+@media (forced-colors: active) {
+  .pips span { border: 1px solid }
+  .pips .lit { background: CanvasText }
+}

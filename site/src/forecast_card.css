@@ -28,3 +28,8 @@
 .map li.doubtful { border-color: var(--primary) }
 .map small { color: var(--muted-foreground); font-size: 0.75rem; line-height: 1.25 }
 .meanings { display: flex; flex-wrap: wrap; justify-content: center; gap: 0.125rem; min-height: 1.7em }
+
+/* The meter has only its colors, and the counts below it say as much. */
+@media (forced-colors: active) {
+  .meter { display: none }
+}

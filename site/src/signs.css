@@ -32,3 +32,10 @@
 
 .stars { display: inline-flex; gap: 0.125em; color: var(--input); vertical-align: middle }
 .stars > :global(.earned) { color: var(--primary); fill: currentColor }
+
+/* Forced colors take away every shadow, and every background that isn't one of the theme's own. */
+@media (forced-colors: active) {
+  .tug { background: CanvasText }
+  .tug.differs { width: 0.7em; height: 0.7em; border: max(2px, 0.11em) solid Highlight }
+  .tug.differs.long { width: 1.6em }
+}

@@ -27,3 +27,8 @@
   .code button { flex-direction: column; padding: 0.375rem 0; font-size: 0.7rem }
   .code button > :global(.action-name) { flex-direction: column; gap: 0.125rem }
 }
+
+@media (forced-colors: active) {
+  .slots > span { border: 1px solid }
+  .slots > .next { border-bottom: 4px solid Highlight }
+}

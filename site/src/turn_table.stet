@@ -46,6 +46,10 @@ pub view TurnTable(turns: List<ReportedTurn>, current: Int?) {
         }
       }
     </data_table.Table>
-    <p class="muted"><small>"A hollow blue tug is one that the waterfall flipped."</small></p>
+    <p class="muted">
+      <small>
+        "A hollow " <span class="hue">"blue "</span> "tug is one that the waterfall flipped."
+      </small>
+    </p>
   </div>
 }
