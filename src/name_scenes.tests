@@ -1,10 +1,10 @@
 // Scenes of people who change their name.
 import test_tabs { BrowserTab, css }
-import server/scenarios { becomes_true, wait }
+import server/scenarios { becomes_true, kill, start, wait }
 import ../share/flips { one_of_each }
 import ./account { joined }
 import ./friends { gather, ready, set_off }
-import ./legs { play_leg }
+import ./legs { name_explorer, play_leg }
 import ./main { play }
 import ./underground
 import ./talk
@@ -186,12 +186,72 @@ test "whose turn it is on an expedition goes by the person, and not by their nam
   })
 }
 
-test "someone who has left a party goes by their new name in its talk" {
+test "someone who has left a party keeps their old name in its talk" {
   play(() => {
     friends = gather()
     friends.bo.send(Server.talk.say(friends.party_id, "Goodbye"))
     friends.bo.send(Server.roster.leave(friends.party_id))
     friends.bo.send(Server.account.change_name("Bodhi"))
-    expect friends.ann.open_tab(friends.address()).texts(css(".remark > *")) == ["Bodhi", "Goodbye"]
+    expect friends.ann.open_tab(friends.address()).texts(css(".remark > *")) == ["Bo", "Goodbye"]
+  })
+}
+
+test "someone who was removed can't write in the party with a new name, even after a restart" {
+  play(() => {
+    friends = set_off()
+    id = friends.party_id
+    voles = friends.bo.send(Server.parties.start("Voles"))
+    friends.bo.send(Server.talk.say(id, "hi"))
+    friends.bo.send(Server.talk.say(voles, "hello"))
+    friends.bo.send(Server.underground.call_off(id, 1))
+    friends.ann.send(Server.roster.remove(id, friends.id_of("Bo")))
+    friends.bo.send(Server.account.change_name("Ann is a cheat"))
+    for _ in 0..2 {
+      ann = friends.ann.open_tab(friends.address())
+      expect ann.texts(css(".remark > *")) == ["Bo", "hi"]
+      ann.click("Descent 1")
+      expect ann.texts(css("h1")) == ["Bo called it off."]
+      expect ann.is_visible("Cy explored, with Ann and Bo on the rope.")
+
+      bo = friends.bo.open_tab("/parties/{voles}")
+      expect name_at_top(bo) == "Ann is a cheat"
+      expect bo.texts(css(".member-name, .remark small")) == ["Ann is a cheat", "Ann is a cheat"]
+      kill()
+      start([])
+    }
+  })
+}
+
+// Who explored leg 1, as camp, the logbook and the report have it.
+fn first_explorer(camp: BrowserTab, report: BrowserTab) -> List<Text> {
+  wait(1s)
+  camp.texts(css(".legs li:first-child strong + small, .logbook tbody td:nth-child(3)"))
+    + report.texts(css("h1 + p"))
+}
+
+fn all_say(name: Str) -> List<Text> {
+  ["{name} explored", name, "{name} explored, with Ann and Bo on the rope."]
+}
+
+test "a leg's explorer keeps their name while they're away, and brings a new one back" {
+  play(() => {
+    friends = ready()
+    friends.start_expedition(one_of_each)
+    play_leg(friends, "Cy", :called_off)
+    camp = friends.ann.open_tab(friends.address())
+    report = friends.ann.open_tab("{friends.address()}/descents/1")
+    friends.cy.send(Server.roster.leave(friends.party_id))
+    friends.cy.send(Server.account.change_name("Cyrus"))
+    expect first_explorer(camp, report) == all_say("Cy")
+
+    friends.let_in(friends.cy)
+    expect first_explorer(camp, report) == all_say("Cyrus")
+    name_explorer(friends, "Cyrus")
+    expect friends.begin() fails e
+      and e.message == "Cyrus explored the last leg, so it's someone else's turn."
+
+    friends.cy.send(Server.roster.leave(friends.party_id))
+    friends.cy.send(Server.account.change_name("Cyril"))
+    expect first_explorer(camp, report) == all_say("Cyrus")
   })
 }

@@ -1,8 +1,7 @@
-// test/before_expeditions/ is the data folder that the last release without expeditions left after
-// a scene. Cy lost descent 1, Bo called off descent 2, and descent 3 is waiting on a signal.
+// Each of these starts on a data folder that an earlier release left.
 import gzip
 import test_tabs { css }
-import server/scenarios { anonymous, as_user, TestClient, wait }
+import server/scenarios { anonymous, as_user, kill, start, TestClient, wait }
 import ../share/flips { one_of_each }
 import ../share/tugs { flipped_at, written }
 import ./account
@@ -11,20 +10,38 @@ import ./logbook
 import ./main { play }
 import ./parties
 import ./rope
+import ./roster
+import ./talk
 
 with scenarios
 
+// Cy lost descent 1, Bo called off descent 2, and descent 3 is waiting on a signal.
 const first_log: [u8] = embed "../test/before_expeditions/state.0"
 const second_log: [u8] = embed "../test/before_expeditions/state.1.gz"
 const log_end: [u8] = embed "../test/before_expeditions/state.end"
 const repeats: [u8] = embed "../test/before_expeditions/state.repeats"
 
-fn on_old_data(scene: fn(Friends)) {
+fn before_expeditions(scene: fn(Friends)) {
+  on_old_data(first_log, second_log, log_end, repeats, scene)
+}
+
+// Bo said "hi", and called off descent 1 when Lower had arrived as "..-.". Then he left, and became
+// Bodhi.
+const later_first_log: [u8] = embed "../test/before_parting_names/state.0"
+const later_second_log: [u8] = embed "../test/before_parting_names/state.1.gz"
+const later_log_end: [u8] = embed "../test/before_parting_names/state.end"
+const later_repeats: [u8] = embed "../test/before_parting_names/state.repeats"
+
+fn before_parting_names(scene: fn(Friends)) {
+  on_old_data(later_first_log, later_second_log, later_log_end, later_repeats, scene)
+}
+
+fn on_old_data(first: [u8], second: [u8], end: [u8], repeated: [u8], scene: fn(Friends)) {
   files: [(Str, [u8])] = [
-    ("data/state.0", first_log),
-    ("data/state.1", gzip.decompress(second_log, max_output: 100_000)),
-    ("data/state.end", log_end),
-    ("data/state.repeats", repeats),
+    ("data/state.0", first),
+    ("data/state.1", gzip.decompress(second, max_output: 100_000)),
+    ("data/state.end", end),
+    ("data/state.repeats", repeated),
   ]
 
   play(() => {
@@ -42,7 +59,7 @@ fn signed_in(name: Str) -> TestClient {
 
 test "an old party opens with no expedition and no best, and its reports read as they did"
     with test_tabs {
-  on_old_data(friends => {
+  before_expeditions(friends => {
     party = friends.party()
     expect party.leg is none and party.scorecard is none and party.best is none
 
@@ -62,7 +79,7 @@ test "an old party opens with no expedition and no best, and its reports read as
 }
 
 test "an old descent plays on with all four places wild, and an expedition can follow it" {
-  on_old_data(friends => {
+  before_expeditions(friends => {
     expect friends.crew_sight().heard == some(written("..--"))
     friends.take_action(:hold)
     for sent in ["....", "----"].map(written) {
@@ -80,5 +97,24 @@ test "an old descent plays on with all four places wild, and an expedition can f
     friends.start_expedition(one_of_each)
     friends.begin()
     expect friends.turn().descent == 4
+  })
+}
+
+test "someone who had already gone keeps the name that they had, until they come back" {
+  before_parting_names(friends => {
+    id = friends.party_id
+    for name in ["Bodhi", "Bob", "Bobby"] {
+      friends.bo.send(Server.account.change_name(name))
+      kill()
+      start([])
+      expect friends.ann.send(Server.talk.list(id))[0].speaker == "Bodhi"
+      expect friends.ann.send(Server.logbook.report(id, 1)).crew == ["Ann", "Bodhi"]
+    }
+
+    friends.let_in(friends.bo)
+    expect friends.ann.send(Server.talk.list(id))[0].speaker == "Bobby"
+    friends.bo.send(Server.roster.leave(id))
+    friends.bo.send(Server.account.change_name("Bo"))
+    expect friends.ann.send(Server.talk.list(id))[0].speaker == "Bobby"
   })
 }
