@@ -14,6 +14,7 @@ import server/private_rows
 import server/saved_state
 import ./access
 import ./delivery
+import ./outsiders
 import ./rope
 import ./roster
 import ./routes

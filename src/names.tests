@@ -1,8 +1,14 @@
 // Changing a name, as the server answers it.
 import tasks
 import server/scenarios { anonymous, checkpoint, kill, start, TestClient, wait }
+import server/two_worlds
+import ../share/flips { one_of_each }
 import ./account { joined }
-import ./friends { gather, ready, set_off }
+import ./friends { Friends, gather, ready, set_off }
+import ./legs { name_explorer }
+import ./logbook
+import ./roster
+import ./talk
 import ./main { play }
 import ./parties
 import ./underground
@@ -105,5 +111,93 @@ test "when everyone changes their name as a descent begins, the explorer is in t
     expect not friends.is_in_camp()
     expect friends.party().members.map(member => member.name)
       == ["Annika", "Bodhi", if is_in_time { "Cyrus" } else { "Cy" }]
+  })
+}
+
+// Bo speaks and explores a leg, and then calls off another from the top of the rope.
+fn leave_bos_mark(friends: Friends) {
+  friends.bo.send(Server.talk.say(friends.party_id, "hi"))
+  friends.plan_for("Bo")
+  friends.start_expedition(one_of_each)
+  for number, explorer in ["Bo", "Cy"] {
+    name_explorer(friends, explorer)
+    friends.begin()
+    friends.bo.send(Server.underground.call_off(friends.party_id, number + 1))
+  }
+}
+
+// What the party calls Bo, in each place where `leave_bos_mark` has put him.
+fn names_for_bo(friends: Friends) -> List<Text> {
+  (id, ann) = (friends.party_id, friends.ann)
+  second = ann.send(Server.logbook.report(id, 2))
+  [
+    ann.send(Server.talk.list(id))[0].speaker,
+    friends.party().scorecard?.scores[0].explorer else "no scorecard",
+    ann.send(Server.logbook.list(id))[1].explorer,
+    ann.send(Server.logbook.report(id, 1)).summary.explorer,
+    second.crew[1],
+    second.called_off_by else "nobody",
+  ]
+}
+
+// Each of the first two has one of Bo's two parties.
+type Step = come_or_leave(Bool) | come_or_be_removed(Bool) | rename | restart
+
+test "each party knows a person by their latest name as one of its members" (steps: [Step; 10]) {
+  set_time_limit(5m)
+  play(() => {
+    moles = gather()
+    voles = Friends { ..moles, party_id: moles.ann.send(Server.parties.start("Voles")) }
+    for newcomer in [moles.bo, moles.cy] { voles.let_in(newcomer) }
+    (both, bo, bo_id) = ([moles, voles], moles.bo, moles.id_of("Bo"))
+    for friends in both { leave_bos_mark(friends) }
+
+    var name = "Bo", is_in = [true, true], known_as: List<Text> = ["Bo", "Bo"]
+    for number, step in steps {
+      match step {
+        :come_or_leave(which) | :come_or_be_removed(which) => {
+          friends = both[Int(which)]
+          if not is_in[Int(which)] {
+            friends.let_in(bo)
+          } else if step is :come_or_leave(_) {
+            bo.send(Server.roster.leave(friends.party_id))
+          } else {
+            friends.ann.send(Server.roster.remove(friends.party_id, bo_id))
+          }
+
+          is_in[Int(which)] = not is_in[Int(which)]
+        }
+        :rename => {
+          name = "Bo {number}"
+          bo.send(Server.account.change_name(name))
+        }
+        :restart => {
+          kill()
+          start([])
+        }
+      }
+
+      expect name_of(bo) == name
+      for i, friends in both {
+        if is_in[i] { known_as[i] = name }
+        expect names_for_bo(friends) == List.filled(6, known_as[i])
+      }
+    }
+  })
+}
+
+// This finds any new call by itself.
+test "no call tells a party that someone who has gone has a new name" {
+  set_time_limit(5m)
+
+  two_worlds.run(play, worlds => {
+    friends = gather()
+    leave_bos_mark(friends)
+    friends.ann.send(Server.roster.remove(friends.party_id, friends.id_of("Bo")))
+    _ = worlds.secretly(owner: friends.bo, outsiders: [friends.ann, friends.cy], () => {
+      friends.bo.post_call(Server.account.change_name("Ann is a cheat"))
+    })
+
+    _ = names_for_bo(friends)
   })
 }

@@ -101,9 +101,9 @@ fn Worlds.same_reply<T, E>(
 }
 
 // A refusal could give a secret away too.
-type Reply<T, E> = shown(T) | refused(E)
+pub type Reply<T, E> = shown(T) | refused(E)
 
-fn reply<T, E>(call: fn() -> T fails E) -> Reply<T, E> {
+pub fn reply<T, E>(call: fn() -> T fails E) -> Reply<T, E> {
   :shown(call() catch failure { return :refused(failure) })
 }
 
