@@ -1,9 +1,7 @@
 # Notes
 
 ## Open questions
-- **Is it all right that an explorer can't change their name until their descent ends?** The ticket on names makes no exception, but the crew sees a new name at once, so "Swing left" would get past the rope. Rule 8 is kept, and that one change is refused.
-- **Should the crew's names be locked during a descent too?** Today they aren't, since rule 8 is about reaching the crew. The explorer's screen names nobody, but their list of parties does, so one of the crew could tell them something there.
-- **Should someone who has left a party, or was removed, keep their old name in it?** Today they don't, since the ticket says that a new name replaces the old everywhere. So they still choose the name on their old messages and descents.
+There are none.
 
 ## Rules that always hold
 
@@ -33,7 +31,7 @@ Nobody is in charge of the whole site. Friends play in a *party*, and each party
 11. On the way down, the crew knows what arrived, what it did, how many ledges the rope has passed, and which turns were bumps. It isn't told what was hit.
 
 ### The party
-12. Nobody outside a party sees or changes anything in it.
+12. Nobody outside a party sees anything in it or changes what it shows, even by changing their name.
 13. Only the host names the explorer, chooses the cave, begins a descent or removes someone.
 14. Only the host changes the invitation. Once it has changed, the old one lets nobody in and shows nothing of the party: it's answered just as one that never existed.
 15. Nobody is put in a party, or quoted in its talk, by someone else. Nobody picks or calls off in another's name.
@@ -57,7 +55,8 @@ Nobody is in charge of the whole site. Friends play in a *party*, and each party
 ### Names
 24. Nobody changes anyone else's name.
 25. A name is only a label. Taking someone's gives you nothing of theirs, and changing yours loses you nothing of your own: you stay signed in, with the same email address, password and place in every party.
-26. A person has one name, in all of their parties. A new one replaces the old wherever they're named, even for what they said and did before. The words of a message stay as they were written.
+26. A person has one name, in all the parties that they're in. A new one replaces the old wherever those name them, even for what they said and did before. The words of a message stay as they were written.
+27. A party knows someone who left or was removed by the name that they had at that moment, wherever it names them. If they come back, their present name replaces it.
 
 ## Other rules that a player would notice
 - A party has up to 8 people, and a person can be in up to 30 parties.
@@ -67,7 +66,8 @@ Nobody is in charge of the whole site. Friends play in a *party*, and each party
 - A full party doesn't show its invitation. Its host can still make a new one, which shows once there's room.
 - A name can have up to 40 characters, and a message up to 300. Names needn't differ, or be made of characters that show.
 - "Your account" changes a name, with no password and no mail, and friends see it without reloading. A name that's refused stays in the field, with the reason beside it.
-- Someone who is exploring in any party is refused a new name, and told which party that is. Saving the name that they already have is always fine.
+- Someone who is exploring in any party is refused a new name, and told which party that is. Saving the name that they already have is always fine. The crew's names aren't locked, since a second party would get round that anyway.
+- Someone who left a party under a release that didn't keep their name is known there by the name that they had when the server was upgraded.
 - A new party's four patterns are all the same, so that the code is theirs to invent. A descent can't begin until all four differ.
 - A descent doesn't begin if the code, the explorer, the cave, the leg or its waterfall has changed since the host saw it. Leg 1 of another expedition is another leg, even if it drew the same waterfall.
 - A waterfall garbles signals as often as its cave says, and chooses evenly among the sent tugs that it can flip.

@@ -24,7 +24,7 @@ No call to the server can break these, and each is also checked whenever somethi
 - **Expeditions.** Only the host starts or abandons one, in camp, and none starts while another is under way. While it lasts, nobody chooses the cave, every descent is its next leg, and no leg begins with whoever explored the one before. A leg that ends is scored once, with 3 stars less its bumps if it was won and otherwise none, and the next comes up. Nothing else changes an expedition while its party lasts, whoever comes or goes.
 - **Waterfalls.** A leg's waterfall has as many wild and steady places as that leg should, is never redrawn, and only flips a tug in a way that its place allows.
 - **The best score.** It's the highest total of the expeditions that the party has finished, and never falls.
-- **Names.** Nobody sets or changes anyone else's, and an explorer's doesn't change while they're underground in any of their parties.
+- **Names.** Nobody sets or changes anyone else's, and an explorer's doesn't change while they're underground in any of their parties. When someone leaves or is removed, the name that they have is saved for that party. It stays until they go again, or the party is deleted.
 - **The party.** It has its host and up to seven others. An outsider can't change it, its descent, its logbook or its talk, except by joining. Only the host removes someone else, or changes the invitation. Nobody is added or quoted by someone else, and the explorer can't change the party or its talk from underground, even as its host.
 
 ### Of the game
@@ -37,6 +37,7 @@ No call to the server can break these, and each is also checked whenever somethi
 ### Of what people ask for
 - **A pattern.** On the explorer's move, any four tugs are accepted. The crew is then sent four that differ in at most one place, in a way that a leg's waterfall allows. The crew's first pick is accepted, whatever it is (src/delivery.stet).
 - **A new name.** One of up to 40 characters that isn't blank is accepted, unless the person is exploring in any party. The name that they already have is always accepted. They get that name, and no other name, party, descent, expedition, logbook or talk changes.
+- **An outsider's new name.** It changes nothing in a party's details, its descent, its talk, its logbook or its reports, as anyone is sent them. That holds whenever they left, even under an earlier release (src/outsiders.stet).
 - **A new invitation.** It's made exactly when the host asks and isn't that party's explorer underground. Nothing else changes.
 - **An expedition.** One starts exactly when the host asks, in camp, with none under way. It's abandoned exactly when the host asks, in camp, naming the leg that the party is at.
 - **A leg.** Members are sent the party's true leg, waterfall and best score. A descent begins only if the host's request names that leg and waterfall.
@@ -58,18 +59,19 @@ The first three are in src/secrecy.stet, which has a proof for each of today's q
 - That a reply about one party holds nothing of another's, and that no other reply gives the explorer the talk, are only tested.
 - The proofs about replies cover one call at a time, while the descent is under way. That a mutation doesn't copy a secret to somewhere that can be read is only tested, and a new call isn't covered until it's added.
 - Nothing stops friends from shouting across the room, talking in a second party or by a second account, or signalling by how long they take. One of the crew could also tell the explorer something by changing their own name.
-- A party saves who did something, and not their name. So someone who has left it can still change the name that its talk and logbook show for them.
+- Someone who has left can come back with a new name for as long as their invitation works, and the party keeps that name if they leave again.
 
 ## What's only tested
 Everything else, including:
 - That a stranger can't tell what a party is doing from a refusal, and that nobody is shown another's email address. The tests in src/secrecy.tests also play whole scenes twice, with a different shaft, sent pattern, flip or pick, and find any new call by themselves.
 - That the fair requests which aren't listed above are accepted, such as beginning a descent, joining or hauling, and that the pick which is saved is the one that was asked for.
-- That a new name shows wherever the old one did, with no reload, that a blank or long one is refused, and that the person keeps their session, address and password.
+- That a party is shown the name that it saved for someone who has gone, and their present one if they come back.
+- That a new name shows wherever the old one did in the person's own parties, with no reload, that a blank or long one is refused, and that the person keeps their session, address and password.
 - That someone with another's name isn't shown that person's messages or place as their own.
 - That a waterfall is drawn evenly from all that fit, and chooses evenly among the tugs that it can flip.
 - The forecast's counts and its verdict, which are compared with a plain model for every set of four patterns under every waterfall that can come up.
 - What camp says of each leg and of the ending, how long the ending stays, and that a leg can begin with anyone but the last leg's explorer.
-- That data from before expeditions still opens. test/before_expeditions/ is a data folder that the last such release wrote.
+- That older data still opens. test/before_expeditions/ and test/before_parting_names/ are data folders that earlier releases wrote.
 - How often the waterfall flips a tug, which kind of bump a turn is called, and that the explorer's view and a report show what was saved.
 - That the invitation is read rightly from what was typed or from a link, that a new one differs from the old, and that an old one is refused in the same words as one that never existed.
 - That an invitation is too long to guess, that a host can begin only so many descents, and that leaving does what its dialog said.

@@ -8,6 +8,14 @@ pub type UserName = state.UserName
 
 pub fn name_of(db: State, user_id: Str) -> Text { db.names.get(user_id) else "" }
 
+// What a party calls someone. If they've gone, that's the name that they had then.
+pub fn name_in(db: State, party_id: Str, user_id: Str) -> Text {
+  if db.parties.get(party_id) is some(party) and party.has(user_id) { return name_of(db, user_id) }
+  db.parting_names.get((party_id, user_id))
+    else db.original_names.get(user_id)
+    else name_of(db, user_id)
+}
+
 export query my_name(user: User, db: State) -> Text { name_of(db, user.id) }
 
 // The page calls this twice: the first call mails a code, and the second brings it. Without that, a
@@ -34,19 +42,21 @@ export mutation sign_in(edit session: Session, email: Text, password: Password) 
   backend.sign_in(edit session, email, password, database)
 }
 
-// All else that's saved knows a person by their id, so nothing else has to change. This doesn't
-// take a calls.Edit, since that would refuse the same request a second time.
+// A party knows its members by their ids, so no party has to change. This doesn't take a
+// calls.Edit, since that would refuse the same request a second time.
 export mutation change_name(user: User, edit db: State, name: UserName) {
   spec is_same = (old db).names.row(user.id) == some(name)
   claim succeeds == (is_same or not access.is_exploring(old db, user))
 
-  // They have the name that they asked for, and nothing else changes.
+  // They have the name that they asked for, and nothing else changes but their original name.
   claim if succeeds { db.names.row(user.id) == some(name) }
   claim every id: Text { id == user.id or db.names.row(id) == (old db).names.row(id) }
-  claim identical(db, State { ..old db, names: db.names })
+  claim db.original_names.differs_only_at(old db.original_names, user.id)
+  claim identical(db, State { ..old db, names: db.names, original_names: db.original_names })
 
   if db.names.get(user.id) == some(name) { return }
   access.check_may_change_name(db, user)
+  if not db.original_names.has(user.id) { db.original_names.insert(user.id, name_of(db, user.id)) }
   db.names.put(user.id, name)
 }
 

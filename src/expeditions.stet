@@ -25,7 +25,7 @@ pub fn scorecard(db: State, party_id: Str) -> Scorecard? {
   Scorecard {
     scores: latest.played.map(leg => Score {
       descent: leg.descent,
-      explorer: account.name_of(db, leg.explorer_id),
+      explorer: account.name_in(db, party_id, leg.explorer_id),
       stars: leg.stars,
     }),
     total: latest.total(),

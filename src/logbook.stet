@@ -46,7 +46,7 @@ export query list(user: User, db: State, party_id: Text) -> List<Summary> {
 
   _ = access.as_member(db, user, party_id)
   newest = db.logbook.all().under(party_id).reversed().limit(most_listed)
-  newest.values().map(entry => summary(db, entry))
+  newest.values().map(entry => summary(db, party_id, entry))
 }
 
 export query report(user: User, db: State, party_id: Text, number: Int) -> Report {
@@ -55,16 +55,16 @@ export query report(user: User, db: State, party_id: Text, number: Int) -> Repor
   _ = access.as_member(db, user, party_id)
   entry = db.logbook.get((party_id, number))
     else fail calls.not_found("That descent isn't in the logbook.")
-  report_on(db, entry)
+  report_on(db, party_id, entry)
 }
 
-fn summary(db: State, entry: Entry) -> Summary {
+fn summary(db: State, party_id: Str, entry: Entry) -> Summary {
   descent = entry.descent
   Summary {
     number: descent.number,
     cave: descent.cave,
     leg: descent.leg,
-    explorer: account.name_of(db, entry.explorer_id),
+    explorer: account.name_in(db, party_id, entry.explorer_id),
     outcome: descent.outcome() else panic("only a descent that has ended is in the logbook"),
     depth: descent.spot().depth,
     bumps: descent.bumps(),
@@ -72,7 +72,7 @@ fn summary(db: State, entry: Entry) -> Summary {
   }
 }
 
-fn report_on(db: State, entry: Entry) -> Report {
+fn report_on(db: State, party_id: Str, entry: Entry) -> Report {
   turns = entry.descent.turns.map(turn => ReportedTurn {
     sent: turn.signal.sent,
     meant: entry.code.meaning_of(turn.signal.sent),
@@ -83,10 +83,10 @@ fn report_on(db: State, entry: Entry) -> Report {
 
   garbled = turns.filter(turn => turn.heard != turn.sent)
   Report {
-    summary: summary(db, entry),
+    summary: summary(db, party_id, entry),
     code: entry.code,
-    crew: entry.crew_ids.map(id => account.name_of(db, id)),
-    called_off_by: entry.descent.called_off_by.map(id => account.name_of(db, id)),
+    crew: entry.crew_ids.map(id => account.name_in(db, party_id, id)),
+    called_off_by: entry.descent.called_off_by.map(id => account.name_in(db, party_id, id)),
     shaft: entry.descent.shaft,
     turns,
     garbled: garbled.size,

@@ -35,7 +35,7 @@ test "a report counts the garbled signals, and those that were still understood"
     ended: Moment.epoch(),
   }
 
-  reported = report_on(State {}, entry)
+  reported = report_on(State {}, "moles", entry)
   expect (reported.garbled, reported.understood) == (3, 1)
   expect reported.turns[2].meant == some(:hold) and reported.turns[3].meant is none
 }

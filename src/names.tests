@@ -1,6 +1,6 @@
 // Changing a name, as the server answers it.
 import tasks
-import server/scenarios { anonymous, checkpoint, kill, start, TestClient, wait }
+import server/scenarios { anonymous, checkpoint, kill, start, stored_rows, TestClient, wait }
 import server/two_worlds
 import ../share/flips { one_of_each }
 import ./account { joined }
@@ -111,6 +111,16 @@ test "when everyone changes their name as a descent begins, the explorer is in t
     expect not friends.is_in_camp()
     expect friends.party().members.map(member => member.name)
       == ["Annika", "Bodhi", if is_in_time { "Cyrus" } else { "Cy" }]
+  })
+}
+
+test "the names that a party has kept are deleted with it" {
+  play(() => {
+    friends = gather()
+    for friend in [friends.bo, friends.cy] { friend.send(Server.roster.leave(friends.party_id)) }
+    expect stored_rows("parting_names").size == 2
+    friends.ann.send(Server.roster.leave(friends.party_id, is_last: true))
+    expect stored_rows("parting_names").is_empty()
   })
 }
 

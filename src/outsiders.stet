@@ -16,6 +16,8 @@ pub type Renaming { db: State, party_id: Text, outsider: User, name: UserName }
 
 fn Renaming.same_answer<T, E>(self, query: fn(State, Text) -> T fails E) -> ProofOnly<Bool> {
   var renamed = copy @db
+
+  // allow(lost-edit): only the answers are compared.
   _ = reply(() => account.change_name(@outsider, edit renamed, @name))
   before = reply(() => query(@db, @party_id))
   after = reply(() => query(renamed, @party_id))

@@ -87,6 +87,31 @@ pub fn explorer_keeps_name(before: State, after: State) -> Bool {
   })
 }
 
+// Each departure saves the name, and nothing else touches it while the party lasts.
+pub fn parting_names_are_kept(before: State, after: State) -> Bool {
+  after.parties.all_changes(before.parties, (party_id, old_party, new_party) => {
+    (some(was), some(party)) = (old_party, new_party) else return true
+    was.member_ids.all(id => {
+      party.member_ids.has(id)
+        or after.parting_names.get((party_id, id)) == some(before.names.get(id) else "")
+    })
+  })
+    and after.parting_names.all_changes(before.parting_names, (key, _, new_name) => {
+      party = after.parties.get(key.0) else return new_name is none
+      was_member = before.parties.get(key.0) is some(was) and was.member_ids.has(key.1)
+      was_member and not party.member_ids.has(key.1)
+    })
+}
+
+pub fn original_names_are_kept(before: State, after: State) -> Bool {
+  after.names.all_changes(before.names, (id, old_name, _) => {
+    old_name is none or after.original_names.has(id)
+  })
+    and after.original_names.all_changes(before.original_names, (id, old_name, new_name) => {
+      old_name is none and new_name == some(before.names.get(id) else "")
+    })
+}
+
 pub fn only_host_begins(before: State, after: State, user_id: Str) -> Bool {
   after.underway.all_changes(before.underway, (id, old_row, _) => {
     old_row is not none or before.parties.get(id)?.host_id == some(user_id)

@@ -127,7 +127,10 @@ fn let_go(edit db: State, party_id: Str, saved: Party, member_id: Str, now: Mome
   }
 
   match remaining {
-    some(rest) => db.parties.put(party_id, rest)
+    some(rest) => {
+      db.parting_names.put((party_id, member_id), account.name_of(db, member_id))
+      db.parties.put(party_id, rest)
+    }
     none => delete_party(edit db, party_id)
   }
 }
@@ -137,4 +140,5 @@ fn delete_party(edit db: State, party_id: Str) {
   db.expeditions.remove(party_id)
   for key in db.logbook.all().under(party_id).keys() { db.logbook.remove(key) }
   for key in db.messages.all().under(party_id).keys() { db.messages.remove(key) }
+  for key in db.parting_names.all().under(party_id).keys() { db.parting_names.remove(key) }
 }

@@ -60,6 +60,13 @@ pub type State {
 
   // Each party's latest expedition, even if it's over, by the party's id.
   pub expeditions: store.Table<Text, Expedition> = store.Table(),
+
+  // The name that someone had when they last left a party, by the party's id and their own.
+  pub parting_names: store.Table<(Text, Text), Text> = store.Table(),
+
+  // Earlier releases saved no parting names. So this has the name that each person had before their
+  // first change since then, by user id, for the parties that they had already left.
+  pub original_names: store.Table<Text, Text> = store.Table(),
 }
 
 pub State is store.Tables
@@ -82,7 +89,17 @@ pub State is saved_state.Stored {
   // nothing is saved, and `stet prove` shows that no mutation can break one. state.tests breaks
   // each on purpose.
   fn rules(before: State, after: State, edit tx: saved_state.Tx) {
-    State { names, parties: _, underway: _, logbook: _, messages: _, expeditions: _ } = after
+    State {
+      names,
+      parties: _,
+      underway: _,
+      logbook: _,
+      messages: _,
+      expeditions: _,
+      parting_names: _,
+      original_names: _,
+    } = after
+
     user_id = tx.user_id
 
     only_own_name = tx.keeps_rule(
@@ -148,6 +165,18 @@ pub State is saved_state.Stored {
       party_rules.explorer_keeps_name(before, after),
     )
     proved require explorer_keeps_name
+
+    parting_names_are_kept = tx.keeps_rule(
+      "a party keeps the name that someone had when they left",
+      party_rules.parting_names_are_kept(before, after),
+    )
+    proved require parting_names_are_kept
+
+    original_names_are_kept = tx.keeps_rule(
+      "the name that someone had before their first change is kept",
+      party_rules.original_names_are_kept(before, after),
+    )
+    proved require original_names_are_kept
 
     only_host_begins = tx.keeps_rule(
       "only the host begins a descent",

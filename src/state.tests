@@ -51,11 +51,19 @@ fn may_edit_party(before: State, user_id: Str, make_edit: fn(edit Party)) -> Boo
 }
 
 pub fn rule_against_party(before: State, user_id: Str, make_edit: fn(edit Party)) -> Text? {
-  broken_rule(before, user_id, current => {
-    var moles = current.parties.get("moles") else panic("the sample has it")
-    make_edit(edit moles)
-    current.parties.put("moles", moles)
-  })
+  broken_rule(before, user_id, current => edit_party(edit current, make_edit))
+}
+
+// This also saves a parting name for whoever goes. Nobody in the samples has a name.
+fn edit_party(edit current: State, make_edit: fn(edit Party)) {
+  var moles = current.parties.get("moles") else panic("the sample has it")
+  member_ids = copy moles.member_ids
+  make_edit(edit moles)
+  for id in member_ids {
+    if not moles.has(id) { current.parting_names.put(("moles", id), "") }
+  }
+
+  current.parties.put("moles", moles)
 }
 
 test "nobody sets someone else's name" {
@@ -147,8 +155,45 @@ test "an explorer's name doesn't change while they're underground" {
   expect is_allowed(before, user_id, current => current.names.put(user_id, "Sam"))
 
   rule = "an explorer's name doesn't change while they're underground"
+  before.original_names.put(user_id, "Sam")
   expect broken_rule(before, user_id, current => current.names.put(user_id, "Swing left!"))
     == if is_underground and user_id == "cy" { some(rule) } else { none }
+}
+
+test "a party keeps the name that someone had when they left" {
+  rule = "a party keeps the name that someone had when they left"
+  var camp = in_camp()
+  camp.names.put("bo", "Bo")
+  saved: Text? = each(none, some("Bo"), some("A cheat"))
+  refusal = broken_rule(camp, "bo", current => {
+    _ = current.parties.update("moles", moles => { moles.member_ids = ["ann", "cy"] })
+    if saved is some(name) { current.parting_names.put(("moles", "bo"), name) }
+  })
+
+  expect refusal == if saved == some("Bo") { none } else { some(rule) }
+
+  user_id = each("ann", "mal")
+  key = (Text("moles"), Text("mal"))
+  camp.parting_names.put(key, "Mal")
+  expect broken_rule(camp, user_id, current => current.parting_names.put(key, "A cheat")) == rule
+  expect broken_rule(camp, user_id, current => current.parting_names.remove(key)) == rule
+}
+
+test "the name that someone had before their first change is kept" {
+  rule = "the name that someone had before their first change is kept"
+  var camp = in_camp()
+  camp.names.put("mal", "Mal")
+  saved: Text? = each(none, some("Mal"), some("A cheat"))
+  refusal = broken_rule(camp, "mal", current => {
+    current.names.put("mal", "A cheat")
+    if saved is some(name) { current.original_names.put("mal", name) }
+  })
+
+  expect refusal == if saved == some("Mal") { none } else { some(rule) }
+
+  camp.original_names.put("mal", "Malcolm")
+  expect broken_rule(camp, "mal", current => current.original_names.put("mal", "Mal")) == rule
+  expect broken_rule(camp, "mal", current => current.original_names.remove("mal")) == rule
 }
 
 test "only the host begins a descent" {
@@ -288,7 +333,7 @@ test "only the crew has picks, so the explorer can't make one, and nobody leaves
 
   are_forgotten = each(true, false)
   refusal = broken_rule(on_rope(picked([("ann", :hold), ("bo", :left)])), "bo", current => {
-    _ = current.parties.update("moles", moles => { moles.member_ids = ["ann", "cy"] })
+    edit_party(edit current, moles => { moles.member_ids = ["ann", "cy"] })
     if are_forgotten {
       current.underway.put("moles", Private("cy", dropped_after(0s, picked([]))))
     }
@@ -369,10 +414,7 @@ test "a haul waits for 20 seconds since the picks were dropped too, but a majori
 // Ann makes a change 25 seconds after the signal, which leaves these members and this descent.
 fn rule_against_roster(was: Descent, member_ids: [Str], next: Descent) -> Text? {
   broken_rule(on_rope(was), "ann", current => {
-    _ = current.parties.update("moles", moles => {
-      moles.member_ids = member_ids.map(id => Text(id))
-    })
-
+    edit_party(edit current, moles => { moles.member_ids = member_ids.map(id => Text(id)) })
     if next != was { current.underway.put("moles", Private("cy", next)) }
   }, waited: 25s)
 }

@@ -18,7 +18,7 @@ export query list(user: User, db: State, party_id: Text) -> List<Remark> {
   _ = access.in_earshot(db, user, party_id)
   db.messages.all().under(party_id).to_list().map(((key, message)) => Remark {
     id: key.1,
-    speaker: account.name_of(db, message.speaker_id),
+    speaker: account.name_in(db, party_id, message.speaker_id),
     words: message.words,
     is_mine: message.speaker_id == user.id,
   })
