@@ -1,0 +1,53 @@
+// Records what the page's sound really plays, sample by sample, in place of its speaker.
+{
+  // The recorder hears everything this many seconds late, which gives it time to load.
+  const lag = 1
+
+  const recorder = `registerProcessor("recorder", class extends AudioWorkletProcessor {
+    process([[samples = new Float32Array(128)]]) {
+      samples.forEach((sample, i) => {
+        const now = currentTime + i / sampleRate - ${lag}
+        if (Math.abs(sample) > 0.002) {
+          const note = (this.note ??= { start: now, peak: 0, waves: 0 })
+          if (sample > 0 && !note.isHigh) note.waves += 1
+          Object.assign(note, { end: now, isHigh: sample > 0, peak: Math.max(note.peak, sample) })
+        } else if (this.note && now - this.note.end > 0.02) {
+          this.port.postMessage(this.note)
+          this.note = null
+        }
+      })
+      return true
+    }
+  })`
+
+  const notes = []
+  let context, since = 0
+
+  window.AudioContext = class extends AudioContext {
+    constructor() {
+      super()
+      context = this
+      const [speaker, line] = [this.destination, new DelayNode(this, { delayTime: lag, maxDelayTime: lag })]
+      Object.defineProperty(this, "destination", { value: line })
+      this.audioWorklet.addModule(`data:text/javascript,${encodeURIComponent(recorder)}`).then(() => {
+        const node = new AudioWorkletNode(this, "recorder")
+        node.port.onmessage = ({ data }) => notes.push(data)
+        line.connect(node).connect(speaker)
+      })
+    }
+  }
+
+  const named = ({ start, end, peak, waves }) => {
+    const lasts = seconds => Math.abs(end - start - seconds) < 0.03
+    if (peak > 0.26) return "two-at-once"
+    if (waves / (end - start) < 150) return "thud"
+    return lasts(0.09) ? "short" : lasts(0.32) ? "long" : "fragment"
+  }
+
+  window.ears = {
+    isBlocked: () => context?.state === "suspended" && context.currentTime === 0,
+    time: () => (context?.currentTime ?? 0) - lag,
+    forget: () => { since = context?.currentTime ?? 0 },
+    heard: () => notes.filter(note => note.end > since).map(named).join(" "),
+  }
+}
