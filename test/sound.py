@@ -11,32 +11,85 @@ from moles import CODE, Moles, served
 faults = []
 
 
-def check_next_signal(moles, tab, pattern, situation):
-    """From when it's sent, the tab plays what arrived and nothing else."""
-    tab.run("ears.forget()")
-    arrived = moles.signal(pattern)
-    wait_until("the signal", lambda: tab.run("document.title") == "Your pick!")
+def reload(moles, tab):
+    tab.visit(moles.address)
+    tab.wait_for("[aria-label=Sound][aria-pressed=true]")
 
-    # By the sound's own clock, this is time enough for any four notes.
+
+def wait_for_turn(moles, tab):
+    past = moles.turn()["number"] - 1
+    wait_until("the turn", lambda: tab.run("document.querySelectorAll('.history li').length") == past)
+
+
+def listen(tab):
+    """Returns what's played from when the page drew its latest signal, until any four notes would be over."""
     end = tab.run("ears.time()") + 3
     wait_until("the sound", lambda: tab.run("ears.time()") > end)
-    heard = tab.run("ears.heard()")
-    if heard != arrived:
-        faults.append(f"{situation}: {arrived!r} arrived, and Bo heard {heard!r}")
+    return tab.run("ears.heard()")
 
 
-def wait_for_turn(tab, number):
-    tab.wait_for(f".history li:nth-child({number - 1})")
-
-
-def reload_during_a_signal(moles, tab):
+# Each of these leaves some sound unplayed or unfinished, and returns the pattern to send next.
+def a_signal_was_refused(moles, tab):
     moles.begin_with(CODE["left"], arrives_as=CODE["left"])
-    tab.visit(moles.address)
+    reload(moles, tab)
     wait_until("a sound to be refused", lambda: tab.run("ears.isBlocked()"))
     tab.press("Pick Hold")
     moles.pick("hold", moles.ann)
-    wait_for_turn(tab, 2)
-    check_next_signal(moles, tab, "long short short short", "after a reload")
+    wait_for_turn(moles, tab)
+    return "long short short short"
+
+
+def a_bump_was_refused(moles, tab):
+    moles.begin()
+    reload(moles, tab)
+    for _ in range(3):
+        moles.signal(CODE["left"])
+        moles.pick("left")
+    tab.wait_for(".thud")
+    tab.press("How to play")
+    return CODE["lower"]
+
+
+def the_rope_moved_in_mid_signal(moles, tab):
+    moles.begin()
+    reload(moles, tab)
+    tab.press("How to play")
+    moles.signal("long long long long")
+    tab.wait_for(".arriving")
+    moles.pick("hold")
+    wait_for_turn(moles, tab)
+    return CODE["lower"]
+
+
+def sound_was_just_turned_on(moles, tab):
+    moles.begin()
+    reload(moles, tab)
+    for state in ["false", "true"]:
+        tab.press("Sound")
+        tab.wait_for(f"[aria-label=Sound][aria-pressed={state}]")
+    return CODE["lower"]
+
+
+def a_hidden_tab_missed_the_move(moles, tab):
+    moles.begin()
+    reload(moles, tab)
+    tab.press("How to play")
+    arrived = moles.signal(CODE["hold"])
+    tab.wait_for(".arriving")
+    tab.hide()
+    listen(tab)
+    moles.pick("hold")
+    return arrived
+
+
+def check_next_signal(moles, tab, situation):
+    """Whatever came before, once the tab has a signal it plays that, and nothing else."""
+    arrived = moles.signal(situation(moles, tab))
+    wait_for_turn(moles, tab)
+    tab.wait_for(".arriving")
+    heard = listen(tab)
+    if heard != arrived:
+        faults.append(f"{situation.__name__}: {arrived!r} arrived, and Bo heard {heard!r}")
     moles.call_off()
 
 
@@ -46,6 +99,8 @@ with chromium.started() as browser, served() as printed:
     tab.visit("/")
     tab.press("Sound")
     wait_until("the two notes that say it's on", lambda: tab.run("ears.heard()") == "short long")
-    reload_during_a_signal(moles, tab)
+    for situation in [a_signal_was_refused, a_bump_was_refused, the_rope_moved_in_mid_signal,
+                      sound_was_just_turned_on, a_hidden_tab_missed_the_move]:
+        check_next_signal(moles, tab, situation)
 
 sys.exit("\n".join(faults) or None)

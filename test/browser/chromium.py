@@ -93,6 +93,11 @@ class Tab:
         self.call("Page.navigate", url=os.environ["URL"] + path)
         self.wait_for("main")
 
+    def hide(self):
+        window = self.call("Browser.getWindowForTarget")["windowId"]
+        self.call("Browser.setWindowBounds", windowId=window, bounds={"windowState": "minimized"})
+        wait_until("the tab to be hidden", lambda: self.run("document.hidden"))
+
     def wait_for(self, selector):
         wait_until(selector, lambda: self.run(f"!!document.querySelector({json.dumps(selector)})"))
 

@@ -37,6 +37,12 @@
     }
   }
 
+  let drawn
+  new MutationObserver(() => {
+    const turn = document.querySelector(".arriving") && document.querySelectorAll(".history li").length
+    if (turn !== null && turn !== drawn) [drawn, since] = [turn, context?.currentTime ?? 0]
+  }).observe(document, { subtree: true, childList: true })
+
   const named = ({ start, end, peak, waves }) => {
     const lasts = seconds => Math.abs(end - start - seconds) < 0.03
     if (peak > 0.26) return "two-at-once"
@@ -47,7 +53,6 @@
   window.ears = {
     isBlocked: () => context?.state === "suspended" && context.currentTime === 0,
     time: () => (context?.currentTime ?? 0) - lag,
-    forget: () => { since = context?.currentTime ?? 0 },
-    heard: () => notes.filter(note => note.end > since).map(named).join(" "),
+    heard: () => notes.filter(note => note.end > since + 0.05).map(named).join(" "),
   }
 }
