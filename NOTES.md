@@ -28,7 +28,7 @@ Nobody is in charge of the whole site. Friends play in a *party*, and each party
 8. The rope is the only way to reach the crew: underground, the explorer can't read or write the party's talk, change the party, or change their own name. So a host who is exploring can't remove anyone or make a new invitation until the descent ends.
 9. A descent begins at the top of the planned cave, which on an expedition is the leg's. Nobody rewrites it, either on the way down or in the logbook, which has only descents that really took place.
 10. The rope moves as soon as more than half of the crew pick the same action. Anyone whose pick has as many hands as any other may haul on it, so a tie or an absent friend can't stall the descent. But nobody hauls, or is offered a haul, until the crew has had 20 seconds since the signal arrived, and since its picks were last dropped.
-11. On the way down, the crew knows what arrived, what it did, how many ledges the rope has passed, and which turns were bumps. It isn't told what was hit.
+11. On the way down, the crew knows what arrived, what it did, how many ledges the rope has passed, and which turns were bumps. It isn't told what was hit. The signal that it's shown or played is the one that arrived this turn, and a sound that the browser won't play in its own turn is never played later.
 
 ### The party
 12. Nobody outside a party sees anything in it or changes what it shows, even by changing their name.
@@ -82,6 +82,7 @@ Nobody is in charge of the whole site. Friends play in a *party*, and each party
 - Bats bump an explorer who doesn't hold, and loose rock bumps one who does. The lamp lasts only so many turns, and every turn in the dark is a bump. Bumps are the only way to lose.
 - A pattern or a pick that arrives after its turn is refused, and never counts for a later one.
 - A party's tab says in its title when it's that person's move, even while it's hidden. It's then up to 3 seconds late, or more if the browser slows it down.
+- A signal's sound stops when the rope moves or the descent ends, and one that repeats the turn before's is played again. A bump's thud is dropped if the browser holds it back for a second, or until the next signal.
 - With forced colors, light or dark, every tug shows as short or long, a flipped one is hollow, and whatever is chosen has a thick frame. The forecast has its counts, and no colored meter.
 - The explorer learns what arrived only when the descent ends.
 - Anyone in the party may call a descent off, so that nobody is left waiting for a friend who has gone. It goes in the logbook with their name.

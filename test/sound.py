@@ -93,12 +93,28 @@ def check_next_signal(moles, tab, situation):
     moles.call_off()
 
 
+def check_thud(moles, tab):
+    """A bump that the browser allows is heard."""
+    moles.begin()
+    for _ in range(2):
+        moles.signal(CODE["left"])
+        moles.pick("left")
+    reload(moles, tab)
+    tab.press("How to play")
+    arrived = moles.signal(CODE["left"])
+    wait_until("the signal", lambda: tab.run("ears.heard()") == arrived)
+    moles.pick("left")
+    wait_until("the thud", lambda: tab.run("ears.heard()") == f"{arrived} thud")
+    moles.call_off()
+
+
 with chromium.started() as browser, served() as printed:
     moles = Moles(printed)
     tab = chromium.Tab(browser, moles.bo, "ears.js")
     tab.visit("/")
     tab.press("Sound")
     wait_until("the two notes that say it's on", lambda: tab.run("ears.heard()") == "short long")
+    check_thud(moles, tab)
     for situation in [a_signal_was_refused, a_bump_was_refused, the_rope_moved_in_mid_signal,
                       sound_was_just_turned_on, a_hidden_tab_missed_the_move]:
         check_next_signal(moles, tab, situation)

@@ -3,6 +3,7 @@ import ../../share/code { Code }
 import ../../share/flips { Waterfall }
 import ../../share/leg { waterfall_of }
 import ../../share/tugs { Pattern }
+import ../../src/descent { TurnId }
 import ../../src/parties { ShownParty }
 import ../../src/sight { CrewSight, CrewTurn }
 import ./action_picker { ActionPicker }
@@ -32,6 +33,7 @@ pub view CrewScreen(party: ShownParty, seen: CrewSight) {
                 code={party.plan.code}
                 waterfall={waterfall_of(party.leg)}
                 heard={heard}
+                turn={seen.progress.turn}
               />
               none => <Stillness explorer={@explorer} last={seen.past.last()}/>
             }
@@ -56,11 +58,14 @@ pub view CrewScreen(party: ShownParty, seen: CrewSight) {
   </main>
 }
 
-view Arrival(code: Code, waterfall: Waterfall, heard: Pattern) {
+view Arrival(code: Code, waterfall: Waterfall, heard: Pattern, turn: TurnId) {
+  // A signal is played in its own turn, or not at all. Two turns in a row may have the same one.
   task ring {
-    restart on heard
+    restart on turn
 
-    sound.play_tugs(heard)
+    on_exit(() => sound.play_tugs.stop())
+    sound.play_tugs(heard[..])
+    await until not sound.play_tugs.running
   }
 
   <title>"Your pick!"</title>

@@ -23,27 +23,56 @@ pub view SoundButton() {
   </button>
 }
 
-// The tugs are as far apart as they are when they appear on the crew's screen.
-pub fn play_tugs(tugs: [Tug]) {
+// The tugs are as far apart as they are when they appear on the crew's screen. Stopping this
+// silences them, and so does calling it again.
+pub action play_tugs(tugs: List<Tug>) {
+  restart if running
+
+  // Otherwise a thud that the browser is holding back would come out with these.
+  play_bump.stop()
+  context = await running_audio() else return
+  speaker = GainNode(context)
+  speaker.connect(context.destination)
+  on_exit(() => speaker.disconnect())
+  var last: OscillatorNode? = none
   for i, tug in tugs {
-    note(330.0, delay: 0.4 * F64(i), length: if tug is :long { 0.32 } else { 0.09 })
+    last = note(speaker, 330.0, delay: 0.4 * F64(i), length: if tug is :long { 0.32 } else { 0.09 })
   }
+
+  if last is some(tone) { _ = await tone.next_ended() }
 }
 
-pub fn play_bump() { note(82.0, delay: 0.0, length: 0.4) }
+pub action play_bump() {
+  restart if running
+
+  felt = Clock.monotonic()
+  context = await running_audio() else return
+  if Clock.monotonic() - felt < 1s { _ = note(context.destination, 82.0, delay: 0.0, length: 0.4) }
+}
+
+// Waits until the browser allows sound. A note that's given to it before then is kept for later.
+fn running_audio() -> AudioContext? {
+  if not @is_on.value { return none }
+  if @audio is none and window.supports("AudioContext") { @audio = AudioContext() }
+  context = try @audio
+  if context.state is not :running {
+    await context.resume() catch _ { return none }
+  }
+
+  context
+}
 
 // `delay` and `length` are in seconds.
-fn note(frequency: F64, delay: F64, length: F64) {
-  if not @is_on.value { return }
-  if @audio is none and window.supports("AudioContext") { @audio = AudioContext() }
-  context = @audio else return
+fn note(speaker: AudioNode, frequency: F64, delay: F64, length: F64) -> OscillatorNode {
+  context = speaker.context
   start = context.current_time + delay
   tone = OscillatorNode(context, frequency: frequency, type: :triangle)
   volume = GainNode(context, gain: 0.25)
   volume.gain.set_value_at_time(0.25, start + length * 0.6)
   volume.gain.exponential_ramp_to_value_at_time(0.001, start + length)
   tone.connect(volume)
-  volume.connect(context.destination)
+  volume.connect(speaker)
   tone.start(start)
   tone.stop(start + length)
+  tone
 }
