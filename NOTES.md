@@ -81,7 +81,7 @@ Nobody is in charge of the whole site. Friends play in a *party*, and each party
 - The explorer may send any four tugs, whether or not they're in the code.
 - Bats bump an explorer who doesn't hold, and loose rock bumps one who does. The lamp lasts only so many turns, and every turn in the dark is a bump. Bumps are the only way to lose.
 - A pattern or a pick that arrives after its turn is refused, and never counts for a later one.
-- A party's tab says in its title when it's that person's move, even while it's hidden. It's then up to 3 seconds late, or more if the browser slows it down.
+- A tab at the rope, or on any of the party's reports, says in its title when it's that person's move, and otherwise has its own title. A hidden one is up to 3 seconds late, or more if the browser slows it down. A tab on a report stays there.
 - A signal's sound stops when the rope moves or the descent ends, and one that repeats the turn before's is played again. A bump's thud is dropped if the browser holds it back for a second, or until the next signal.
 - With forced colors, light or dark, every tug shows as short or long, a flipped one is hollow, and whatever is chosen has a thick frame. The forecast has its counts, and no colored meter.
 - The explorer learns what arrived only when the descent ends.

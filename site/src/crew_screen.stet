@@ -68,7 +68,6 @@ view Arrival(code: Code, waterfall: Waterfall, heard: Pattern, turn: TurnId) {
     await until not sound.play_tugs.running
   }
 
-  <title>"Your pick!"</title>
   <Marks pattern={heard} class="arriving"/>
   <p>{narration.first_impression(code, waterfall, heard)}</p>
 }

@@ -1,6 +1,5 @@
 // A party's own address shows its camp, or this person's end of the rope.
 import router
-import tab
 import ../../src/logbook
 import ../../src/parties
 import ../../src/sight { Sight }
@@ -9,6 +8,7 @@ import ./camp_screen { CampScreen }
 import ./crew_screen { CrewScreen }
 import ./explorer_screen { ExplorerScreen }
 import ./layout { Shell }
+import ./party_title { PartyTitle }
 
 view PartyScreen(id: Text) at "/parties/{id}" in Shell {
   live party = await Server.parties.one(id)
@@ -28,17 +28,7 @@ view PartyScreen(id: Text) at "/parties/{id}" in Shell {
     }
   }
 
-  // Following changes rests in a hidden tab, which is where the title and the sound are needed.
-  task keep_up {
-    run while not tab.visible
-
-    loop {
-      await sleep(3s)
-      Server.refresh()
-    }
-  }
-
-  <title>{@party.name}</title>
+  <PartyTitle usual={@party.name} sight={@sight}/>
   match @sight {
     :in_camp if @followed is some(number) => <main class="flow">
       <a href="/parties/{id}/descents/{number}">"See how it went"</a>

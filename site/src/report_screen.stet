@@ -5,6 +5,7 @@ import ../../src/logbook { Report }
 import ../../src/underground
 import ./layout { Shell }
 import ./narration
+import ./party_title { PartyTitle }
 import ./shaft_picture { ShaftPicture }
 import ./signs { ActionName, Marks, StarRow }
 import ./turn_table { TurnTable }
@@ -18,7 +19,7 @@ view ReportScreen(id: Text, number: Int) at "/parties/{id}/descents/{number}" in
   var replayed: Int? = none
   live turns_shown = @replayed else @report.turns.size
 
-  <title>"Descent {number}"</title>
+  <PartyTitle usual="Descent {number}" sight={@sight}/>
   <main class="flow">
     if @sight is not :in_camp {
       <p class="alert warning summons" role="status">

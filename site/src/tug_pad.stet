@@ -7,7 +7,6 @@ import ./signs { ActionName, Marks, TugMark }
 pub view TugPad(code: Code, edit draft: List<Tug>, on.send: Pattern) {
   live pattern = tugs.complete(@draft)
 
-  <title>"Your signal!"</title>
   <div class="slots" role="img" aria-label="Your pattern: {tugs.spoken(@draft)}">
     for place in 0..4 {
       <span class.next={place == @draft.size}>
