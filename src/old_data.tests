@@ -9,6 +9,7 @@ import ./friends { Friends }
 import ./logbook
 import ./main { play }
 import ./parties
+import ./report_scenes { last_signal }
 import ./rope
 import ./roster
 import ./talk
@@ -25,7 +26,7 @@ fn before_expeditions(scene: fn(Friends)) {
   on_old_data(first_log, second_log, log_end, repeats, scene)
 }
 
-// Bo said "hi", and called off descent 1 when Lower had arrived as "..-.". Then he left, and became
+// Bo said "hi", and called off descent 1 when Lower had arrived as "-...". Then he left, and became
 // Bodhi.
 const later_first_log: [u8] = embed "../test/before_parting_names/state.0"
 const later_second_log: [u8] = embed "../test/before_parting_names/state.1.gz"
@@ -116,5 +117,13 @@ test "someone who had already gone keeps the name that they had, until they come
     friends.bo.send(Server.roster.leave(id))
     friends.bo.send(Server.account.change_name("Bo"))
     expect friends.ann.send(Server.talk.list(id))[0].speaker == "Bobby"
+  })
+}
+
+test "an older descent's report has the signal that it was called off on" with test_tabs {
+  before_parting_names(friends => {
+    tab = friends.ann.open_tab("{friends.address()}/descents/1")
+    expect last_signal(tab) == ["Lower", "short short short short", "long short short short"]
+    expect tab.texts(css(".stats dd")) == ["0 of 4", "0", "1 of 1"]
   })
 }

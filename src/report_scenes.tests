@@ -1,11 +1,13 @@
 // Scenes of how a descent ends.
-import test_tabs { css, in_row }
+import test_tabs { BrowserTab, css, in_row }
 import server/scenarios { becomes_true, consistently, wait }
 import ../share/code { sturdy_code }
 import ../share/tugs { Pattern, spoken }
 import ./friends { ready, set_off }
 import ./logbook { lose }
 import ./main { play }
+import ./rope
+import ./secrecy { send_through }
 
 with scenarios, test_tabs
 
@@ -121,5 +123,67 @@ test "a hidden tab that has gone to the report says when it's that person's move
     friends.call_off()
     expect becomes_true(5s, () => bo.title() == "Descent 1")
     for tab in [bo, cy] { expect tab.address() == "{friends.address()}/descents/1" }
+  })
+}
+
+// What the report says was meant, sent and arrived, of the signal that the rope never moved on.
+pub fn last_signal(tab: BrowserTab) -> List<Text> {
+  if not tab.is_visible("The rope never moved on this signal") { return [] }
+  patterns = [2, 3].filter_map(i => {
+    tab.attribute(css(".last-signal dl > :nth-child({i}) .marks"), "aria-label")
+  })
+
+  tab.texts(css(".last-signal dl > :first-child dd")) + patterns
+}
+
+test "calling off shows the signal that was waiting, and nothing shows it before then" {
+  play(() => {
+    friends = set_off()
+    (bo, cy) = (friends.bo.open_tab(friends.address()), friends.cy.open_tab(friends.address()))
+    _ = send_through(friends, "....", flipped: 0)
+    wait(1s)
+    expect bo.received_text().contains(`"heard":["long"`)
+    expect not bo.received_text().contains(`"sent"`) and not cy.received_text().contains(`"heard"`)
+
+    friends.call_off()
+    wait(1s)
+    for tab in [bo, cy] {
+      expect last_signal(tab) == ["Lower", "short short short short", "long short short short"]
+      expect tab.count(css(".last-signal .differs")) == 1
+      expect tab.count(css(".last-signal dl > :last-child .differs:first-child")) == 1
+      expect tab.texts(css(".stats dd")) == ["0 of 4", "0", "1 of 1"]
+      expect tab.is_visible("Nobody had worked the rope yet.") and not tab.is_visible("Replay")
+      expect not tab.is_visible("Understood anyway")
+    }
+  })
+}
+
+test "the last signal counts as a signal, but not as a turn or as one that was understood" {
+  (second, garbled) = each(
+    ("short short short short", "1 of 2"),
+    ("long short short short", "2 of 2"),
+    ("not sent", "1 of 1"),
+  )
+
+  play(() => {
+    friends = set_off()
+    _ = send_through(friends, ".---", flipped: 3)
+    friends.take_action(:hold)
+    if second != "not sent" {
+      _ = send_through(friends, "....", flipped: if second.starts_with("long") { 0 } else { none })
+      friends.bo.send(Server.rope.pick(friends.party_id, friends.turn(), :lower))
+    }
+
+    friends.call_off()
+    tab = friends.bo.open_tab("{friends.address()}/descents/1")
+    expect tab.texts(css(".stats dd")) == ["0 of 4", "0", garbled, "1 of 1"]
+    expect tab.count(css(".turns tbody tr")) == 1 and tab.attribute("Replay", "max") == some("1")
+    expected: List<Text> = if second == "not sent" {
+      []
+    } else {
+      ["Lower", "short short short short", second]
+    }
+
+    expect last_signal(tab) == expected
   })
 }

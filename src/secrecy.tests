@@ -68,7 +68,7 @@ test "the crew can't tell one shaft from another, on an expedition or off one" {
 
 // Cy sends a pattern, and the waterfall flips the tug at `flipped`, or none. The two answers are
 // the roll and the aim that `waterfall.random_surge` draws.
-fn send_through(friends: Friends, marks: Str, flipped: Place?) -> Reply {
+pub fn send_through(friends: Friends, marks: Str, flipped: Place?) -> Reply {
   send = Server.rope.send(friends.party_id, friends.turn(), written(marks))
   Random.below.answer_next(if flipped is none { 1 } else { 0 })
   Random.below.answer_next(flipped else 0)
