@@ -7,7 +7,7 @@ import ../share/leg { Leg }
 import ../share/tugs { Pattern }
 import ./access
 import ./account
-import ./descent { Outcome }
+import ./descent { Descent, Outcome }
 import ./state { Entry, State }
 
 pub data Summary {
@@ -52,10 +52,21 @@ export query list(user: User, db: State, party_id: Text) -> List<Summary> {
 export query report(user: User, db: State, party_id: Text, number: Int) -> Report {
   claim if succeeds { access.is_member(db, user, party_id) }
 
+  // Every signal that was sent is accounted for, whether or not the crew acted on it.
+  claim if succeeds and db.logbook.row((party_id, number)) is some(saved) {
+    result.garbled == signals_of(saved.descent).count(((sent, heard)) => sent != heard)
+  }
+
   _ = access.as_member(db, user, party_id)
   entry = db.logbook.get((party_id, number))
     else fail calls.not_found("That descent isn't in the logbook.")
   report_on(db, party_id, entry)
+}
+
+// What was sent and what arrived, from first to last.
+spec fn signals_of(descent: Descent) -> [(Pattern, Pattern)] {
+  descent.turns.map(turn => (turn.signal.sent, turn.signal.heard))
+    + if descent.pull is some(pull) { [(pull.signal.sent, pull.signal.heard)] } else { [] }
 }
 
 fn summary(db: State, party_id: Str, entry: Entry) -> Summary {

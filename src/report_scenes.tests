@@ -1,8 +1,8 @@
 // Scenes of how a descent ends.
 import test_tabs { BrowserTab, css, in_row }
 import server/scenarios { becomes_true, consistently, wait }
-import ../share/code { sturdy_code }
-import ../share/tugs { Pattern, spoken }
+import ../share/code { Action, sturdy_code }
+import ../share/tugs { Pattern, Place, spoken }
 import ./friends { ready, set_off }
 import ./logbook { lose }
 import ./main { play }
@@ -185,5 +185,46 @@ test "the last signal counts as a signal, but not as a turn or as one that was u
     }
 
     expect last_signal(tab) == expected
+  })
+}
+
+type Moves = Int where 0 <= it <= 10
+data Try { sent: Pattern, flipped: Place?, taken: Action }
+
+test "however a descent ends, its report has every pattern that was sent and how it arrived" (
+  tries: [Try; 5],
+  moves: Moves,
+) {
+  set_time_limit(5m)
+  play(() => {
+    friends = set_off()
+    var patterns = List<Pattern>(), garbled = 0, acted_on = 0, understood = 0
+    for move in 0..moves {
+      if friends.is_in_camp() { break }
+      Try { sent, flipped, taken } = tries[move / 2]
+      if move % 2 == 0 {
+        marks = sent.map(tug => Text(if tug is :long { "-" } else { "." })).join("")
+        _ = send_through(friends, marks, flipped: flipped)
+        patterns.extend([sent, friends.crew_sight().heard else panic("it was just sent")])
+        garbled += Int(flipped is not none)
+      } else {
+        friends.take_action(taken)
+        acted_on += Int(flipped is not none)
+        understood += Int(flipped is not none and sturdy_code().pattern_for(taken) == sent)
+      }
+    }
+
+    if not friends.is_in_camp() { friends.call_off() }
+    tab = friends.bo.open_tab("{friends.address()}/descents/1")
+
+    // A screen has each picture's words in parentheses, and the code's four patterns come first.
+    screen = tab.screen()
+    pictures = screen.split('(').list().map(rest => Text(rest.cut(')').0))
+    shown = pictures.filter(words => words.starts_with("short ") or words.starts_with("long "))
+    expect shown[4..] == patterns.map(pattern => spoken(pattern))
+
+    var figures: List<Text> = ["{garbled} of {patterns.size / 2}"]
+    if acted_on > 0 { figures.push("{understood} of {acted_on}") }
+    expect tab.texts(css(".stats dd"))[2..] == figures
   })
 }
