@@ -20,7 +20,7 @@ Nobody is in charge of the whole site. Friends play in a *party*, and each party
 ### The game
 1. A descent has exactly one explorer, whom the host named, and everyone else in the party is its crew. There's always at least one of them.
 2. The code locks when the descent begins, and so do the explorer, the cave and the waterfall.
-3. The crew sees neither the shaft nor the original signals until the descent ends.
+3. The crew sees neither the shaft nor the original signals until the descent ends. Then, and not before, the party can see every pattern that was sent and how it arrived.
 4. A received pattern always has four tugs, and differs from the sent one in at most one place. A waterfall only makes a flip that the party was shown it could make before the code locked.
 5. Only the explorer sends a pattern, and only the crew picks an action. A pattern can't be taken back, and each leads to one action, which the crew picked. The shaft and the lamp alone decide what that action does.
 6. The party wins by reaching the bottom with fewer than three bumps. The third bump ends the descent, even at the bottom.
@@ -86,6 +86,7 @@ Nobody is in charge of the whole site. Friends play in a *party*, and each party
 - With forced colors, light or dark, every tug shows as short or long, a flipped one is hollow, and whatever is chosen has a thick frame. The forecast has its counts, and no colored meter.
 - The explorer learns what arrived only when the descent ends.
 - Anyone in the party may call a descent off, so that nobody is left waiting for a friend who has gone. It goes in the logbook with their name.
+- If a signal was waiting when a descent was called off, the report shows it after the turns, and says that the rope never moved on it. It counts in both numbers of "Signals garbled", and in neither of "Understood anyway", which shows only if the crew acted on a garbled signal. It isn't a turn.
 - Someone may join during a descent, and joins the crew. That could be the explorer under a second account, which can't be told from a late friend.
 - If one of the crew leaves or is removed while a pattern is waiting, every pick is dropped and the 20 seconds start again, even if nobody had picked. Joining does neither.
 - The explorer and the last of the crew can't leave until the descent ends.

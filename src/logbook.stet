@@ -24,8 +24,11 @@ pub data Summary {
 // `meant` is what the sent pattern stands for, if it's in the code.
 pub data ReportedTurn { sent: Pattern, meant: Action?, heard: Pattern, taken: Action, move: Move }
 
-// `garbled` counts the turns in which a tug was flipped, and `understood` those of them in which
-// the crew still did what was meant. Only a leg has `stars`.
+pub data ReportedSignal { sent: Pattern, meant: Action?, heard: Pattern }
+
+// `last_signal` was still waiting when the descent was called off. Of all the `signals`, `garbled`
+// counts those in which a tug was flipped. `garbled_turns` counts those of them that the crew acted
+// on, and `understood` those where it still did what was meant. Only a leg has `stars`.
 pub data Report {
   summary: Summary,
   code: Code,
@@ -33,7 +36,10 @@ pub data Report {
   called_off_by: Text?,
   shaft: List<Ledge>,
   turns: List<ReportedTurn>,
+  last_signal: ReportedSignal?,
+  signals: Int,
   garbled: Int,
+  garbled_turns: Int,
   understood: Int,
   stars: Int?,
 }
@@ -51,10 +57,8 @@ export query list(user: User, db: State, party_id: Text) -> List<Summary> {
 
 export query report(user: User, db: State, party_id: Text, number: Int) -> Report {
   claim if succeeds { access.is_member(db, user, party_id) }
-
-  // Every signal that was sent is accounted for, whether or not the crew acted on it.
-  claim if succeeds and db.logbook.row((party_id, number)) is some(saved) {
-    result.garbled == signals_of(saved.descent).count(((sent, heard)) => sent != heard)
+  claim if succeeds {
+    db.logbook.row((party_id, number)) is some(saved) and has_every_signal(result, saved.descent)
   }
 
   _ = access.as_member(db, user, party_id)
@@ -63,11 +67,17 @@ export query report(user: User, db: State, party_id: Text, number: Int) -> Repor
   report_on(db, party_id, entry)
 }
 
-// What was sent and what arrived, from first to last.
-spec fn signals_of(descent: Descent) -> [(Pattern, Pattern)] {
-  descent.turns.map(turn => (turn.signal.sent, turn.signal.heard))
+// Every signal that was sent is shown, in order, and counted, whether or not the crew acted on it.
+spec fn has_every_signal(shown: Report, descent: Descent) -> Bool {
+  signals = descent.turns.map(turn => (turn.signal.sent, turn.signal.heard))
     + if descent.pull is some(pull) { [(pull.signal.sent, pull.signal.heard)] } else { [] }
+  reported = shown.turns.map(turn => (turn.sent, turn.heard))
+    + if shown.last_signal is some(last) { [(last.sent, last.heard)] } else { [] }
+  reported == signals
+    and (shown.garbled, shown.signals) == (signals.count(is_garbled), signals.size)
 }
+
+spec fn is_garbled(signal: (Pattern, Pattern)) -> Bool { signal.0 != signal.1 }
 
 fn summary(db: State, party_id: Str, entry: Entry) -> Summary {
   descent = entry.descent
@@ -84,6 +94,8 @@ fn summary(db: State, party_id: Str, entry: Entry) -> Summary {
 }
 
 fn report_on(db: State, party_id: Str, entry: Entry) -> Report {
+  claim has_every_signal(result, entry.descent)
+
   turns = entry.descent.turns.map(turn => ReportedTurn {
     sent: turn.signal.sent,
     meant: entry.code.meaning_of(turn.signal.sent),
@@ -92,7 +104,15 @@ fn report_on(db: State, party_id: Str, entry: Entry) -> Report {
     move: turn.move,
   })
 
-  garbled = turns.filter(turn => turn.heard != turn.sent)
+  last_signal = entry.descent.pull.map(pull => ReportedSignal {
+    sent: pull.signal.sent,
+    meant: entry.code.meaning_of(pull.signal.sent),
+    heard: pull.signal.heard,
+  })
+
+  garbled_turns = turns.filter(turn => turn.heard != turn.sent)
+  prove garbled_turns.size
+    == entry.descent.turns.map(turn => (turn.signal.sent, turn.signal.heard)).count(is_garbled)
   Report {
     summary: summary(db, party_id, entry),
     code: entry.code,
@@ -100,8 +120,11 @@ fn report_on(db: State, party_id: Str, entry: Entry) -> Report {
     called_off_by: entry.descent.called_off_by.map(id => account.name_in(db, party_id, id)),
     shaft: entry.descent.shaft,
     turns,
-    garbled: garbled.size,
-    understood: garbled.count(turn => turn.meant == some(turn.taken)),
+    last_signal,
+    signals: turns.size + Int(last_signal is not none),
+    garbled: garbled_turns.size + Int(last_signal is some(last) and last.heard != last.sent),
+    garbled_turns: garbled_turns.size,
+    understood: garbled_turns.count(turn => turn.meant == some(turn.taken)),
     stars: entry.descent.leg.map(_ => entry.descent.stars()),
   }
 }

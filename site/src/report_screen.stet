@@ -46,7 +46,7 @@ view ReportScreen(id: Text, number: Int) at "/parties/{id}/descents/{number}" in
       <div class="stack">
         <WaterfallCard leg={@report.summary.leg}/>
         <CodeUsed report={@report}/>
-        <TurnTable turns={@report.turns} current={@replayed}/>
+        <TurnTable turns={@report.turns} last_signal={@report.last_signal} current={@replayed}/>
       </div>
     </div>
   </main>
@@ -70,9 +70,11 @@ view Figures(report: Report) {
       <dt>"Ledges passed"</dt><dd>"{report.summary.depth} of {report.summary.cave.ledges}"</dd>
     </div>
     <div><dt>"Bumps"</dt><dd>"{report.summary.bumps}"</dd></div>
-    <div><dt>"Signals garbled"</dt><dd>"{report.garbled} of {report.turns.size}"</dd></div>
-    if report.garbled > 0 {
-      <div><dt>"Understood anyway"</dt><dd>"{report.understood} of {report.garbled}"</dd></div>
+    <div><dt>"Signals garbled"</dt><dd>"{report.garbled} of {report.signals}"</dd></div>
+    if report.garbled_turns > 0 {
+      <div>
+        <dt>"Understood anyway"</dt><dd>"{report.understood} of {report.garbled_turns}"</dd>
+      </div>
     }
   </dl>
 }
