@@ -41,6 +41,7 @@ No call to the server can break these, and each is also checked whenever somethi
 - **A new invitation.** It's made exactly when the host asks and isn't that party's explorer underground. Nothing else changes.
 - **An expedition.** One starts exactly when the host asks, in camp, with none under way. It's abandoned exactly when the host asks, in camp, naming the leg that the party is at.
 - **A leg.** Members are sent the party's true leg, waterfall and best score. A descent begins only if the host's request names that leg and waterfall.
+- **A report.** It has every pattern that was sent in that descent and how it arrived, in order, even one that the rope never moved on. It counts them all, and those that were garbled.
 - **Joining.** A request to join, or to see a party's name, host and size from outside, is refused unless it has a party's current invitation. That there's no other way in is only tested.
 
 ### Of what people are told
@@ -54,7 +55,7 @@ The first three are in src/secrecy.stet, which has a proof for each of today's q
 ### Where the proofs stop
 - They trust Stet's store, and its word on who is signed in. They say nothing of a call that panics, or of how long one takes.
 - The rules on what's saved are about changes. Nothing tests rows that another release saved.
-- The rules on what's saved would let an outsider join with no invitation, a host delete a party that others are still in, a member wipe the talk, a deleted party leave its expedition behind, or a removal keep the old invitation. That no call does so is only tested.
+- The rules on what's saved would let an outsider join with no invitation, a host delete a party that others are still in, a member wipe the talk, a deleted party leave its expedition or the names that it kept behind, or a removal keep the old invitation. That no call does so is only tested.
 - A request to begin a descent, start an expedition or make an invitation first draws its random numbers, and the proofs begin after that. So it isn't proved that such a request is handed on as it came, or that a shaft, a waterfall or an invitation can't be guessed.
 - That a reply about one party holds nothing of another's, and that no other reply gives the explorer the talk, are only tested.
 - The proofs about replies cover one call at a time, while the descent is under way. That a mutation doesn't copy a secret to somewhere that can be read is only tested, and a new call isn't covered until it's added.
@@ -72,20 +73,23 @@ Everything else, including:
 - The forecast's counts and its verdict, which are compared with a plain model for every set of four patterns under every waterfall that can come up.
 - What camp says of each leg and of the ending, how long the ending stays, and that a leg can begin with anyone but the last leg's explorer.
 - That older data still opens. test/before_expeditions/ and test/before_parting_names/ are data folders that earlier releases wrote.
-- How often the waterfall flips a tug, which kind of bump a turn is called, and that the explorer's view and a report show what was saved.
+- How often the waterfall flips a tug, which kind of bump a turn is called, and that the explorer's view and the rest of a report show what was saved, such as what was meant and understood.
 - That the invitation is read rightly from what was typed or from a link, that a new one differs from the old, and that an old one is refused in the same words as one that never existed.
 - That an invitation is too long to guess, that a host can begin only so many descents, and that leaving does what its dialog said.
 - What each screen shows, such as when it offers a haul, and that the page sends back the leg and waterfall that it drew.
+- That a tab at the rope or on a report says in its title whose move it is, hidden or not.
+- That the tugs, the words and whatever is chosen can be read with forced colors, light and dark. test/contrast.py reads the screens' pixels.
+- That the sound plays the signal that arrived this turn, and nothing left over from another. test/sound.py records what the browser plays.
 - What happens with a late move, a lost reply, two people acting at once, or a crash.
 
-The sound isn't checked by ear.
+The colors and the sound are only tested in Chromium, and the sound isn't checked by ear. Those two scripts need Python 3, and run with `stet test --scripts`.
 
 ## Finding your way
 - share/ has the tugs, the code, the caves, the legs and what a waterfall can flip, which both the server and the page use.
 - src/ is the server. Start at descent.stet and expedition.stet for the game, state.stet for what's saved and its rules, and access.stet for who may see and do what.
 - site/src/ is the page, which starts in app.stet.
 
-The page uses Stet's look, data tables, dialogs, toasts, shortcuts, avatars and icons. It leaves widgets/tabs and widgets/menus, since the party should see its code, its forecast and every choice of explorer and cave at once. An expedition's three legs are cards and not a data table, since there's nothing to sort or page.
+The page uses Stet's look, data tables, dialogs, toasts, shortcuts, avatars and icons. It leaves widgets/tabs and widgets/menus, since the party should see its code, its forecast and every choice of explorer and cave at once. An expedition's three legs are cards and not a data table, since there's nothing to sort or page, and a report's last signal is a card below its table, since it isn't a turn.
 
 ## Putting it online
 **Many accounts together can fill the server's memory,** and then nobody can save anything. Anyone who can reach the site may make an account, and every descent is kept in memory for as long as its party lasts. The limit of 120 descents an hour is for each account, so watch the memory if strangers can reach it.
