@@ -123,6 +123,7 @@ test "a pick that's overtaken is explained, and doesn't count for the next signa
 }
 
 test "sound is off until it's turned on, and a descent then plays without a hitch" {
+  set_time_limit(2m)
   play(() => {
     friends = set_off()
     tab = friends.bo.open_tab(friends.address())

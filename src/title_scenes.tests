@@ -7,6 +7,7 @@ import ./main { play }
 with scenarios, test_tabs
 
 type Stage = in_camp | awaiting_signal | awaiting_pick
+type Screen = party | older_report | latest_report
 type Step = play_on | play_on_twice | call_off | hide_or_show
 
 fn play_on(friends: Friends, stage: Stage) -> Stage {
@@ -27,6 +28,8 @@ fn right_title(tab: BrowserTab, is_explorer: Bool, stage: Stage) -> Text {
 
 test "each of a party's tabs says whose move it is, and otherwise has its own title" (
   steps: [Step; 8],
+  screen: Screen,
+  is_explorer: Bool,
   starts_hidden: Bool,
 ) {
   set_time_limit(5m)
@@ -37,22 +40,17 @@ test "each of a party's tabs says whose move it is, and otherwise has its own ti
       friends.call_off()
     }
 
-    // Each of these is a tab, whether it's the explorer's, and where it was opened.
-    var tabs = List<(BrowserTab, Bool, Text)>()
-    for (friend, is_explorer) in [(friends.bo, false), (friends.cy, true)] {
-      for screen in ["", "/descents/1", "/descents/2"] {
-        address: Text = "{friends.address()}{screen}"
-        tabs.push((friend.open_tab(address), is_explorer, address))
-      }
+    opened: Text = match screen {
+      :party => friends.address()
+      :older_report => "{friends.address()}/descents/1"
+      :latest_report => "{friends.address()}/descents/2"
     }
 
+    tab = if is_explorer { friends.cy.open_tab(opened) } else { friends.bo.open_tab(opened) }
     var stage = Stage.in_camp, is_hidden = starts_hidden
     for step in steps {
       if step is :hide_or_show { is_hidden = not is_hidden }
-      for (tab, _, _) in tabs {
-        if is_hidden { tab.hide() } else { tab.show() }
-      }
-
+      if is_hidden { tab.hide() } else { tab.show() }
       match step {
         :play_on => stage = play_on(friends, stage)
         :play_on_twice => stage = play_on(friends, play_on(friends, stage))
@@ -64,10 +62,8 @@ test "each of a party's tabs says whose move it is, and otherwise has its own ti
       }
 
       wait(if is_hidden { 4s } else { 1s })
-      for (tab, is_explorer, opened) in tabs {
-        expect tab.title() == right_title(tab, is_explorer, stage)
-        expect opened == friends.address() or tab.address() == opened
-      }
+      expect tab.title() == right_title(tab, is_explorer, stage)
+      expect screen is :party or tab.address() == opened
     }
   })
 }
