@@ -29,6 +29,9 @@
       context = this
       const [speaker, line] = [this.destination, new DelayNode(this, { delayTime: lag, maxDelayTime: lag })]
       Object.defineProperty(this, "destination", { value: line })
+
+      // The line only takes in sound while it leads to the speaker.
+      line.connect(new GainNode(this, { gain: 0 })).connect(speaker)
       this.audioWorklet.addModule(`data:text/javascript,${encodeURIComponent(recorder)}`).then(() => {
         const node = new AudioWorkletNode(this, "recorder")
         node.port.onmessage = ({ data }) => notes.push(data)
