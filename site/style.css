@@ -26,8 +26,8 @@
 
 /* A tint can't show what's chosen when colors are forced, so it gets a thick frame. */
 @media (forced-colors: active) {
-  .plain[aria-pressed=true], li[aria-current] { position: relative; forced-color-adjust: auto; color: CanvasText }
-  :is(.plain[aria-pressed=true], li[aria-current])::after { content: ""; position: absolute; inset: -1px; border: 4px solid Highlight; border-radius: inherit }
+  .plain[aria-pressed=true], [aria-current] { position: relative; forced-color-adjust: auto; color: CanvasText }
+  :is(.plain[aria-pressed=true], [aria-current])::after { content: ""; position: absolute; inset: -1px; border: 4px solid Highlight; border-radius: inherit }
 }
 
 /* A name may be 40 characters with no space. */

@@ -61,6 +61,10 @@ def check_all_of(tab, within="main"):
 
 def every_screen(moles, ann, bo, cy):
     """Every tug looks as it's meant to, every word can be read, and every choice stands out."""
+    # These give the logbook a second page.
+    while len(moles.send(moles.ann, "logbook/list")) <= 25:
+        moles.begin()
+        moles.call_off()
     moles.send(moles.ann, "expeditions/start")
     for person in [moles.ann, moles.bo]:
         moles.send(person, "talk/say", words="If in doubt, hold")

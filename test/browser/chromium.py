@@ -73,7 +73,7 @@ class Tab:
         self.call("Page.enable")
         self.call("Page.setBypassCSP", enabled=True)
         self.call("Emulation.setDeviceMetricsOverride",
-                  width=1280, height=2800, deviceScaleFactor=1, mobile=False)
+                  width=1280, height=3800, deviceScaleFactor=1, mobile=False)
         name, value = person.cookie.split("=", 1)
         self.call("Network.setCookie", name=name, value=value, url=os.environ["URL"],
                   secure=name.startswith("__"))

@@ -9,6 +9,7 @@ window.look = async png => {
   // Luminance and contrast are as WCAG defines them.
   const linear = byte => (byte <= 10 ? byte / 3294.6 : ((byte / 255 + 0.055) / 1.055) ** 2.4)
   const light = (x, y) => {
+    if (y >= picture.height) throw new Error("the page is taller than the window")
     const at = 4 * (Math.floor(y) * picture.width + Math.floor(x))
     return 0.2126 * linear(data[at]) + 0.7152 * linear(data[at + 1]) + 0.0722 * linear(data[at + 2])
   }
