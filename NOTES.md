@@ -83,7 +83,7 @@ Nobody is in charge of the whole site. Friends play in a *party*, and each party
 - A pattern or a pick that arrives after its turn is refused, and never counts for a later one.
 - A tab at the rope, or on any of the party's reports, says in its title when it's that person's move, and otherwise has its own title. A hidden one is up to 3 seconds late, or more if the browser slows it down. A tab on a report stays there.
 - A signal's sound stops when the rope moves or the descent ends, and one that repeats the turn before's is played again. A bump's thud is dropped if the browser holds it back for a second, or until the next signal.
-- With forced colors, light or dark, every tug shows as short or long, a flipped one is hollow, and whatever is chosen has a thick frame. The forecast has its counts, and no colored meter.
+- With forced colors, light or dark, every tug shows as short or long, a flipped one is hollow, and whatever is chosen is framed or filled in the theme's highlight. The forecast has its counts, and no colored meter.
 - The explorer learns what arrived only when the descent ends.
 - Anyone in the party may call a descent off, so that nobody is left waiting for a friend who has gone. It goes in the logbook with their name.
 - If a signal was waiting when a descent was called off, the report shows it after the turns, and says that the rope never moved on it. It counts in both numbers of "Signals garbled", and in neither of "Understood anyway", which shows only if the crew acted on a garbled signal. It isn't a turn.

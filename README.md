@@ -41,7 +41,7 @@ No call to the server can break these, and each is also checked whenever somethi
 - **A new invitation.** It's made exactly when the host asks and isn't that party's explorer underground. Nothing else changes.
 - **An expedition.** One starts exactly when the host asks, in camp, with none under way. It's abandoned exactly when the host asks, in camp, naming the leg that the party is at.
 - **A leg.** Members are sent the party's true leg, waterfall and best score. A descent begins only if the host's request names that leg and waterfall.
-- **A report.** It has every pattern that was sent in that descent and how it arrived, in order, even one that the rope never moved on. It counts them all, and those that were garbled.
+- **A report.** It has every pattern that was sent in that descent and how it arrived, in order, even one that the rope never moved on. It counts them all, and those that were garbled. That a member who asks is given it is only tested.
 - **Joining.** A request to join, or to see a party's name, host and size from outside, is refused unless it has a party's current invitation. That there's no other way in is only tested.
 
 ### Of what people are told
