@@ -21,6 +21,13 @@ def wait_for_turn(moles, tab):
     wait_until("the turn", lambda: tab.run("document.querySelectorAll('.history li').length") == past)
 
 
+def wait_to_hear(tab, notes):
+    try:
+        wait_until(repr(notes), lambda: tab.run("ears.heard()") == notes)
+    except AssertionError as error:
+        faults.append(f"{error}, and Bo heard {tab.run('ears.heard()')!r}")
+
+
 def listen(tab):
     """Returns what's played from when the page drew its latest signal, until any four notes would be over."""
     end = tab.run("ears.time()") + 3
@@ -28,7 +35,7 @@ def listen(tab):
     return tab.run("ears.heard()")
 
 
-# Each of these leaves some sound unplayed or unfinished, and returns the pattern to send next.
+# Each of these leaves some sound unplayed or unfinished, or slows the page. It returns the pattern to send next.
 def a_signal_was_refused(moles, tab):
     moles.begin_with(CODE["left"], arrives_as=CODE["left"])
     reload(moles, tab)
@@ -70,6 +77,14 @@ def sound_was_just_turned_on(moles, tab):
     return CODE["lower"]
 
 
+def the_page_is_busy(moles, tab):
+    moles.begin()
+    reload(moles, tab)
+    tab.press("How to play")
+    tab.run("ears.stall(500)")
+    return CODE["lower"]
+
+
 def a_hidden_tab_missed_the_move(moles, tab):
     moles.begin()
     reload(moles, tab)
@@ -93,7 +108,7 @@ def check_next_signal(moles, tab, situation):
     moles.call_off()
 
 
-def check_thud(moles, tab):
+def check_thud(moles, tab, stall):
     """A bump that the browser allows is heard."""
     moles.begin()
     for _ in range(2):
@@ -102,9 +117,10 @@ def check_thud(moles, tab):
     reload(moles, tab)
     tab.press("How to play")
     arrived = moles.signal(CODE["left"])
-    wait_until("the signal", lambda: tab.run("ears.heard()") == arrived)
+    wait_to_hear(tab, arrived)
+    tab.run(f"ears.stall({stall})")
     moles.pick("left")
-    wait_until("the thud", lambda: tab.run("ears.heard()") == f"{arrived} thud")
+    wait_to_hear(tab, f"{arrived} thud")
     moles.call_off()
 
 
@@ -113,10 +129,11 @@ with chromium.started() as browser, served() as printed:
     tab = chromium.Tab(browser, moles.bo, "ears.js")
     tab.visit("/")
     tab.press("Sound")
-    wait_until("the two notes that say it's on", lambda: tab.run("ears.heard()") == "short long")
-    check_thud(moles, tab)
+    wait_to_hear(tab, "short long")
+    check_thud(moles, tab, stall=0)
+    check_thud(moles, tab, stall=500)
     for situation in [a_signal_was_refused, a_bump_was_refused, the_rope_moved_in_mid_signal,
-                      sound_was_just_turned_on, a_hidden_tab_missed_the_move]:
+                      sound_was_just_turned_on, the_page_is_busy, a_hidden_tab_missed_the_move]:
         check_next_signal(moles, tab, situation)
 
 sys.exit("\n".join(faults) or None)

@@ -53,7 +53,19 @@
     return lasts(0.09) ? "short" : lasts(0.32) ? "long" : "fragment"
   }
 
+  // From now on, the page is held up for this long just before it starts any sound.
+  const stall = milliseconds => {
+    for (const { prototype } of [AudioScheduledSourceNode, AudioBufferSourceNode]) {
+      const { start } = prototype
+      prototype.start = function (...times) {
+        for (const end = performance.now() + milliseconds; performance.now() < end; );
+        start.apply(this, times)
+      }
+    }
+  }
+
   window.ears = {
+    stall,
     isBlocked: () => context?.state === "suspended" && context.currentTime === 0,
     time: () => (context?.currentTime ?? 0) - lag,
     heard: () => notes.filter(note => note.end > since + 0.05).map(named).join(" "),
