@@ -31,15 +31,15 @@ pub action play_tugs(tugs: List<Tug>) {
   // Otherwise a thud that the browser is holding back would come out with these.
   play_bump.stop()
   context = await running_audio() else return
-  speaker = GainNode(context)
-  speaker.connect(context.destination)
-  on_exit(() => speaker.disconnect())
-  var last: OscillatorNode? = none
+  tape = blank_tape(context, length: 0.4 * F64(tugs.size))
   for i, tug in tugs {
-    last = note(speaker, 330.0, delay: 0.4 * F64(i), length: if tug is :long { 0.32 } else { 0.09 })
+    note(tape, 330.0, start: 0.4 * F64(i), length: if tug is :long { 0.32 } else { 0.09 })
   }
 
-  if last is some(tone) { _ = await tone.next_ended() }
+  player = await player_of(tape, context) else return
+  on_exit(() => player.disconnect())
+  player.start()
+  _ = await player.next_ended()
 }
 
 pub action play_bump() {
@@ -47,7 +47,10 @@ pub action play_bump() {
 
   felt = Clock.monotonic()
   context = await running_audio() else return
-  if Clock.monotonic() - felt < 1s { _ = note(context.destination, 82.0, delay: 0.0, length: 0.4) }
+  tape = blank_tape(context, length: 0.4)
+  note(tape, 82.0, start: 0.0, length: 0.4)
+  player = await player_of(tape, context) else return
+  if Clock.monotonic() - felt < 1s { player.start() }
 }
 
 // Waits until the browser allows sound. A note that's given to it before then is kept for later.
@@ -62,17 +65,26 @@ fn running_audio() -> AudioContext? {
   context
 }
 
-// `delay` and `length` are in seconds.
-fn note(speaker: AudioNode, frequency: F64, delay: F64, length: F64) -> OscillatorNode {
-  context = speaker.context
-  start = context.current_time + delay
-  tone = OscillatorNode(context, frequency: frequency, type: :triangle)
-  volume = GainNode(context, gain: 0.25)
+// Notes are recorded first, and played afterwards. The speaker's clock doesn't wait for a busy
+// page, so a note that was timed by it could lose its start. All lengths are in seconds.
+fn blank_tape(context: AudioContext, length: F64) -> OfflineAudioContext {
+  OfflineAudioContext(length: length * context.sample_rate, sample_rate: context.sample_rate)
+}
+
+fn player_of(tape: OfflineAudioContext, context: AudioContext) -> AudioBufferSourceNode? {
+  recording = await tape.start_rendering() catch _ { return none }
+  player = AudioBufferSourceNode(context, buffer: recording)
+  player.connect(context.destination)
+  player
+}
+
+fn note(tape: OfflineAudioContext, frequency: F64, start: F64, length: F64) {
+  tone = OscillatorNode(tape, frequency: frequency, type: :triangle)
+  volume = GainNode(tape, gain: 0.25)
   volume.gain.set_value_at_time(0.25, start + length * 0.6)
   volume.gain.exponential_ramp_to_value_at_time(0.001, start + length)
   tone.connect(volume)
-  volume.connect(speaker)
+  volume.connect(tape.destination)
   tone.start(start)
   tone.stop(start + length)
-  tone
 }
