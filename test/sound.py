@@ -30,7 +30,8 @@ def wait_to_hear(tab, notes):
 
 def listen(tab):
     """Returns what's played from when the page drew its latest signal, until any four notes would be over."""
-    end = tab.run("ears.time()") + 3
+    wait_until("a first note", lambda: tab.run("ears.heard()"))
+    end = tab.run("ears.time()") + 2
     wait_until("the sound", lambda: tab.run("ears.time()") > end)
     return tab.run("ears.heard()")
 
@@ -42,6 +43,7 @@ def a_signal_was_refused(moles, tab):
     wait_until("a sound to be refused", lambda: tab.run("ears.isBlocked()"))
     tab.press("Pick Hold")
     moles.pick("hold", moles.ann)
+    wait_until("Bo's pick", lambda: moles.turn()["number"] == 2)
     wait_for_turn(moles, tab)
     return "long short short short"
 

@@ -93,6 +93,9 @@ class Tab:
         self.call("Page.navigate", url=os.environ["URL"] + path)
         self.wait_for("main")
 
+        # Buttons look enabled while the HTML loads, and are then disabled until the page's code starts.
+        wait_until("the page to load", lambda: self.run("document.readyState") == "complete")
+
     def hide(self):
         window = self.call("Browser.getWindowForTarget")["windowId"]
         self.call("Browser.setWindowBounds", windowId=window, bounds={"windowState": "minimized"})
