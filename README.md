@@ -79,7 +79,7 @@ Everything else, including:
 - What each screen shows, such as when it offers a haul, and that the page sends back the leg and waterfall that it drew.
 - That a tab at the rope or on a report says in its title whose move it is, hidden or not.
 - That the tugs, the words and whatever is chosen can be read with forced colors, light and dark. test/contrast.py reads the screens' pixels.
-- That the sound plays the signal that arrived this turn, and nothing left over from another. test/sound.py records what the browser plays.
+- That the sound plays the signal that arrived this turn, whole even on a busy page, and nothing left over from another. test/sound.py records what the browser plays.
 - What happens with a late move, a lost reply, two people acting at once, or a crash.
 
 The colors and the sound are only tested in Chromium, and the sound isn't checked by ear. Those two scripts need Python 3, and run with `stet test --scripts`.
