@@ -3,9 +3,8 @@ import server/request_search
 import server/scenarios { wait }
 import ./account { joined }
 import ./expeditions
-import ./friends { Friends }
+import ./friends { form_party, Friends }
 import ./main { play }
-import ./parties
 import ./roster
 import ./rope
 import ./underground
@@ -27,15 +26,14 @@ test "each route keeps users apart" with scenarios {
 fn set_up_users(name: Str) -> Customer {
   (user, signed_out) = (joined(name), joined("old-{name}"))
   expect signed_out.post("/_calls/sign_out", "").status() == 204
-  (explorer, mate, leaver) = (joined("cy-{name}"), joined("bo-{name}"), joined("left-{name}"))
-  party_id = user.send(Server.parties.start("The {name} party"))
-  friends = Friends { party_id, ann: copy user, bo: copy mate, cy: copy explorer }
-  for newcomer in [copy explorer, mate, copy leaver] { friends.let_in(newcomer) }
+  friends = form_party("The {name} party", user, joined("bo-{name}"), joined("cy-{name}"))
+  leaver = joined("left-{name}")
+  friends.let_in(leaver)
   friends.plan_for("cy-{name}")
   play_every_move(friends)
-  remove = Server.roster.remove(party_id, friends.id_of("left-{name}"))
+  remove = Server.roster.remove(friends.party_id, friends.id_of("left-{name}"))
   Customer {
-    people: [copy user, explorer],
+    people: [copy user, friends.cy],
     refused: [(signed_out, "/_calls/account/my_name")],
     leavers: [(leaver, user.new_call(remove))],
   }

@@ -15,15 +15,20 @@ import ./sight { CrewSight, ExplorerSight }
 import ./underground
 import ./waterfall
 
-// Ann hosts a party called Moles, which Bo and then Cy have joined.
+// These are three people, and not three roles. Any of them may explore, so a step that needs the
+// explorer or the crew asks the server who that is.
 pub data Friends { party_id: Text, ann: TestClient, bo: TestClient, cy: TestClient }
 
-pub fn gather() -> Friends {
-  (ann, bo, cy) = (joined("Ann"), joined("Bo"), joined("Cy"))
-  friends = Friends { party_id: ann.send(Server.parties.start("Moles")), ann, bo, cy }
-  friends.let_in(friends.bo)
-  friends.let_in(friends.cy)
+// Ann starts a party, and Bo and then Cy join it.
+pub fn form_party(name: Str, ann: TestClient, bo: TestClient, cy: TestClient) -> Friends {
+  friends = Friends { party_id: ann.send(Server.parties.start(name)), ann, bo, cy }
+  for newcomer in [bo, cy] { friends.let_in(newcomer) }
   friends
+}
+
+// The three have new accounts, and their party is called Moles.
+pub fn gather() -> Friends {
+  form_party("Moles", joined("Ann"), joined("Bo"), joined("Cy"))
 }
 
 // They've also agreed on the sturdy code, and Cy is the explorer.
@@ -100,14 +105,24 @@ pub fn Friends.agree_on(self, code: Code) {
   }
 }
 
-pub fn Friends.explorer_sight(self) -> ExplorerSight {
-  :explorer(seen) = @cy.send(Server.underground.look(@party_id)) else panic("Cy isn't exploring")
-  seen
+// Whichever of the three is exploring, and what they see.
+fn Friends.find_explorer(self) -> (TestClient, ExplorerSight) {
+  for friend in [@cy, @bo, @ann] {
+    if friend.send(Server.underground.look(@party_id)) is :explorer(seen) { return (friend, seen) }
+  }
+
+  panic("none of the three is exploring")
 }
 
+pub fn Friends.explorer_sight(self) -> ExplorerSight { @find_explorer().1 }
+
+// What Bo sees, or Cy if Bo is exploring.
 pub fn Friends.crew_sight(self) -> CrewSight {
-  :crew(seen) = @bo.send(Server.underground.look(@party_id)) else panic("Bo isn't in the crew")
-  seen
+  for friend in [@bo, @cy] {
+    if friend.send(Server.underground.look(@party_id)) is :crew(seen) { return seen }
+  }
+
+  panic("no descent is under way")
 }
 
 pub fn Friends.turn(self) -> TurnId { @crew_sight().progress.turn }
@@ -117,19 +132,22 @@ pub fn Friends.is_in_camp(self) -> Bool {
 }
 
 pub fn Friends.signal(self, meaning: Action) {
-  @cy.send(Server.rope.send(@party_id, @turn(), sturdy_code().pattern_for(meaning)))
+  (explorer, seen) = @find_explorer()
+  explorer.send(Server.rope.send(@party_id, seen.progress.turn, sturdy_code().pattern_for(meaning)))
 }
 
-// Cy signals an action, and Ann and Bo take it, whatever arrives.
+// The explorer signals an action, and the other two take it, whatever arrives.
 pub fn Friends.play_turn(self, meaning: Action) {
   @signal(meaning)
   @take_action(meaning)
 }
 
 pub fn Friends.take_action(self, choice: Action) {
-  pick = Server.rope.pick(@party_id, @turn(), choice)
-  @ann.send(pick)
-  @bo.send(pick)
+  (explorer, seen) = @find_explorer()
+  pick = Server.rope.pick(@party_id, seen.progress.turn, choice)
+  for friend in [@ann, @bo, @cy] {
+    if friend != explorer { friend.send(pick) }
+  }
 }
 
 // What a careful explorer would ask for.

@@ -3,7 +3,7 @@ import test_tabs { css, open_tab }
 import server/scenarios { wait }
 import ../share/flips { one_of_each }
 import ./account { joined }
-import ./friends { Friends, gather, ready, set_off }
+import ./friends { form_party, gather, ready, set_off }
 import ./legs { name_explorer }
 import ./main { play }
 import ./parties
@@ -84,15 +84,14 @@ test "an explorer's long name doesn't push the crew's screen off a phone" {
   })
 }
 
+fn widest(initial: Str) -> Text { initial + "W".repeat(39) }
+
 test "every screen fits a phone with the widest names and words that are allowed" {
   set_time_limit(2m)
   play(() => {
-    [host, mate, explorer] =
-      ["A", "B", "C"].map(initial => initial + "W".repeat(39)) else panic("there are three")
-    (ann, bo, cy) = (joined(host), joined(mate), joined(explorer))
-    friends = Friends { party_id: ann.send(Server.parties.start("W".repeat(40))), ann, bo, cy }
-    for newcomer in [friends.bo, friends.cy] { friends.let_in(newcomer) }
-    friends.plan_for(explorer)
+    friends =
+      form_party("W".repeat(40), joined(widest("A")), joined(widest("B")), joined(widest("C")))
+    friends.plan_for(widest("C"))
     friends.begin()
     friends.bo.send(Server.underground.call_off(friends.party_id, 1))
     friends.bo.send(Server.talk.say(friends.party_id, "W".repeat(300)))
@@ -129,7 +128,7 @@ test "every screen fits a phone with the widest names and words that are allowed
 test "an expedition fits a phone with the widest names, from its first leg to its ending" {
   set_time_limit(2m)
   play(() => {
-    (friends, names) = (ready(), ["D", "E"].map(initial => initial + "W".repeat(39)))
+    (friends, names) = (ready(), ["D", "E"].map(widest))
     explorers = names.map(name => joined(name))
     for newcomer in explorers { friends.let_in(newcomer) }
     friends.start_expedition(one_of_each)

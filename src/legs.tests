@@ -8,47 +8,39 @@ pub fn name_explorer(friends: Friends, name: Str) {
   friends.ann.send(Server.planning.name_explorer(friends.party_id, friends.id_of(name)))
 }
 
-// Bo or Cy explores the next descent, and it ends in this way.
+// This friend explores the next descent, and it ends in this way.
 pub fn play_leg(friends: Friends, explorer: Str, ending: Ending) {
   name_explorer(friends, explorer)
   friends.begin()
-
-  // The helpers take Cy for the explorer.
-  team = if explorer == "Cy" {
-    copy friends
-  } else {
-    Friends { ..friends, bo: copy friends.cy, cy: copy friends.bo }
-  }
-
   match ending {
     :won(bumps) => {
-      bump_the_first_ledge(team, bumps)
-      _ = team.play_to_the_bottom()
+      bump_the_first_ledge(friends, bumps)
+      _ = friends.play_to_the_bottom()
     }
-    :lost_at_the_bottom => lose_at_the_bottom(team)
-    :called_off => team.call_off()
+    :lost_at_the_bottom => lose_at_the_bottom(friends)
+    :called_off => friends.call_off()
   }
 }
 
 // It has no hazard, and no two gaps side by side.
-fn bump_the_first_ledge(team: Friends, bumps: Int) {
-  if bumps > 0 and team.safe_action() is :lower { team.play_turn(:left) }
-  for _ in 0..bumps { team.play_turn(:lower) }
+fn bump_the_first_ledge(friends: Friends, bumps: Int) {
+  if bumps > 0 and friends.safe_action() is :lower { friends.play_turn(:left) }
+  for _ in 0..bumps { friends.play_turn(:lower) }
 }
 
 // Swings over the last gap until the lamp is out, so that going through it is the third bump.
-fn lose_at_the_bottom(team: Friends) {
-  bump_the_first_ledge(team, 1)
-  last = team.party().plan.cave.ledges - 1
-  while team.explorer_sight().spot.depth < last or team.safe_action() is not :lower {
-    team.play_turn(team.safe_action())
+fn lose_at_the_bottom(friends: Friends) {
+  bump_the_first_ledge(friends, 1)
+  last = friends.party().plan.cave.ledges - 1
+  while friends.explorer_sight().spot.depth < last or friends.safe_action() is not :lower {
+    friends.play_turn(friends.safe_action())
   }
 
-  while team.explorer_sight().progress.lamp_left > 0 {
-    team.play_turn(if team.explorer_sight().spot.lane == 0 { :right } else { :left })
-    team.play_turn(team.safe_action())
+  while friends.explorer_sight().progress.lamp_left > 0 {
+    friends.play_turn(if friends.explorer_sight().spot.lane == 0 { :right } else { :left })
+    friends.play_turn(friends.safe_action())
   }
 
-  if team.explorer_sight().progress.bumps < 2 { team.play_turn(:hold) }
-  team.play_turn(:lower)
+  if friends.explorer_sight().progress.bumps < 2 { friends.play_turn(:hold) }
+  friends.play_turn(:lower)
 }

@@ -4,7 +4,7 @@ import server/scenarios { anonymous, checkpoint, kill, start, stored_rows, TestC
 import server/two_worlds
 import ../share/flips { one_of_each }
 import ./account { joined }
-import ./friends { Friends, gather, ready, set_off }
+import ./friends { form_party, Friends, gather, ready, set_off }
 import ./legs { name_explorer }
 import ./logbook
 import ./roster
@@ -157,8 +157,7 @@ test "each party knows a person by their latest name as one of its members" (ste
   set_time_limit(5m)
   play(() => {
     moles = gather()
-    voles = Friends { ..moles, party_id: moles.ann.send(Server.parties.start("Voles")) }
-    for newcomer in [moles.bo, moles.cy] { voles.let_in(newcomer) }
+    voles = form_party("Voles", moles.ann, moles.bo, moles.cy)
     (both, bo, bo_id) = ([moles, voles], moles.bo, moles.id_of("Bo"))
     for friends in both { leave_bos_mark(friends) }
 

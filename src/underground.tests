@@ -2,7 +2,7 @@ import test_tabs { css }
 import server/scenarios { wait }
 import ../share/code { Code, sturdy_code }
 import ./account { joined }
-import ./friends { Friends, gather, ready, set_off }
+import ./friends { form_party, Friends, gather, ready, set_off }
 import ./logbook { lose }
 import ./main { play }
 import ./planning
@@ -139,8 +139,7 @@ test "a host adds 120 descents an hour to the logbooks, however they're spread o
     first = ready()
     var hosted: List<Friends> = [copy first]
     for _ in 1..party_count {
-      friends = Friends { ..first, party_id: first.ann.send(Server.parties.start("More moles")) }
-      for newcomer in [first.bo, first.cy] { friends.let_in(newcomer) }
+      friends = form_party("More moles", first.ann, first.bo, first.cy)
       friends.plan_for("Cy")
       hosted.push(friends)
     }
