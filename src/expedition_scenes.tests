@@ -2,8 +2,7 @@
 import test_tabs { BrowserTab, css }
 import server/scenarios { wait }
 import ../share/flips { half_wild, mostly_wild, one_of_each, Waterfall }
-import ./friends { Friends, ready, rig_lot }
-import ./legs { Ending, play_leg }
+import ./friends { Ending, Friends, ready, rig_lot }
 import ./main { play }
 
 with scenarios, test_tabs
@@ -52,7 +51,7 @@ test "camp keeps the score, and says whose turn it isn't" {
   play(() => {
     friends = ready()
     friends.start_expedition(one_of_each)
-    play_leg(friends, "Cy", :won(1))
+    friends.play_descent("Cy", :won(1))
     (ann, bo) = (friends.ann.open_tab(friends.address()), friends.bo.open_tab(friends.address()))
     expect bo.is_visible("Expedition: leg 2 of 3") and bo.is_visible("2 of 9 stars so far")
     expect legs_on(bo)
@@ -115,7 +114,7 @@ test "a leg doesn't begin if another tab drew a new waterfall while the press wa
 
 fn play_expedition(friends: Friends, endings: [Ending; 3]) {
   friends.start_expedition(one_of_each)
-  for i, explorer in ["Cy", "Bo", "Cy"] { play_leg(friends, explorer, endings[i]) }
+  for i, explorer in ["Cy", "Bo", "Cy"] { friends.play_descent(explorer, endings[i]) }
 }
 
 test "everyone sees the ending, which stays until the next descent or expedition" {
@@ -150,7 +149,7 @@ test "everyone sees the ending, which stays until the next descent or expedition
       friends.start_expedition(one_of_each)
       friends.abandon()
     } else {
-      play_leg(friends, "Cy", :called_off)
+      friends.play_descent("Cy", :called_off)
     }
 
     tab.visit(friends.address())
@@ -208,15 +207,15 @@ test "the logbook marks each leg, even of an abandoned expedition, and its repor
 
     friends.start_expedition(drawn[0])
     rig_lot(:second, drawn[1])
-    play_leg(friends, "Cy", :won(1))
+    friends.play_descent("Cy", :won(1))
     rig_lot(:third, drawn[2])
-    play_leg(friends, "Bo", :called_off)
-    play_leg(friends, "Cy", :won(0))
+    friends.play_descent("Bo", :called_off)
+    friends.play_descent("Cy", :won(0))
     friends.start_expedition(drawn[3])
     rig_lot(:second, drawn[4])
-    for explorer in ["Cy", "Bo"] { play_leg(friends, explorer, :won(0)) }
+    for explorer in ["Cy", "Bo"] { friends.play_descent(explorer, :won(0)) }
     friends.abandon()
-    play_leg(friends, "Cy", :won(0))
+    friends.play_descent("Cy", :won(0))
 
     tab = friends.bo.open_tab(friends.address())
     expect tab.is_visible("Party best: 5 of 9")

@@ -5,7 +5,6 @@ import ../share/flips { half_wild, mostly_wild, one_of_each }
 import ../share/tugs { written }
 import ./account { joined }
 import ./friends { Friends, gather, ready, rig_lot }
-import ./legs { name_explorer, play_leg }
 import ./logbook
 import ./main { play }
 import ./parties
@@ -176,11 +175,11 @@ test "each leg comes up with its own cave and waterfall, whoever ends the one be
     expect friends.party().plan.cave == :thunder
 
     rig_lot(:third, mostly_wild)
-    play_leg(friends, "Bo", :won(0))
+    friends.play_descent("Bo", :won(0))
     expect friends.leg() == Leg { expedition: 1, stage: :third, waterfall: mostly_wild }
     expect friends.party().plan.cave == :maelstrom
 
-    play_leg(friends, "Cy", :called_off)
+    friends.play_descent("Cy", :called_off)
     expect friends.party().leg is none
     friends.ann.send(Server.planning.choose_cave(friends.party_id, :thunder))
   })
@@ -209,35 +208,35 @@ test "a party's best is the highest total that it has finished" {
   play(() => {
     friends = ready()
     friends.start_expedition(one_of_each)
-    play_leg(friends, "Cy", :won(1))
-    play_leg(friends, "Bo", :called_off)
+    friends.play_descent("Cy", :won(1))
+    friends.play_descent("Bo", :called_off)
     expect friends.party().best is none
-    play_leg(friends, "Cy", :won(0))
+    friends.play_descent("Cy", :won(0))
     expect stars(friends) == [2, 0, 3] and friends.party().best == some(5)
 
     friends.start_expedition(one_of_each)
-    for explorer in ["Cy", "Bo"] { play_leg(friends, explorer, :won(0)) }
+    for explorer in ["Cy", "Bo"] { friends.play_descent(explorer, :won(0)) }
     expect stars(friends) == [3, 3]
     friends.abandon()
     expect friends.party().best == some(5) and friends.party().scorecard is none
 
     friends.start_expedition(one_of_each)
-    play_leg(friends, "Cy", :won(0))
-    play_leg(friends, "Bo", :lost_at_the_bottom)
+    friends.play_descent("Cy", :won(0))
+    friends.play_descent("Bo", :lost_at_the_bottom)
     lost = friends.ann.send(Server.logbook.report(friends.party_id, 7)).summary
     expect (lost.depth, lost.bumps) == (6, 3)
-    play_leg(friends, "Cy", :won(1))
+    friends.play_descent("Cy", :won(1))
     expect stars(friends) == [3, 0, 2] and friends.party().best == some(5)
 
     friends.start_expedition(one_of_each)
-    for bumps, explorer in ["Cy", "Bo", "Cy"] { play_leg(friends, explorer, :won(bumps)) }
+    for bumps, explorer in ["Cy", "Bo", "Cy"] { friends.play_descent(explorer, :won(bumps)) }
     expect stars(friends) == [3, 2, 1] and friends.party().best == some(6)
 
     // Neither a worse expedition nor a single descent changes it.
     friends.start_expedition(one_of_each)
-    for explorer in ["Cy", "Bo", "Cy"] { play_leg(friends, explorer, :called_off) }
+    for explorer in ["Cy", "Bo", "Cy"] { friends.play_descent(explorer, :called_off) }
     expect stars(friends) == [0, 0, 0]
-    play_leg(friends, "Cy", :won(0))
+    friends.play_descent("Cy", :won(0))
     expect friends.party().best == some(6) and friends.party().scorecard is none
   })
 }
@@ -246,22 +245,22 @@ test "nobody explores two legs running, even if they leave and come back" {
   play(() => {
     friends = ready()
     friends.start_expedition(one_of_each)
-    play_leg(friends, "Cy", :called_off)
+    friends.play_descent("Cy", :called_off)
     cys_rest = "Cy explored the last leg, so it's someone else's turn."
     expect friends.begin() fails e and e.message == cys_rest
     friends.cy.send(Server.roster.leave(friends.party_id))
     friends.let_in(friends.cy)
-    name_explorer(friends, "Cy")
+    friends.name_explorer("Cy")
     expect friends.party().hitch == some(cys_rest)
     expect friends.begin() fails e and e.message == cys_rest
 
-    play_leg(friends, "Bo", :called_off)
+    friends.play_descent("Bo", :called_off)
     expect friends.begin() fails e
       and e.message == "Bo explored the last leg, so it's someone else's turn."
-    play_leg(friends, "Cy", :called_off)
+    friends.play_descent("Cy", :called_off)
 
     if each(true, false) { friends.start_expedition(one_of_each) }
-    play_leg(friends, "Cy", :called_off)
+    friends.play_descent("Cy", :called_off)
   })
 }
 
@@ -269,9 +268,9 @@ test "whoever explored the last leg of an abandoned expedition may go straight d
   play(() => {
     friends = ready()
     friends.start_expedition(one_of_each)
-    play_leg(friends, "Cy", :called_off)
+    friends.play_descent("Cy", :called_off)
     friends.abandon()
     if each(true, false) { friends.start_expedition(one_of_each) }
-    play_leg(friends, "Cy", :called_off)
+    friends.play_descent("Cy", :called_off)
   })
 }

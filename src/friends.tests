@@ -1,4 +1,4 @@
-// The people whom the scenes start from.
+// The people whom the scenes start from, and every step of the game that several scenes take.
 import server/scenarios { TestClient }
 import ../share/cave { Ledge, Spot }
 import ../share/code { Action, Code, sturdy_code }
@@ -45,25 +45,36 @@ pub fn set_off() -> Friends {
   friends
 }
 
+// ---- In camp, where Ann does whatever takes a host
+
+// The party as Ann sees it.
+pub fn Friends.party(self) -> parties.ShownParty { @ann.send(Server.parties.one(@party_id)) }
+
+pub fn Friends.address(self) -> Text { "/parties/{@party_id}" }
+
+pub fn Friends.id_of(self, name: Str) -> Text {
+  copy (@party().members.first_where(member => member.name == name) else panic("not a member")).id
+}
+
+pub fn Friends.let_in(self, newcomer: TestClient) {
+  _ = newcomer.send(Server.roster.join(@party().invitation))
+}
+
+pub fn Friends.agree_on(self, code: Code) {
+  for meaning in Action.all {
+    for place, tug in code.pattern_for(meaning) {
+      @ann.send(Server.planning.set_tug(@party_id, meaning, place, tug))
+    }
+  }
+}
+
+pub fn Friends.name_explorer(self, name: Str) {
+  @ann.send(Server.planning.name_explorer(@party_id, @id_of(name)))
+}
+
 pub fn Friends.plan_for(self, explorer: Str) {
   @agree_on(sturdy_code())
-  @ann.send(Server.planning.name_explorer(@party_id, @id_of(explorer)))
-}
-
-pub fn Friends.begin(self) {
-  shown = @party()
-  @ann.send(Server.underground.begin(@party_id, shown.plan, leg: shown.leg))
-}
-
-pub fn Friends.call_off(self) {
-  look = Server.underground.look(@party_id)
-  number = match @ann.send(look) {
-    :crew(seen) => seen.progress.turn.descent
-    :explorer(seen) => seen.progress.turn.descent
-    :in_camp => panic("no descent is under way")
-  }
-
-  @ann.send(Server.underground.call_off(@party_id, number))
+  @name_explorer(explorer)
 }
 
 // The next lot that the server draws gives this waterfall.
@@ -84,25 +95,15 @@ pub fn Friends.leg(self) -> Leg { @party().leg else panic("no expedition is unde
 
 pub fn Friends.abandon(self) { @ann.send(Server.expeditions.abandon(@party_id, @leg())) }
 
-pub fn Friends.let_in(self, newcomer: TestClient) {
-  _ = newcomer.send(Server.roster.join(@party().invitation))
+pub fn Friends.begin(self) {
+  shown = @party()
+  @ann.send(Server.underground.begin(@party_id, shown.plan, leg: shown.leg))
 }
 
-// The party as Ann sees it.
-pub fn Friends.party(self) -> parties.ShownParty { @ann.send(Server.parties.one(@party_id)) }
+// ---- On the rope
 
-pub fn Friends.address(self) -> Text { "/parties/{@party_id}" }
-
-pub fn Friends.id_of(self, name: Str) -> Text {
-  copy (@party().members.first_where(member => member.name == name) else panic("not a member")).id
-}
-
-pub fn Friends.agree_on(self, code: Code) {
-  for meaning in Action.all {
-    for place, tug in code.pattern_for(meaning) {
-      @ann.send(Server.planning.set_tug(@party_id, meaning, place, tug))
-    }
-  }
+pub fn Friends.is_in_camp(self) -> Bool {
+  @ann.send(Server.underground.look(@party_id)) is :in_camp
 }
 
 // Whichever of the three is exploring, and what they see.
@@ -127,19 +128,9 @@ pub fn Friends.crew_sight(self) -> CrewSight {
 
 pub fn Friends.turn(self) -> TurnId { @crew_sight().progress.turn }
 
-pub fn Friends.is_in_camp(self) -> Bool {
-  @ann.send(Server.underground.look(@party_id)) is :in_camp
-}
-
 pub fn Friends.signal(self, meaning: Action) {
   (explorer, seen) = @find_explorer()
   explorer.send(Server.rope.send(@party_id, seen.progress.turn, sturdy_code().pattern_for(meaning)))
-}
-
-// The explorer signals an action, and the other two take it, whatever arrives.
-pub fn Friends.play_turn(self, meaning: Action) {
-  @signal(meaning)
-  @take_action(meaning)
 }
 
 pub fn Friends.take_action(self, choice: Action) {
@@ -148,6 +139,12 @@ pub fn Friends.take_action(self, choice: Action) {
   for friend in [@ann, @bo, @cy] {
     if friend != explorer { friend.send(pick) }
   }
+}
+
+// The explorer signals an action, and the other two take it, whatever arrives.
+pub fn Friends.play_turn(self, meaning: Action) {
+  @signal(meaning)
+  @take_action(meaning)
 }
 
 // What a careful explorer would ask for.
@@ -162,6 +159,14 @@ pub fn careful_action(ledge: Ledge, spot: Spot) -> Action {
   if gap < spot.lane { :left } else if gap > spot.lane { :right } else { :lower }
 }
 
+// The first ledge has no hazard, and no two gaps side by side.
+fn Friends.bump_the_first_ledge(self, bumps: Int) {
+  if bumps > 0 and @safe_action() is :lower { @play_turn(:left) }
+  for _ in 0..bumps { @play_turn(:lower) }
+}
+
+// ---- Ending a descent
+
 // Returns the actions that it took.
 pub fn Friends.play_to_the_bottom(self) -> List<Action> {
   var taken = List<Action>()
@@ -172,4 +177,54 @@ pub fn Friends.play_to_the_bottom(self) -> List<Action> {
   }
 
   taken
+}
+
+// The first ledge has no hazard, and the wall is two swings away.
+pub fn Friends.lose_at_the_top(self) {
+  for _ in 0..5 { @play_turn(:left) }
+}
+
+// Swings over the last gap until the lamp is out, so that going through it is the third bump.
+fn Friends.lose_at_the_bottom(self) {
+  @bump_the_first_ledge(1)
+  last = @party().plan.cave.ledges - 1
+  while @explorer_sight().spot.depth < last or @safe_action() is not :lower {
+    @play_turn(@safe_action())
+  }
+
+  while @explorer_sight().progress.lamp_left > 0 {
+    @play_turn(if @explorer_sight().spot.lane == 0 { :right } else { :left })
+    @play_turn(@safe_action())
+  }
+
+  if @explorer_sight().progress.bumps < 2 { @play_turn(:hold) }
+  @play_turn(:lower)
+}
+
+// It's Ann who calls it off.
+pub fn Friends.call_off(self) {
+  look = Server.underground.look(@party_id)
+  number = match @ann.send(look) {
+    :crew(seen) => seen.progress.turn.descent
+    :explorer(seen) => seen.progress.turn.descent
+    :in_camp => panic("no descent is under way")
+  }
+
+  @ann.send(Server.underground.call_off(@party_id, number))
+}
+
+pub type Ending = won(bumps: Int) | lost_at_the_bottom | called_off
+
+// This friend explores the next descent, and it ends in this way.
+pub fn Friends.play_descent(self, explorer: Str, ending: Ending) {
+  @name_explorer(explorer)
+  @begin()
+  match ending {
+    :won(bumps) => {
+      @bump_the_first_ledge(bumps)
+      _ = @play_to_the_bottom()
+    }
+    :lost_at_the_bottom => @lose_at_the_bottom()
+    :called_off => @call_off()
+  }
 }

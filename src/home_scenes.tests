@@ -4,7 +4,6 @@ import server/scenarios { wait }
 import ../share/flips { one_of_each }
 import ./account { joined }
 import ./friends { form_party, gather, ready, set_off }
-import ./legs { name_explorer }
 import ./main { play }
 import ./parties
 import ./talk
@@ -142,7 +141,7 @@ test "an expedition fits a phone with the widest names, from its first leg to it
         "begin" => friends.begin()
         "call off" => friends.call_off()
         "camp" => for tab in tabs { tab.visit(friends.address()) }
-        else => name_explorer(friends, names[Int(step == "other")])
+        else => friends.name_explorer(names[Int(step == "other")])
       }
 
       wait(2s)

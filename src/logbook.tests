@@ -40,18 +40,13 @@ test "a report counts the garbled signals, and those that were still understood"
   expect reported.turns[2].meant == some(:hold) and reported.turns[3].meant is none
 }
 
-// The first ledge has no hazard, and the wall is two swings away.
-pub fn lose(friends: Friends) {
-  for _ in 0..5 { friends.play_turn(:left) }
-}
-
 test "the logbook lists a win, a loss and one that was called off" with scenarios, test_tabs {
   play(() => {
     friends = set_off()
     _ = friends.play_to_the_bottom()
     friends.ann.send(Server.planning.choose_cave(friends.party_id, :thunder))
     friends.begin()
-    lose(friends)
+    friends.lose_at_the_top()
     friends.plan_for("Bo")
     friends.begin()
     friends.cy.send(Server.underground.call_off(friends.party_id, 3))
@@ -107,7 +102,7 @@ test "a report is refused until the descent ends, and then only the party can re
     (read, mal) = (Server.logbook.report(friends.party_id, 1), joined("Mal"))
     expect friends.bo.send(read) fails e and e.message == "That descent isn't in the logbook."
     in_lamplight = friends.explorer_sight().ledges
-    lose(friends)
+    friends.lose_at_the_top()
     expect friends.bo.send(read).shaft[..3] == in_lamplight
     expect mal.send(read) fails e and e.kind is :not_found
     expect mal.send(Server.logbook.list(friends.party_id)) fails e and e.kind is :not_found
@@ -117,7 +112,7 @@ test "a report is refused until the descent ends, and then only the party can re
 test "a report keeps the code that was used, and the name of someone who has left" with scenarios {
   play(() => {
     friends = set_off()
-    lose(friends)
+    friends.lose_at_the_top()
     friends.agree_on(Code {})
     friends.cy.send(Server.roster.leave(friends.party_id))
     reported = friends.bo.send(Server.logbook.report(friends.party_id, 1))

@@ -4,7 +4,6 @@ import server/scenarios { becomes_true, kill, start, wait }
 import ../share/flips { one_of_each }
 import ./account { joined }
 import ./friends { gather, ready, set_off }
-import ./legs { name_explorer, play_leg }
 import ./main { play }
 import ./underground
 import ./talk
@@ -169,7 +168,7 @@ test "whose turn it is on an expedition goes by the person, and not by their nam
     friends = ready()
     bo_id = friends.id_of("Bo")
     friends.start_expedition(one_of_each)
-    play_leg(friends, "Cy", :won(1))
+    friends.play_descent("Cy", :won(1))
     ann = friends.ann.open_tab(friends.address())
     friends.cy.send(Server.account.change_name("Cyrus"))
     friends.bo.send(Server.account.change_name("Cy"))
@@ -237,7 +236,7 @@ test "a leg's explorer keeps their name while they're away, and brings a new one
   play(() => {
     friends = ready()
     friends.start_expedition(one_of_each)
-    play_leg(friends, "Cy", :called_off)
+    friends.play_descent("Cy", :called_off)
     camp = friends.ann.open_tab(friends.address())
     report = friends.ann.open_tab("{friends.address()}/descents/1")
     friends.cy.send(Server.roster.leave(friends.party_id))
@@ -246,7 +245,7 @@ test "a leg's explorer keeps their name while they're away, and brings a new one
 
     friends.let_in(friends.cy)
     expect first_explorer(camp, report) == all_say("Cyrus")
-    name_explorer(friends, "Cyrus")
+    friends.name_explorer("Cyrus")
     expect friends.begin() fails e
       and e.message == "Cyrus explored the last leg, so it's someone else's turn."
 

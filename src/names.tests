@@ -5,7 +5,6 @@ import server/two_worlds
 import ../share/flips { one_of_each }
 import ./account { joined }
 import ./friends { form_party, Friends, gather, ready, set_off }
-import ./legs { name_explorer }
 import ./logbook
 import ./roster
 import ./talk
@@ -130,7 +129,7 @@ fn leave_bos_mark(friends: Friends) {
   friends.plan_for("Bo")
   friends.start_expedition(one_of_each)
   for number, explorer in ["Bo", "Cy"] {
-    name_explorer(friends, explorer)
+    friends.name_explorer(explorer)
     friends.begin()
     friends.bo.send(Server.underground.call_off(friends.party_id, number + 1))
   }

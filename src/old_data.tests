@@ -9,9 +9,9 @@ import ./friends { Friends }
 import ./logbook
 import ./main { play }
 import ./parties
-import ./report_scenes { last_signal }
 import ./rope
 import ./roster
+import ./screens { last_signal }
 import ./talk
 
 with scenarios

@@ -1,12 +1,12 @@
 // Scenes of how a descent ends.
-import test_tabs { BrowserTab, css, in_row }
+import test_tabs { css, in_row }
 import server/scenarios { becomes_true, consistently, wait }
 import ../share/code { Action, sturdy_code }
 import ../share/tugs { Pattern, Place, spoken }
 import ./friends { ready, set_off }
-import ./logbook { lose }
 import ./main { play }
 import ./rope
+import ./screens { last_signal }
 import ./secrecy { send_through }
 
 with scenarios, test_tabs
@@ -56,7 +56,7 @@ test "a lost descent tells what was hit, and can be replayed" {
     friends = set_off()
     friends.signal(:right)
     friends.take_action(:hold)
-    lose(friends)
+    friends.lose_at_the_top()
     tab = friends.bo.open_tab(friends.address())
     tab.click("Descent 1")
     expect tab.texts(css("h1")) == ["Three bumps. Up comes the rope."]
@@ -124,16 +124,6 @@ test "a hidden tab that has gone to the report says when it's that person's move
     expect becomes_true(5s, () => bo.title() == "Descent 1")
     for tab in [bo, cy] { expect tab.address() == "{friends.address()}/descents/1" }
   })
-}
-
-// What the report says was meant, sent and arrived, of the signal that the rope never moved on.
-pub fn last_signal(tab: BrowserTab) -> List<Text> {
-  if not tab.is_visible("The rope never moved on this signal") { return [] }
-  patterns = [2, 3].filter_map(i => {
-    tab.attribute(css(".last-signal dl > :nth-child({i}) .marks"), "aria-label")
-  })
-
-  tab.texts(css(".last-signal dl > :first-child dd")) + patterns
 }
 
 test "calling off shows the signal that was waiting, and nothing shows it before then" {

@@ -3,7 +3,7 @@ import server/scenarios { wait }
 import ../share/code { Code, sturdy_code }
 import ./account { joined }
 import ./friends { form_party, Friends, gather, ready, set_off }
-import ./logbook { lose }
+import ./logbook
 import ./main { play }
 import ./planning
 import ./roster
@@ -126,7 +126,7 @@ test "a host can't fill the server by beginning descents and calling them off" {
 // Ends a descent that has just begun.
 fn cut_short(friends: Friends, is_lost: Bool) {
   if is_lost {
-    lose(friends)
+    friends.lose_at_the_top()
   } else {
     friends.cy.send(Server.underground.call_off(friends.party_id, friends.turn().descent))
   }

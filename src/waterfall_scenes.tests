@@ -5,7 +5,6 @@ import ../share/code { code_of }
 import ../share/flips { half_wild, one_of_each }
 import ../share/tugs { spoken, written }
 import ./friends { Friends, ready, rig_lot }
-import ./legs { name_explorer, play_leg }
 import ./main { play }
 import ./rope
 
@@ -38,8 +37,8 @@ fn before_second_leg() -> Friends {
   friends = ready()
   friends.start_expedition(one_of_each)
   rig_lot(:second, half_wild)
-  play_leg(friends, "Bo", :called_off)
-  name_explorer(friends, "Cy")
+  friends.play_descent("Bo", :called_off)
+  friends.name_explorer("Cy")
   friends
 }
 
