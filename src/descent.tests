@@ -1,8 +1,8 @@
 import random
 import ../share/tugs { written }
+import ./luck { calm }
 import ./shaft
 
-const calm = Surge { roll: 1, aim: 0 }
 const start = Moment.epoch()
 
 // Every gap is right below the explorer.

@@ -2,7 +2,8 @@
 import test_tabs { BrowserTab, css }
 import server/scenarios { wait }
 import ../share/flips { half_wild, mostly_wild, one_of_each, Waterfall }
-import ./friends { Ending, Friends, ready, rig_lot }
+import ./friends { Ending, Friends, ready }
+import ./luck { rig_lot }
 import ./main { play }
 
 with scenarios, test_tabs

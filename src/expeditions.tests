@@ -4,11 +4,11 @@ import ../share/code { sturdy_code }
 import ../share/flips { half_wild, mostly_wild, one_of_each }
 import ../share/tugs { written }
 import ./account { joined }
-import ./friends { Friends, gather, ready, rig_lot }
+import ./friends { Friends, gather, ready }
 import ./logbook
+import ./luck { flipping, rig_lot }
 import ./main { play }
 import ./parties
-import ./rope
 import ./roster
 import ./underground
 
@@ -154,9 +154,7 @@ test "a leg's signals come up through its own waterfall" {
     friends.start_expedition(one_of_each)
     friends.begin()
     for aim in 0..12 {
-      send = Server.rope.send(friends.party_id, friends.turn(), written("--.."))
-      for roll in [0, aim] { Random.below.answer_next(roll) }
-      friends.cy.send(send)
+      _ = friends.send_through("--..", flipping(aim))
       expect friends.crew_sight().heard == some(written("--.-"))
       friends.take_action(:hold)
     }

@@ -1,19 +1,21 @@
 // The people whom the scenes start from, and every step of the game that several scenes take.
-import server/scenarios { TestClient }
+import server/scenarios { Reply, TestClient }
 import ../share/cave { Ledge, Spot }
 import ../share/code { Action, Code, sturdy_code }
 import ../share/flips { Waterfall }
-import ../share/leg { Leg, Stage }
+import ../share/leg { Leg }
+import ../share/tugs { written }
 import ./account { joined }
 import ./descent { TurnId }
 import ./expeditions
+import ./luck { rig_lot, rig_surge }
 import ./parties
 import ./planning
 import ./rope
 import ./roster
 import ./sight { CrewSight, ExplorerSight }
 import ./underground
-import ./waterfall
+import ./waterfall { Surge }
 
 // These are three people, and not three roles. Any of them may explore, so a step that needs the
 // explorer or the crew asks the server who that is.
@@ -77,15 +79,6 @@ pub fn Friends.plan_for(self, explorer: Str) {
   @name_explorer(explorer)
 }
 
-// The next lot that the server draws gives this waterfall.
-pub fn rig_lot(stage: Stage, wanted: Waterfall) {
-  for lot in 0..48 {
-    if waterfall.draw(stage, lot) == wanted { return Random.below.answer_next(lot) }
-  }
-
-  panic("that waterfall doesn't fit")
-}
-
 pub fn Friends.start_expedition(self, first: Waterfall) {
   rig_lot(:first, first)
   @ann.send(Server.expeditions.start(@party_id))
@@ -131,6 +124,15 @@ pub fn Friends.turn(self) -> TurnId { @crew_sight().progress.turn }
 pub fn Friends.signal(self, meaning: Action) {
   (explorer, seen) = @find_explorer()
   explorer.send(Server.rope.send(@party_id, seen.progress.turn, sturdy_code().pattern_for(meaning)))
+}
+
+// The explorer sends a pattern such as "..-.", and it meets this surge from luck.tests.
+pub fn Friends.send_through(self, marks: Str, surge: Surge) -> Reply {
+  (explorer, seen) = @find_explorer()
+  rig_surge(surge)
+  reply = explorer.post_call(Server.rope.send(@party_id, seen.progress.turn, written(marks)))
+  expect reply.status() == 200
+  reply
 }
 
 pub fn Friends.take_action(self, choice: Action) {

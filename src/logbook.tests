@@ -5,25 +5,24 @@ import ../share/tugs { written }
 import ./account { joined }
 import ./descent { straight_down }
 import ./friends { Friends, set_off }
+import ./luck { calm, flipping }
 import ./main { play }
 import ./picks { Pick }
 import ./planning
 import ./roster
 import ./underground
-import ./waterfall { Surge }
 
 test "a report counts the garbled signals, and those that were still understood" {
-  (calm, surge) = (Surge { roll: 1, aim: 1 }, Surge { roll: 0, aim: 1 })
   var played = straight_down()
-  for (marks, luck, choice) in [
+  for (marks, surge, choice) in [
     ("....", calm, Action.lower),
-    ("....", surge, Action.lower),
-    (".---", surge, Action.lower),
-    ("----", surge, Action.hold),
+    ("....", flipping(1), Action.lower),
+    (".---", flipping(1), Action.lower),
+    ("----", flipping(1), Action.hold),
     ("-..-", calm, Action.hold),
     (".---", calm, Action.lower),
   ] {
-    played.send(written(marks), luck, Moment.epoch())
+    played.send(written(marks), surge, Moment.epoch())
     played.pick(Pick { member_id: "bo", choice }, 1)
   }
 

@@ -7,9 +7,9 @@ import ../share/tugs { flipped_at, written }
 import ./account
 import ./friends { Friends }
 import ./logbook
+import ./luck { flipping }
 import ./main { play }
 import ./parties
-import ./rope
 import ./roster
 import ./screens { last_signal }
 import ./talk
@@ -83,12 +83,10 @@ test "an old descent plays on with all four places wild, and an expedition can f
   before_expeditions(friends => {
     expect friends.crew_sight().heard == some(written("..--"))
     friends.take_action(:hold)
-    for sent in ["....", "----"].map(written) {
+    for sent in ["....", "----"] {
       for place in 0..4 {
-        send = Server.rope.send(friends.party_id, friends.turn(), sent)
-        for roll in [0, place] { Random.below.answer_next(roll) }
-        friends.cy.send(send)
-        expect friends.crew_sight().heard == some(flipped_at(sent, place))
+        _ = friends.send_through(sent, flipping(place))
+        expect friends.crew_sight().heard == some(flipped_at(written(sent), place))
         friends.take_action(:hold)
       }
     }

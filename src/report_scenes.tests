@@ -4,10 +4,10 @@ import server/scenarios { becomes_true, consistently, wait }
 import ../share/code { Action, sturdy_code }
 import ../share/tugs { Pattern, Place, spoken }
 import ./friends { ready, set_off }
+import ./luck { calm, flipping }
 import ./main { play }
 import ./rope
 import ./screens { last_signal }
-import ./secrecy { send_through }
 
 with scenarios, test_tabs
 
@@ -130,7 +130,7 @@ test "calling off shows the signal that was waiting, and nothing shows it before
   play(() => {
     friends = set_off()
     (bo, cy) = (friends.bo.open_tab(friends.address()), friends.cy.open_tab(friends.address()))
-    _ = send_through(friends, "....", flipped: 0)
+    _ = friends.send_through("....", flipping(0))
     wait(1s)
     expect bo.received_text().contains(`"heard":["long"`)
     expect not bo.received_text().contains(`"sent"`) and not cy.received_text().contains(`"heard"`)
@@ -157,10 +157,10 @@ test "the last signal counts as a signal, but not as a turn or as one that was u
 
   play(() => {
     friends = set_off()
-    _ = send_through(friends, ".---", flipped: 3)
+    _ = friends.send_through(".---", flipping(3))
     friends.take_action(:hold)
     if second != "not sent" {
-      _ = send_through(friends, "....", flipped: if second.starts_with("long") { 0 } else { none })
+      _ = friends.send_through("....", if second.starts_with("long") { flipping(0) } else { calm })
       friends.bo.send(Server.rope.pick(friends.party_id, friends.turn(), :lower))
     }
 
@@ -194,7 +194,7 @@ test "however a descent ends, its report has every pattern that was sent and how
       Try { sent, flipped, taken } = tries[move / 2]
       if move % 2 == 0 {
         marks = sent.map(tug => Text(if tug is :long { "-" } else { "." })).join("")
-        _ = send_through(friends, marks, flipped: flipped)
+        _ = friends.send_through(marks, flipped.map(place => flipping(place)) else calm)
         patterns.extend([sent, friends.crew_sight().heard else panic("it was just sent")])
         garbled += Int(flipped is not none)
       } else {

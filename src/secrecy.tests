@@ -1,14 +1,15 @@
 // Each of these plays a scene twice, changing only a secret, and fails if any query or mutation
 // then sends an outsider something different.
-import server/scenarios { anonymous, Reply, TestClient, wait }
+import server/scenarios { anonymous, TestClient, wait }
 import server/two_worlds
 import ../share/flips { one_of_each }
 import ../share/leg { Leg }
-import ../share/tugs { all_short, written }
+import ../share/tugs { all_short }
 import ./account { joined }
 import ./descent { TurnId }
 import ./expeditions
 import ./friends { Friends, gather, ready, set_off }
+import ./luck { calm, flipping }
 import ./main { play }
 import ./talk
 import ./rope
@@ -66,15 +67,6 @@ test "the crew can't tell one shaft from another, on an expedition or off one" {
   })
 }
 
-// Cy sends a pattern, and the waterfall flips the tug at `flipped`, or none. The two answers are
-// the roll and the aim that `waterfall.random_surge` draws.
-pub fn send_through(friends: Friends, marks: Str, flipped: Place?) -> Reply {
-  send = Server.rope.send(friends.party_id, friends.turn(), written(marks))
-  Random.below.answer_next(if flipped is none { 1 } else { 0 })
-  Random.below.answer_next(flipped else 0)
-  friends.cy.post_call(send)
-}
-
 // A call only gets as far as the signal if it names the right turn, which two_worlds can't guess.
 fn try_each_move(friends: Friends, outsider: TestClient) {
   (id, turn) = (friends.party_id, friends.turn())
@@ -93,8 +85,8 @@ test "the crew can't tell a pattern that arrived whole from one that was garbled
     _ = worlds.secretly_either(
       owner: friends.cy,
       outsiders: [friends.ann, friends.bo],
-      () => send_through(friends, "....", flipped: none),
-      () => send_through(friends, ".-..", flipped: 1),
+      () => friends.send_through("....", calm),
+      () => friends.send_through(".-..", flipping(1)),
     )
 
     expect friends.crew_sight().heard == some(all_short)
@@ -120,13 +112,13 @@ test "nothing that's saved when someone comes or goes tells the crew the shaft o
       outsiders: [friends.ann],
       () => {
         friends.ann.send(begin)
-        send_through(friends, "....", flipped: none)
+        friends.send_through("....", calm)
       },
       () => {
         // As above, a refused call makes this a different shaft.
         _ = friends.cy.post_call(begin)
         friends.ann.send(begin)
-        send_through(friends, ".-..", flipped: 1)
+        friends.send_through(".-..", flipping(1))
       },
     )
 
@@ -151,8 +143,8 @@ test "the explorer can't tell what arrived" {
     _ = worlds.secretly_either(
       owner: friends.bo,
       outsiders: [friends.cy],
-      () => send_through(friends, "....", flipped: none),
-      () => send_through(friends, "....", flipped: 1),
+      () => friends.send_through("....", calm),
+      () => friends.send_through("....", flipping(1)),
     )
 
     try_each_move(friends, friends.cy)

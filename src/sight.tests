@@ -1,10 +1,10 @@
 import ../share/tugs { written }
 import ./descent { after_actions, straight_down }
-import ./waterfall { Surge }
+import ./luck { flipping }
 
 test "each end of the rope knows only its own end of a garbled signal" {
   var descent = straight_down()
-  descent.send(written("...."), Surge { roll: 0, aim: 1 }, Moment.epoch())
+  descent.send(written("...."), flipping(1), Moment.epoch())
   expect for_explorer(descent).sent == some(written("...."))
   expect for_crew(descent, "bo", Moment.epoch()).heard == some(written(".-.."))
 

@@ -4,9 +4,9 @@ import server/scenarios { wait }
 import ../share/code { code_of }
 import ../share/flips { half_wild, one_of_each }
 import ../share/tugs { spoken, written }
-import ./friends { Friends, ready, rig_lot }
+import ./friends { Friends, ready }
+import ./luck { calm, rig_lot }
 import ./main { play }
-import ./rope
 
 with scenarios, test_tabs
 
@@ -62,27 +62,21 @@ test "the verdict and the map go by the flips that the leg's waterfall can make"
   })
 }
 
-// Cy sends this pattern, and it arrives whole.
-fn deliver(friends: Friends, marks: Str) {
-  send = Server.rope.send(friends.party_id, friends.turn(), written(marks))
-  Random.below.answer_next(1)
-  friends.cy.send(send)
-  wait(1s)
-}
-
 test "the crew's hints point only to what the leg's waterfall could have garbled" {
   play(() => {
     friends = before_second_leg()
     friends.begin()
     tab = friends.bo.open_tab(friends.address())
     possible = css(".option:has(.possible) .action-name")
-    deliver(friends, ".--.")
+    _ = friends.send_through(".--.", calm)
+    wait(1s)
     expect tab.texts(possible) == ["Hold"]
     expect tab.texts(css(".likeness"))
       == ["2 tugs off", "1 tug off", "Can't flip that way", "4 tugs off"]
 
     friends.take_action(:hold)
-    deliver(friends, "-...")
+    _ = friends.send_through("-...", calm)
+    wait(1s)
     expect tab.texts(possible) == ["Lower", "Swing right"]
   })
 }
@@ -95,7 +89,8 @@ test "the crew is sure of a pattern that's one tug from another, if that tug can
     friends.agree_on(code_of(["....", ".---", "-...", "----"]))
     friends.begin()
     tab = friends.bo.open_tab(friends.address())
-    deliver(friends, "....")
+    _ = friends.send_through("....", calm)
+    wait(1s)
     expect tab.texts(css(".arrival p"))
       == ["That's your pattern for Lower{if is_leg { "." } else { ", unless a tug has flipped." }}"]
   })
