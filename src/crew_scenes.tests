@@ -134,10 +134,10 @@ test "sound is off until it's turned on, and a descent then plays without a hitc
     for _ in 0..3 {
       friends.signal(:left)
       wait(1s)
-      expect tab.title() == "Your pick!"
+      expect tab.count(css(".arriving")) == 1
       friends.take_action(:left)
       wait(1s)
-      expect tab.title() == "Moles"
+      expect tab.count(css(".arriving")) == 0
     }
 
     expect tab.is_visible("A thud, and a yelp from below!")
@@ -149,16 +149,5 @@ test "a crew of four is told that it takes three" {
     friends = set_off()
     for name in ["Di", "Ed"] { friends.let_in(joined(name)) }
     expect friends.bo.open_tab(friends.address()).is_visible("The rope moves when 3 of you agree.")
-  })
-}
-
-test "someone who is waiting in another tab is told when a signal arrives" {
-  play(() => {
-    friends = set_off()
-    tab = friends.bo.open_tab(friends.address())
-    tab.hide()
-    wait(1s)
-    friends.signal(:hold)
-    expect becomes_true(5s, () => tab.title() == "Your pick!")
   })
 }

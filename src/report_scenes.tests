@@ -1,9 +1,9 @@
 // Scenes of how a descent ends.
 import test_tabs { css, in_row }
-import server/scenarios { becomes_true, consistently, wait }
+import server/scenarios { becomes_true, wait }
 import ../share/code { Action, sturdy_code }
 import ../share/tugs { Pattern, Place, spoken }
-import ./friends { ready, set_off }
+import ./friends { set_off }
 import ./luck { calm, flipping }
 import ./main { play }
 import ./rope
@@ -104,25 +104,6 @@ test "a crew that ignores every signal has understood none, and the report has t
     expect tab.texts(css(".turns .bumped")) == List.filled(3, Text("Bumped in the dark"))
     expect tab.attribute(css(".code-used li:last-child .marks"), "aria-label")
       == some("long short short long")
-  })
-}
-
-test "a hidden tab that has gone to the report says when it's that person's move in the next" {
-  play(() => {
-    friends = set_off()
-    (bo, cy) = (friends.bo.open_tab(friends.address()), friends.cy.open_tab(friends.address()))
-    for tab in [bo, cy] { tab.hide() }
-    friends.call_off()
-    expect becomes_true(5s, () => (bo.title(), cy.title()) == ("Descent 1", "Descent 1"))
-
-    friends.begin()
-    expect becomes_true(5s, () => cy.title() == "Your signal!")
-    expect consistently(5s, () => bo.title() == "Descent 1")
-    friends.signal(:hold)
-    expect becomes_true(5s, () => (bo.title(), cy.title()) == ("Your pick!", "Descent 1"))
-    friends.call_off()
-    expect becomes_true(5s, () => bo.title() == "Descent 1")
-    for tab in [bo, cy] { expect tab.address() == "{friends.address()}/descents/1" }
   })
 }
 

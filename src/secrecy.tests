@@ -8,7 +8,7 @@ import ../share/tugs { all_short }
 import ./account { joined }
 import ./descent { TurnId }
 import ./expeditions
-import ./friends { Friends, gather, ready, set_off }
+import ./friends { Friends, ready, set_off }
 import ./luck { calm, flipping }
 import ./main { play }
 import ./talk

@@ -1,10 +1,86 @@
 // What a party's tabs say in their titles, wherever they've been left.
 import test_tabs { BrowserTab }
-import server/scenarios { wait }
-import ./friends { Friends, ready }
+import server/scenarios { becomes_true, consistently, wait }
+import ./friends { Friends, ready, set_off }
 import ./main { play }
+import ./underground
 
 with scenarios, test_tabs
+
+test "the crew's title calls for each pick in turn, with the sound off or on" {
+  set_time_limit(2m)
+  has_sound = each(false, true)
+  play(() => {
+    friends = set_off()
+    tab = friends.bo.open_tab(friends.address())
+    if has_sound { tab.click("Sound") }
+    tab.reload()
+    for _ in 0..3 {
+      friends.signal(:left)
+      wait(1s)
+      expect tab.title() == "Your pick!"
+      friends.take_action(:left)
+      wait(1s)
+      expect tab.title() == "Moles"
+    }
+  })
+}
+
+test "someone who is waiting in another tab is told when a signal arrives" {
+  play(() => {
+    friends = set_off()
+    tab = friends.bo.open_tab(friends.address())
+    tab.hide()
+    wait(1s)
+    friends.signal(:hold)
+    expect becomes_true(5s, () => tab.title() == "Your pick!")
+  })
+}
+
+test "a hidden tab has the title of one that's in front, from camp to the report" {
+  set_time_limit(2m)
+  play(() => {
+    friends = ready()
+    player = each(friends.bo, friends.cy)
+    (shown, hidden) = (player.open_tab(friends.address()), player.open_tab(friends.address()))
+    hidden.hide()
+    var titles = Set<Text>()
+    for step in ["begin", "signal", "act", "signal", "act", "call off"] {
+      match step {
+        "begin" => friends.begin()
+        "signal" => friends.signal(:hold)
+        "act" => friends.take_action(:hold)
+        else => friends.ann.send(Server.underground.call_off(friends.party_id, 1))
+      }
+
+      wait(5s)
+      expect hidden.title() == shown.title()
+      titles.add(shown.title())
+    }
+
+    // These are the party's name, the call to move, and the report's.
+    expect titles.size == 3
+  })
+}
+
+test "a hidden tab that has gone to the report says when it's that person's move in the next" {
+  play(() => {
+    friends = set_off()
+    (bo, cy) = (friends.bo.open_tab(friends.address()), friends.cy.open_tab(friends.address()))
+    for tab in [bo, cy] { tab.hide() }
+    friends.call_off()
+    expect becomes_true(5s, () => (bo.title(), cy.title()) == ("Descent 1", "Descent 1"))
+
+    friends.begin()
+    expect becomes_true(5s, () => cy.title() == "Your signal!")
+    expect consistently(5s, () => bo.title() == "Descent 1")
+    friends.signal(:hold)
+    expect becomes_true(5s, () => (bo.title(), cy.title()) == ("Your pick!", "Descent 1"))
+    friends.call_off()
+    expect becomes_true(5s, () => bo.title() == "Descent 1")
+    for tab in [bo, cy] { expect tab.address() == "{friends.address()}/descents/1" }
+  })
+}
 
 type Stage = in_camp | awaiting_signal | awaiting_pick
 type Screen = party | older_report | latest_report
