@@ -1,9 +1,9 @@
-// Scenes of a host who makes a new invitation.
+// Scenes of a party's invitation.
 import tasks
-import test_tabs { css }
+import test_tabs { css, open_tab }
 import server/scenarios { becomes_true, kill, start, TestClient, wait }
-import ./account { joined }
-import ./friends { gather, ready, set_off }
+import ./account { join_by_form, joined }
+import ./friends { Friends, gather, ready, set_off }
 import ./main { play }
 import ./parties
 import ./roster
@@ -12,6 +12,132 @@ import ./talk
 import ./logbook
 
 with scenarios
+
+const no_such_invitation = "No party has that invitation. Check it, or ask for a new one."
+
+// ---- Using one
+
+test "a friend follows the link, makes an account and appears on the host's screen" with test_tabs {
+  play(() => {
+    friends = gather()
+    host = friends.ann.open_tab(friends.address())
+    host.click("Copy link")
+    link = "/join/{friends.party().invitation}"
+    expect host.copied() is some(copied) and copied.ends_with(link)
+
+    guest = open_tab(link)
+    join_by_form(guest, "Di")
+    expect guest.is_visible("Ann hosts this party of 3.")
+    guest.click("Join the party")
+    expect guest.address() == friends.address()
+    expect becomes_true(1s, () => host.texts(css(".member-name")) == ["Ann", "Bo", "Cy", "Di"])
+  })
+}
+
+test "an invitation can be typed carelessly, and a wrong one is explained" with test_tabs {
+  play(() => {
+    friends = gather()
+    tab = joined("Di").open_tab("/")
+    tab.type("Invitation", "AAAA-AAAA")
+    tab.click("Join a party")
+    expect tab.is_visible(no_such_invitation)
+    tab.type("Invitation", friends.party().invitation.lower_ascii().replace("-", " "))
+    tab.click("Join a party")
+    expect tab.address() == friends.address()
+  })
+}
+
+// Ann starts a party whose invitation is K7QM-2X9D-HT4W, and this returns its address.
+fn start_with_known_invitation() -> Text {
+  ann = joined("Ann")
+  for place in [9, 28, 13, 10, 23, 20, 30, 3, 7, 16, 25, 19] { Random.below.answer_next(place) }
+  id = ann.send(Server.parties.start("Moles"))
+  expect ann.send(Server.parties.one(id)).invitation == "K7QM-2X9D-HT4W"
+  "/parties/{id}"
+}
+
+test "the Invitation field takes a whole link, as well as a bare invitation" with test_tabs {
+  play(() => {
+    camp = start_with_known_invitation()
+    for (name, pasted) in [
+      ("Bo", "https://tugs.example.com/join/K7QM-2X9D-HT4W"),
+      ("Cy", " https://tugs.example.com/join/k7qm-2x9d-ht4w/?from=chat#top "),
+      ("Di", "k7qm2x9dht4w"),
+    ] {
+      tab = joined(name).open_tab("/")
+      tab.type("Invitation", pasted)
+      tab.click("Join a party")
+      expect tab.address() == camp and tab.texts(css(".member-name")).has(name)
+    }
+  })
+}
+
+test "whatever is copied or shown of an invitation lets a friend in when it's pasted"
+    with test_tabs {
+  play(() => {
+    friends = gather()
+    host = friends.ann.open_tab(friends.address())
+    host.click("Copy link")
+    copied = host.copied() else panic("the button copies something")
+    for i, pasted in [copied] + host.texts(css(".invitation code")) {
+      tab = joined("Guest{i}").open_tab("/")
+      tab.type("Invitation", pasted)
+      tab.click("Join a party")
+      expect tab.address() == friends.address()
+    }
+
+    expect friends.party().members.size == 5
+  })
+}
+
+test "a link with no invitation, or with a wrong one, is refused" with test_tabs {
+  pasted = each("https://tugs.example.com/join/", "https://tugs.example.com/join/AAAA-BBBB-CCCC")
+  play(() => {
+    _ = start_with_known_invitation()
+    tab = joined("Bo").open_tab("/")
+    tab.type("Invitation", pasted)
+    tab.click("Join a party")
+    expect tab.is_visible(no_such_invitation) and tab.address() == "/"
+  })
+}
+
+// ---- Making a new one
+
+type Occasion = new_party | removal | renewal
+
+fn fresh_invitation(friends: Friends, occasion: Occasion) -> Text {
+  if occasion is :new_party {
+    id = friends.ann.send(Server.parties.start("Bats"))
+    shown = friends.ann.send(Server.parties.one(id))
+    friends.ann.send(Server.roster.leave(id, is_last: true))
+    return shown.invitation
+  }
+
+  if occasion is :removal {
+    friends.ann.send(Server.roster.remove(friends.party_id, friends.id_of("Bo")))
+    friends.let_in(friends.bo)
+  } else {
+    friends.ann.send(Server.roster.renew_invitation(friends.party_id))
+  }
+
+  friends.party().invitation
+}
+
+test "however an invitation is made, it's one of too many to guess" {
+  set_time_limit(2m)
+  occasion = each(Occasion.all)
+  play(() => {
+    friends = gather()
+    var drawn = List<Text>()
+    for _ in 0..200 { drawn.push(fresh_invitation(friends, occasion)) }
+    expect Set.of(drawn).size == 200
+
+    // This multiplies the number of characters that turned up in each place.
+    var possible = 1
+    for place in 0..drawn[0].size { possible *= Set.of(drawn.map(code => code[place])).size }
+    expect possible > 10.pow(17)
+  })
+}
 
 test "a host shuts out someone who called off a descent and left" with test_tabs {
   set_time_limit(2m)
@@ -45,13 +171,14 @@ test "a host shuts out someone who called off a descent and left" with test_tabs
     host.click("Copy link")
     expect host.copied() is some(copied) and copied.ends_with("/join/{renewed}")
 
-    refusal = "No party has that invitation. Check it, or ask for a new one."
     for tab in [mals_tab, mal.open_tab("/join/{former}")] {
       shown = tab.title() + tab.screen()
-      expect tab.is_visible(refusal) and not shown.contains("Moles") and not shown.contains("Ann")
+      expect tab.is_visible(no_such_invitation)
+        and not shown.contains("Moles")
+        and not shown.contains("Ann")
     }
 
-    expect mal.send(Server.roster.join(former)) fails e and e.message == refusal
+    expect mal.send(Server.roster.join(former)) fails e and e.message == no_such_invitation
     expect friends.party() == parties.ShownParty { ..before, invitation: renewed }
     expect joined("Ed").send(Server.roster.join(renewed)) == id
     expect said.size == 1 and friends.bo.send(Server.talk.list(id)) == said
