@@ -17,40 +17,28 @@ import ./talk
 with scenarios
 
 // Cy lost descent 1, Bo called off descent 2, and descent 3 is waiting on a signal.
-const first_log: [u8] = embed "../test/before_expeditions/state.0"
-const second_log: [u8] = embed "../test/before_expeditions/state.1.gz"
-const log_end: [u8] = embed "../test/before_expeditions/state.end"
-const repeats: [u8] = embed "../test/before_expeditions/state.repeats"
-
-fn before_expeditions(scene: fn(Friends)) {
-  on_old_data(first_log, second_log, log_end, repeats, scene)
-}
+const before_expeditions = embed "../test/before_expeditions/"
 
 // Bo said "hi", and called off descent 1 when Lower had arrived as "-...". Then he left, and became
 // Bodhi.
-const later_first_log: [u8] = embed "../test/before_parting_names/state.0"
-const later_second_log: [u8] = embed "../test/before_parting_names/state.1.gz"
-const later_log_end: [u8] = embed "../test/before_parting_names/state.end"
-const later_repeats: [u8] = embed "../test/before_parting_names/state.repeats"
+const before_parting_names = embed "../test/before_parting_names/"
 
-fn before_parting_names(scene: fn(Friends)) {
-  on_old_data(later_first_log, later_second_log, later_log_end, later_repeats, scene)
-}
+// A file whose name ends in .gz is unpacked first.
+fn on_old_data(folder: [(Str, [u8])], scene: fn(Friends)) {
+  files = folder.map(((name, bytes)) => match name.strip_suffix(".gz") {
+    some(unpacked) => ("data/{unpacked}", gzip.decompress(bytes, max_output: 100_000))
+    none => ("data/{name}", concat([bytes]))
+  })
 
-fn on_old_data(first: [u8], second: [u8], end: [u8], repeated: [u8], scene: fn(Friends)) {
-  files: [(Str, [u8])] = [
-    ("data/state.0", first),
-    ("data/state.1", gzip.decompress(second, max_output: 100_000)),
-    ("data/state.end", end),
-    ("data/state.repeats", repeated),
-  ]
-
-  play(() => {
-    // Every scene numbers its requests alike, so the server has to forget the old scene's first.
-    wait(48h)
-    (ann, bo, cy) = (signed_in("Ann"), signed_in("Bo"), signed_in("Cy"))
-    scene(Friends { party_id: ann.send(Server.parties.mine())[0].id, ann, bo, cy })
-  }, files: files)
+  play(
+    () => {
+      // Every scene numbers its requests alike, so the server has to forget the old scene's first.
+      wait(48h)
+      (ann, bo, cy) = (signed_in("Ann"), signed_in("Bo"), signed_in("Cy"))
+      scene(Friends { party_id: ann.send(Server.parties.mine())[0].id, ann, bo, cy })
+    },
+    files: files.map(file => (file.0[..], file.1[..])),
+  )
 }
 
 fn signed_in(name: Str) -> TestClient {
@@ -60,7 +48,7 @@ fn signed_in(name: Str) -> TestClient {
 
 test "an old party opens with no expedition and no best, and its reports read as they did"
     with test_tabs {
-  before_expeditions(friends => {
+  on_old_data(before_expeditions, friends => {
     party = friends.party()
     expect party.leg is none and party.scorecard is none and party.best is none
 
@@ -80,7 +68,7 @@ test "an old party opens with no expedition and no best, and its reports read as
 }
 
 test "an old descent plays on with all four places wild, and an expedition can follow it" {
-  before_expeditions(friends => {
+  on_old_data(before_expeditions, friends => {
     expect friends.crew_sight().heard == some(written("..--"))
     friends.take_action(:hold)
     for sent in ["....", "----"] {
@@ -100,7 +88,7 @@ test "an old descent plays on with all four places wild, and an expedition can f
 }
 
 test "someone who had already gone keeps the name that they had, until they come back" {
-  before_parting_names(friends => {
+  on_old_data(before_parting_names, friends => {
     id = friends.party_id
     for name in ["Bodhi", "Bob", "Bobby"] {
       friends.bo.send(Server.account.change_name(name))
@@ -119,7 +107,7 @@ test "someone who had already gone keeps the name that they had, until they come
 }
 
 test "an older descent's report has the signal that it was called off on" with test_tabs {
-  before_parting_names(friends => {
+  on_old_data(before_parting_names, friends => {
     tab = friends.ann.open_tab("{friends.address()}/descents/1")
     expect last_signal(tab) == ["Lower", "short short short short", "long short short short"]
     expect tab.texts(css(".stats dd")) == ["0 of 4", "0", "1 of 1"]
