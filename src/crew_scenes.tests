@@ -107,6 +107,28 @@ test "a crew of one moves the rope alone, and feels a bump without learning its 
   })
 }
 
+test "the lamp's last turn is no bump, and the crew is warned that the next will be" {
+  play(() => {
+    friends = set_off()
+    tab = friends.bo.open_tab(friends.address())
+    warning = "The lamp is out! Every turn is a bump now."
+    for _ in 0..17 { friends.play_turn(:hold) }
+    wait(1s)
+    expect tab.texts(css(".gauges dd")) == ["0 of 4", "0 of 3", "1 turn"]
+    expect not tab.is_visible(warning)
+
+    friends.play_turn(:hold)
+    wait(1s)
+    expect tab.texts(css(".gauges dd")) == ["0 of 4", "0 of 3", "Out!"]
+    expect tab.is_visible(warning) and tab.is_visible("That seemed to go well.")
+
+    friends.play_turn(:hold)
+    wait(1s)
+    expect tab.texts(css(".gauges dd")) == ["0 of 4", "1 of 3", "Out!"]
+    expect tab.is_visible("A thud, and a yelp from below!")
+  })
+}
+
 test "a pick that's overtaken is explained, and doesn't count for the next signal" {
   play(() => {
     friends = set_off()

@@ -1,6 +1,6 @@
 // Scenes of a party's invitation.
 import tasks
-import test_tabs { css, open_tab }
+import test_tabs { BrowserTab, css, open_tab }
 import server/scenarios { becomes_true, kill, start, TestClient, wait }
 import ./account { join_by_form, joined }
 import ./friends { Friends, gather, ready, set_off }
@@ -14,6 +14,17 @@ import ./logbook
 with scenarios
 
 const no_such_invitation = "No party has that invitation. Check it, or ask for a new one."
+
+fn enter_invitation(person: TestClient, typed: Str) -> BrowserTab {
+  tab = person.open_tab("/")
+  tab.type("Invitation", typed)
+  tab.click("Join a party")
+  tab
+}
+
+fn fill_up(friends: Friends) {
+  for name in ["Di", "Ed", "Flo", "Gus", "Hal"] { friends.let_in(joined(name)) }
+}
 
 // ---- Using one
 
@@ -37,9 +48,7 @@ test "a friend follows the link, makes an account and appears on the host's scre
 test "an invitation can be typed carelessly, and a wrong one is explained" with test_tabs {
   play(() => {
     friends = gather()
-    tab = joined("Di").open_tab("/")
-    tab.type("Invitation", "AAAA-AAAA")
-    tab.click("Join a party")
+    tab = enter_invitation(joined("Di"), "AAAA-AAAA")
     expect tab.is_visible(no_such_invitation)
     tab.type("Invitation", friends.party().invitation.lower_ascii().replace("-", " "))
     tab.click("Join a party")
@@ -64,9 +73,7 @@ test "the Invitation field takes a whole link, as well as a bare invitation" wit
       ("Cy", " https://tugs.example.com/join/k7qm-2x9d-ht4w/?from=chat#top "),
       ("Di", "k7qm2x9dht4w"),
     ] {
-      tab = joined(name).open_tab("/")
-      tab.type("Invitation", pasted)
-      tab.click("Join a party")
+      tab = enter_invitation(joined(name), pasted)
       expect tab.address() == camp and tab.texts(css(".member-name")).has(name)
     }
   })
@@ -80,9 +87,7 @@ test "whatever is copied or shown of an invitation lets a friend in when it's pa
     host.click("Copy link")
     copied = host.copied() else panic("the button copies something")
     for i, pasted in [copied] + host.texts(css(".invitation code")) {
-      tab = joined("Guest{i}").open_tab("/")
-      tab.type("Invitation", pasted)
-      tab.click("Join a party")
+      tab = enter_invitation(joined("Guest{i}"), pasted)
       expect tab.address() == friends.address()
     }
 
@@ -94,10 +99,43 @@ test "a link with no invitation, or with a wrong one, is refused" with test_tabs
   pasted = each("https://tugs.example.com/join/", "https://tugs.example.com/join/AAAA-BBBB-CCCC")
   play(() => {
     _ = start_with_known_invitation()
-    tab = joined("Bo").open_tab("/")
-    tab.type("Invitation", pasted)
-    tab.click("Join a party")
+    tab = enter_invitation(joined("Bo"), pasted)
     expect tab.is_visible(no_such_invitation) and tab.address() == "/"
+  })
+}
+
+test "someone who is in 30 parties has to leave one to join another, but not to go to their own"
+    with test_tabs {
+  play(() => {
+    (friends, di) = (gather(), joined("Di"))
+    typed = friends.party().invitation
+    others = List.filled_by(30, i => di.send(Server.parties.start("Party {i}")))
+    too_many = "You're in 30 parties already. Leave one of them first."
+    expect enter_invitation(di, typed).is_visible(too_many)
+    expect friends.party().members.size == 3
+
+    di.send(Server.roster.leave(others[0], is_last: true))
+    for _ in 0..2 {
+      tab = enter_invitation(di, typed)
+      expect tab.address() == friends.address() and not tab.is_visible(too_many)
+      expect tab.texts(css(".member-name")) == ["Ann", "Bo", "Cy", "Di"]
+      expect di.send(Server.parties.mine()).size == 30
+    }
+  })
+}
+
+test "a full party's invitation takes one of its members to camp" with test_tabs {
+  play(() => {
+    friends = gather()
+    fill_up(friends)
+    typed = friends.party().invitation
+    tab = friends.bo.open_tab("/join/{typed}")
+    expect tab.is_visible("Ann hosts this party of 8.") and not tab.is_visible("Join the party")
+    tab.click("Go to your party")
+    expect tab.address() == friends.address() and tab.is_visible("In camp")
+
+    expect enter_invitation(friends.bo, typed).address() == friends.address()
+    expect friends.party().members.size == 8
   })
 }
 
@@ -206,7 +244,7 @@ test "a host's answer counts for as long as the question is on the screen" with 
     host = friends.ann.open_tab(friends.address())
     host.click("New invitation")
     match meanwhile {
-      "fills up" => for name in ["Di", "Ed", "Flo", "Gus", "Hal"] { friends.let_in(joined(name)) }
+      "fills up" => fill_up(friends)
       "called off" => friends.bo.send(Server.underground.call_off(friends.party_id, 1))
       else => {}
     }
@@ -228,7 +266,7 @@ test "a host's answer counts for as long as the question is on the screen" with 
 test "a full party shows no invitation, but its host can still make a new one" with test_tabs {
   play(() => {
     friends = gather()
-    for name in ["Di", "Ed", "Flo", "Gus", "Hal"] { friends.let_in(joined(name)) }
+    fill_up(friends)
     former = friends.party().invitation
     (host, bo) = (friends.ann.open_tab(friends.address()), friends.bo.open_tab(friends.address()))
     for tab in [host, bo] {

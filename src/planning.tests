@@ -1,10 +1,10 @@
 import tasks
 import test_tabs { css }
 import server/scenarios { becomes_true, wait }
-import ../share/code { careless_code, Code, sturdy_code }
+import ../share/code { careless_code, Code, code_of, sturdy_code }
 import ../share/tugs { written }
 import ./account { joined }
-import ./friends { gather }
+import ./friends { gather, ready }
 import ./main { play }
 import ./roster
 
@@ -85,6 +85,17 @@ test "the forecast says what the waterfall would do to the code" with test_tabs 
   })
 }
 
+test "the map reads Nothing for just the pattern that can't arrive" with test_tabs {
+  play(() => {
+    friends = ready()
+    friends.agree_on(code_of(["....", "...-", "..--", "---."]))
+    tab = friends.bo.open_tab(friends.address())
+    tab.click("Every pattern that could arrive")
+    expect tab.texts(css(".map [aria-label='long long short long'] ~ small")) == ["Nothing"]
+    expect tab.texts(css(".map small")).count(reading => reading == "Nothing") == 1
+  })
+}
+
 test "the host names the explorer and chooses the cave, while the others watch" with test_tabs {
   play(() => {
     friends = gather()
@@ -110,5 +121,23 @@ test "nobody else can, and the explorer has to be in the party" {
     friends.cy.send(Server.roster.leave(friends.party_id))
     expect friends.party().plan.explorer_id is none
     expect friends.ann.send(name_cy) fails e and e.message == "They aren't in the party any more."
+  })
+}
+
+test "camp is ready until its explorer is removed" with test_tabs {
+  play(() => {
+    friends = ready()
+    (ann, bo) = (friends.ann.open_tab(friends.address()), friends.bo.open_tab(friends.address()))
+    expect ann.is_visible("This locks the code.") and not ann.is_disabled("Begin the descent")
+    expect bo.is_visible("Everything is ready. The code locks when the host begins.")
+
+    ann.click("Remove Cy")
+    ann.click("Remove")
+    wait(1s)
+    for tab in [ann, bo] {
+      expect tab.is_visible("Nobody has been named as the explorer yet.")
+    }
+
+    expect ann.is_disabled("Begin the descent")
   })
 }

@@ -3,10 +3,12 @@ import test_tabs { css, in_row }
 import server/scenarios { becomes_true, wait }
 import ../share/code { Action, sturdy_code }
 import ../share/tugs { Pattern, Place, spoken }
-import ./friends { set_off }
+import ./account { joined }
+import ./friends { ready, set_off }
 import ./luck { calm, flipping }
 import ./main { play }
 import ./rope
+import ./roster
 import ./screens { last_signal }
 
 with scenarios, test_tabs
@@ -69,6 +71,50 @@ test "a lost descent tells what was hit, and can be replayed" {
     wait(1s)
     expect tab.attribute(css(".explorer"), "transform") == some("translate(146 130)")
     expect tab.count(css(".shaft .bump")) == 0 and tab.texts(css(".current")) == ["Turn 2"]
+  })
+}
+
+test "a win with one bump says what each turn did, and its replay starts with no bump" {
+  play(() => {
+    friends = ready()
+    friends.play_descent("Cy", :won(1))
+    tab = friends.bo.open_tab("{friends.address()}/descents/1")
+    expect tab.texts(css("h1")) == ["You reached the bottom!"] and tab.count(css(".stars")) == 0
+    results = tab.texts(css(".turns tbody td:last-child"))
+    expect results.filter(result => result != "No harm done")
+      == ["Bumped the ledge"] + List.filled(4, Text("Through the gap"))
+    expect results.size > 5 and tab.count(css(".shaft .bump")) == 1
+
+    tab.type("Replay", "0")
+    wait(1s)
+    expect tab.has_text(css(".replay label"), "Replay: at the top")
+    expect tab.count(css(".shaft .bump")) == 0
+  })
+}
+
+test "a report names the crew as it was when the descent ended" {
+  play(() => {
+    friends = set_off()
+    friends.let_in(joined("Di"))
+    friends.bo.send(Server.roster.leave(friends.party_id))
+    friends.call_off()
+    tab = friends.ann.open_tab("{friends.address()}/descents/1")
+    expect tab.is_visible("Cy explored, with Ann and Di on the rope.")
+  })
+}
+
+test "a pattern that isn't in the code meant nothing, even if it's garbled into one that is" {
+  play(() => {
+    friends = set_off()
+    _ = friends.send_through("----", flipping(3))
+    expect friends.crew_sight().heard == some(sturdy_code().left)
+    friends.take_action(:left)
+    friends.call_off()
+    tab = friends.ann.open_tab("{friends.address()}/descents/1")
+    expect tab.texts(css(".turns tbody td:is(:nth-child(2), :nth-child(5), :nth-child(6))"))
+      == ["Not in the code", "Swing left", "No harm done"]
+    expect tab.texts(css(".stats dt, .stats dd"))[4..]
+      == ["Signals garbled", "1 of 1", "Understood anyway", "0 of 1"]
   })
 }
 
