@@ -1,5 +1,4 @@
 // As in state.tests, these break each rule on purpose.
-import server/private_rows { Private }
 import ../share/cave { Ledge }
 import ../share/flips { all_wild, half_wild, one_of_each }
 import ../share/tugs { written }
@@ -7,7 +6,9 @@ import ./descent { after_actions, Descent, Pull, signalled, straight_down }
 import ./expedition { PlayedLeg }
 import ./picks { Pick }
 import ./waterfall { Signal }
-import ./state { broken_rule, entry_for, in_camp, on_rope, rule_against_party }
+import ./state {
+  broken_rule, entry_for, in_camp, on_rope, rule_against_descent, rule_against_party,
+}
 
 const fresh = Expedition { number: 1, waterfall: one_of_each }
 const abandoned = Expedition { ..fresh, waterfall: none }
@@ -18,20 +19,20 @@ fn with_expedition(sample: State, expedition: Expedition) -> State {
   changed
 }
 
-fn rule_against(before: State, user_id: Str, next: Expedition) -> Text? {
+fn rule_against_expedition(before: State, user_id: Str, next: Expedition) -> Text? {
   broken_rule(before, user_id, current => current.expeditions.put("moles", next))
 }
 
 test "only the host starts or abandons an expedition, and only in camp" {
   rule = "only the host starts or abandons an expedition, and only in camp"
-  expect rule_against(in_camp(), "ann", fresh) is none
-  expect rule_against(in_camp(), each("bo", "mal"), fresh) == rule
-  expect rule_against(on_rope(), "ann", fresh) == rule
+  expect rule_against_expedition(in_camp(), "ann", fresh) is none
+  expect rule_against_expedition(in_camp(), each("bo", "mal"), fresh) == rule
+  expect rule_against_expedition(on_rope(), "ann", fresh) == rule
 
   started = with_expedition(in_camp(), fresh)
-  expect rule_against(started, "ann", abandoned) is none
-  expect rule_against(started, "bo", abandoned) == rule
-  expect rule_against(with_expedition(on_rope(), fresh), "ann", abandoned) == rule
+  expect rule_against_expedition(started, "ann", abandoned) is none
+  expect rule_against_expedition(started, "bo", abandoned) == rule
+  expect rule_against_expedition(with_expedition(on_rope(), fresh), "ann", abandoned) == rule
   expect broken_rule(started, "ann", current => current.expeditions.remove("moles")) == rule
 }
 
@@ -39,13 +40,13 @@ test "in camp, an expedition is only abandoned, or started afresh once the last 
   rule = "in camp, an expedition is only abandoned, or started afresh once the last is over"
   (started, over) = (with_expedition(in_camp(), fresh), with_expedition(in_camp(), abandoned))
   second = Expedition { ..fresh, number: 2 }
-  expect rule_against(over, "ann", second) is none
-  expect rule_against(started, "ann", second) == rule
-  expect rule_against(over, "ann", fresh) == rule
-  expect rule_against(over, "ann", Expedition { ..second, waterfall: all_wild }) == rule
+  expect rule_against_expedition(over, "ann", second) is none
+  expect rule_against_expedition(started, "ann", second) == rule
+  expect rule_against_expedition(over, "ann", fresh) == rule
+  expect rule_against_expedition(over, "ann", Expedition { ..second, waterfall: all_wild }) == rule
 
   redrawn = Expedition { ..fresh, waterfall: [:wild, :steady, :clips, :clips] }
-  expect rule_against(started, "ann", redrawn) == rule
+  expect rule_against_expedition(started, "ann", redrawn) == rule
 }
 
 test "nobody chooses the cave during an expedition" {
@@ -58,10 +59,6 @@ test "nobody chooses the cave during an expedition" {
 const first_leg = Leg { expedition: 1, stage: :first, waterfall: one_of_each }
 
 fn down(leg: Leg?) -> Descent { Descent { ..straight_down(), leg } }
-
-fn rule_against_descent(before: State, user_id: Str, descent: Descent) -> Text? {
-  broken_rule(before, user_id, current => current.underway.put("moles", Private("cy", descent)))
-}
 
 test "on an expedition every descent is the leg that has come up, and otherwise none is a leg" {
   rule = "on an expedition every descent is the leg that has come up, and otherwise none is a leg"
@@ -164,7 +161,7 @@ test "a new expedition starts with no stars, and with the best of those that wer
   (before, next) = (with_expedition(in_camp(), last), Expedition { ..fresh, number: 2 })
   for carried in [none, some(4), some(5), some(6), some(7)] {
     has_fallen = (carried else 0) < (best else 0)
-    expect rule_against(before, "ann", Expedition { ..next, earlier_best: carried })
+    expect rule_against_expedition(before, "ann", Expedition { ..next, earlier_best: carried })
       == if carried == best {
         none
       } else if has_fallen {
@@ -175,7 +172,7 @@ test "a new expedition starts with no stars, and with the best of those that wer
   }
 
   head_start = Expedition { ..next, earlier_best: best, played: [two_stars], waterfall: half_wild }
-  expect rule_against(before, "ann", head_start) == rule
+  expect rule_against_expedition(before, "ann", head_start) == rule
 }
 
 test "a leg doesn't begin with whoever explored the one before it" {

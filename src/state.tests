@@ -42,14 +42,6 @@ pub fn broken_rule(
   tx.broken_rule.map(broken => "{broken.text()}")
 }
 
-fn is_allowed(before: State, user_id: Str, make_edit: fn(edit State)) -> Bool {
-  broken_rule(before, user_id, make_edit) is none
-}
-
-fn may_edit_party(before: State, user_id: Str, make_edit: fn(edit Party)) -> Bool {
-  rule_against_party(before, user_id, make_edit) is none
-}
-
 pub fn rule_against_party(before: State, user_id: Str, make_edit: fn(edit Party)) -> Text? {
   broken_rule(before, user_id, current => edit_party(edit current, make_edit))
 }
@@ -66,20 +58,28 @@ fn edit_party(edit current: State, make_edit: fn(edit Party)) {
   current.parties.put("moles", moles)
 }
 
+// The user saves this as the descent that Cy is on.
+pub fn rule_against_descent(before: State, user_id: Str, descent: Descent) -> Text? {
+  broken_rule(before, user_id, current => current.underway.put("moles", Private("cy", descent)))
+}
+
 test "nobody sets someone else's name" {
-  expect is_allowed(in_camp(), "ann", current => current.names.put("ann", "Ann"))
-  expect not is_allowed(in_camp(), "bo", current => current.names.put("ann", "Ann"))
+  expect broken_rule(in_camp(), "ann", current => current.names.put("ann", "Ann")) is none
+  expect broken_rule(in_camp(), "bo", current => current.names.put("ann", "Ann"))
+    == "nobody sets someone else's name"
 }
 
 test "nobody outside a party changes it, except by joining" {
-  expect may_edit_party(in_camp(), "ann", moles => { moles.name = "Bats" })
-  expect not may_edit_party(in_camp(), "mal", moles => { moles.name = "Bats" })
-  expect not is_allowed(in_camp(), "mal", current => current.parties.remove("moles"))
-  expect may_edit_party(in_camp(), "mal", moles => moles.member_ids.push("mal"))
+  rule = "nobody outside a party changes it, except by joining"
+  expect rule_against_party(in_camp(), "ann", moles => { moles.name = "Bats" }) is none
+  expect rule_against_party(in_camp(), "mal", moles => { moles.name = "Bats" }) == rule
+  expect broken_rule(in_camp(), "mal", current => current.parties.remove("moles")) == rule
+  expect rule_against_party(in_camp(), "mal", moles => moles.member_ids.push("mal")) is none
 }
 
 test "nobody is put in a party by someone else" {
-  expect not may_edit_party(in_camp(), "ann", moles => moles.member_ids.push("mal"))
+  expect rule_against_party(in_camp(), "ann", moles => moles.member_ids.push("mal"))
+    == "nobody is put in a party by someone else"
 }
 
 test "a party has its host and up to seven others, and nobody twice" {
@@ -89,7 +89,7 @@ test "a party has its host and up to seven others, and nobody twice" {
 
   var camp = in_camp()
   for user_id in ["di", "ed", "flo", "gus", "hal"] {
-    expect may_edit_party(camp, user_id, moles => moles.member_ids.push(user_id))
+    expect rule_against_party(camp, user_id, moles => moles.member_ids.push(user_id)) is none
     _ = camp.parties.update("moles", moles => moles.member_ids.push(user_id))
   }
 
@@ -97,11 +97,11 @@ test "a party has its host and up to seven others, and nobody twice" {
 }
 
 test "only the host removes someone else" {
-  for (user_id, is_expected) in [("ann", true), ("bo", false), ("cy", true)] {
-    expect may_edit_party(in_camp(), user_id, moles => moles.member_ids.truncate(2)) == is_expected
-  }
-
-  expect not is_allowed(in_camp(), "bo", current => current.parties.remove("moles"))
+  rule = "only the host removes someone else"
+  user_id = each("ann", "bo", "cy")
+  expect rule_against_party(in_camp(), user_id, moles => { moles.member_ids = ["ann", "bo"] })
+    == if user_id == "bo" { some(rule) } else { none }
+  expect broken_rule(in_camp(), "bo", current => current.parties.remove("moles")) == rule
 }
 
 test "only the host changes the invitation" {
@@ -112,21 +112,28 @@ test "only the host changes the invitation" {
 }
 
 test "nobody takes the host's place" {
-  expect may_edit_party(in_camp(), "ann", moles => { moles.host_id = "bo" })
-  expect not may_edit_party(in_camp(), "bo", moles => { moles.host_id = "bo" })
+  expect rule_against_party(in_camp(), "ann", moles => { moles.host_id = "bo" }) is none
+  expect rule_against_party(in_camp(), "bo", moles => { moles.host_id = "bo" })
+    == "nobody takes the host's place"
 }
 
 test "only the host names the explorer and chooses the cave" {
+  rule = "only the host names the explorer and chooses the cave"
   user_id = each("ann", "bo")
-  is_host = user_id == "ann"
-  expect may_edit_party(in_camp(), user_id, moles => { moles.plan.explorer_id = "bo" }) == is_host
-  expect may_edit_party(in_camp(), user_id, moles => { moles.plan.cave = :thunder }) == is_host
+  broken = if user_id == "ann" { none } else { some(rule) }
+  expect rule_against_party(in_camp(), user_id, moles => { moles.plan.explorer_id = "bo" })
+    == broken
+  expect rule_against_party(in_camp(), user_id, moles => { moles.plan.cave = :thunder }) == broken
 }
 
 test "the code, the explorer and the cave lock when a descent begins" {
-  expect may_edit_party(in_camp(), "bo", moles => moles.plan.code.set_tug(:hold, 0, :long))
-  expect not may_edit_party(on_rope(), "bo", moles => moles.plan.code.set_tug(:hold, 0, :long))
-  expect not may_edit_party(on_rope(), "ann", moles => { moles.plan.cave = :thunder })
+  rule = "the code, the explorer and the cave lock when a descent begins"
+  is_underground = each(true, false)
+  before = if is_underground { on_rope() } else { in_camp() }
+  broken = if is_underground { some(rule) } else { none }
+  expect rule_against_party(before, "bo", moles => moles.plan.code.set_tug(:hold, 0, :long))
+    == broken
+  expect rule_against_party(before, "ann", moles => { moles.plan.cave = :thunder }) == broken
 }
 
 test "the explorer changes nothing in the party from underground, even as its host" {
@@ -152,7 +159,7 @@ test "an explorer's name doesn't change while they're underground" {
   (user_id, is_underground) = (each("bo", "cy"), each(true, false))
   var before = if is_underground { on_rope() } else { in_camp() }
   before.names.put(user_id, "Sam")
-  expect is_allowed(before, user_id, current => current.names.put(user_id, "Sam"))
+  expect broken_rule(before, user_id, current => current.names.put(user_id, "Sam")) is none
 
   rule = "an explorer's name doesn't change while they're underground"
   before.original_names.put(user_id, "Sam")
@@ -197,27 +204,31 @@ test "the name that someone had before their first change is kept" {
 }
 
 test "only the host begins a descent" {
-  row = Private("cy", straight_down())
-  expect is_allowed(in_camp(), "ann", current => current.underway.put("moles", row))
-  expect not is_allowed(in_camp(), each("bo", "mal"), current => current.underway.put("moles", row))
+  expect rule_against_descent(in_camp(), "ann", straight_down()) is none
+  expect rule_against_descent(in_camp(), each("bo", "mal"), straight_down())
+    == "only the host begins a descent"
 }
 
 test "a descent has the explorer who was named, and a crew" {
+  rule = "a descent has the explorer who was named, and a crew"
   row = Private("bo", straight_down())
-  expect not is_allowed(in_camp(), "ann", current => current.underway.put("moles", row))
-  expect may_edit_party(on_rope(), "ann", moles => { moles.member_ids = ["ann", "cy"] })
-  expect not may_edit_party(on_rope(), "ann", moles => { moles.member_ids = ["ann", "bo"] })
-  expect not may_edit_party(on_rope(), "ann", moles => { moles.member_ids = ["cy"] })
-}
+  expect broken_rule(in_camp(), "ann", current => current.underway.put("moles", row)) == rule
+  expect rule_against_party(on_rope(), "ann", moles => { moles.member_ids = ["ann", "cy"] }) is none
+  expect rule_against_party(on_rope(), "ann", moles => { moles.member_ids = ["ann", "bo"] }) == rule
 
-fn rule_against_beginning(before: State, descent: Descent) -> Text? {
-  broken_rule(before, "ann", current => current.underway.put("moles", Private("cy", descent)))
+  // The host goes with the rest of the crew, so another rule objects unless Cy takes over.
+  expect rule_against_party(on_rope(), "ann", moles => { moles.member_ids = ["cy"] })
+    == "a party has its host and up to seven others, and nobody twice"
+  expect rule_against_party(on_rope(), "ann", moles => {
+    moles.member_ids = ["cy"]
+    moles.host_id = "cy"
+  }) == rule
 }
 
 test "a descent begins at the top of the planned cave, with four different patterns" {
   rule = "a descent begins at the top of the planned cave, with four different patterns"
   fresh = straight_down()
-  expect rule_against_beginning(in_camp(), fresh) is none
+  expect rule_against_descent(in_camp(), "ann", fresh) is none
   for unfair in [
     after_actions(fresh, [:lower]),
     signalled(fresh),
@@ -227,7 +238,7 @@ test "a descent begins at the top of the planned cave, with four different patte
     Descent { ..fresh, shaft: fresh.shaft[..3] },
     Descent { ..fresh, shaft: fresh.shaft + fresh.shaft[..1] },
   ] {
-    expect rule_against_beginning(in_camp(), unfair) == rule
+    expect rule_against_descent(in_camp(), "ann", unfair) == rule
   }
 
   (first, second) = (each(Action.all), each(Action.all))
@@ -238,22 +249,18 @@ test "a descent begins at the top of the planned cave, with four different patte
     }
   })
 
-  expect rule_against_beginning(camp, fresh) == if first == second { none } else { some(rule) }
+  expect rule_against_descent(camp, "ann", fresh) == if first == second { none } else { some(rule) }
 }
 
 test "a descent begins in a shaft that can be descended without a bump" {
   gaps: List<Lane> = each([], [4])
   shaft = [Ledge { gaps: [0] }, Ledge { gaps }, Ledge { gaps: [2] }, Ledge { gaps: [2] }]
-  expect rule_against_beginning(in_camp(), Descent { ..straight_down(), shaft })
+  expect rule_against_descent(in_camp(), "ann", Descent { ..straight_down(), shaft })
     == "a descent begins in a shaft that can be descended without a bump"
 }
 
-fn rule_against(was: Descent, user_id: Str, next: Descent) -> Text? {
-  broken_rule(on_rope(was), user_id, current => current.underway.put("moles", Private("cy", next)))
-}
-
-fn may_become(was: Descent, user_id: Str, next: Descent) -> Bool {
-  rule_against(was, user_id, next) is none
+fn rule_against_step(was: Descent, user_id: Str, next: Descent) -> Text? {
+  rule_against_descent(on_rope(was), user_id, next)
 }
 
 test "nobody rewrites a descent" {
@@ -268,17 +275,18 @@ test "nobody rewrites a descent" {
     else => rewritten.pull = none
   }
 
-  expect rule_against(waiting, each("bo", "cy"), rewritten) == "nobody rewrites a descent"
-  expect not is_allowed(on_rope(), "bo", current => current.underway.remove("moles"))
+  rule = "nobody rewrites a descent"
+  expect rule_against_step(waiting, each("bo", "cy"), rewritten) == rule
+  expect broken_rule(on_rope(), "bo", current => current.underway.remove("moles")) == rule
 }
 
 test "only the explorer sends, and only the crew acts" {
   rule = "only the explorer sends, and only the crew acts"
   (sent, acted) = (picked([]), after_actions(straight_down(), [:lower]))
-  expect may_become(straight_down(), "cy", sent)
-  expect rule_against(straight_down(), "bo", sent) == rule
-  expect may_become(picked([("ann", :lower)]), "bo", acted)
-  expect rule_against(picked([("ann", :lower)]), "cy", acted) == rule
+  expect rule_against_step(straight_down(), "cy", sent) is none
+  expect rule_against_step(straight_down(), "bo", sent) == rule
+  expect rule_against_step(picked([("ann", :lower)]), "bo", acted) is none
+  expect rule_against_step(picked([("ann", :lower)]), "cy", acted) == rule
 }
 
 // A signal has arrived, and these people have picked.
@@ -299,8 +307,8 @@ fn dropped_after(waited: Duration, descent: Descent) -> Descent {
 
 test "nobody outside a party picks, hauls or calls off" {
   rule = "nobody outside a party changes its descent"
-  expect rule_against(picked([]), "mal", picked([("mal", :left)])) == rule
-  expect rule_against(picked([]), "mal", after_actions(straight_down(), [:lower])) == rule
+  expect rule_against_step(picked([]), "mal", picked([("mal", :left)])) == rule
+  expect rule_against_step(picked([]), "mal", after_actions(straight_down(), [:lower])) == rule
   expect rule_against_ending(straight_down(), "mal", entry_for(called_off("mal"))) == rule
 }
 
@@ -314,22 +322,23 @@ test "nobody calls off a descent in someone else's name" {
 test "nobody makes, changes or drops someone else's pick" {
   rule = "nobody makes, changes or drops someone else's pick"
   anns = picked([("ann", :left)])
-  expect may_become(picked([]), "ann", anns) and may_become(anns, "ann", picked([("ann", :hold)]))
+  expect rule_against_step(picked([]), "ann", anns) is none
+  expect rule_against_step(anns, "ann", picked([("ann", :hold)])) is none
   user_id = each("bo", "cy")
-  expect rule_against(picked([]), user_id, anns) == rule
-  expect rule_against(anns, user_id, picked([("ann", :hold)])) == rule
-  expect rule_against(anns, user_id, picked([])) == rule
-  expect rule_against(straight_down(), "cy", anns) == rule
+  expect rule_against_step(picked([]), user_id, anns) == rule
+  expect rule_against_step(anns, user_id, picked([("ann", :hold)])) == rule
+  expect rule_against_step(anns, user_id, picked([])) == rule
+  expect rule_against_step(straight_down(), "cy", anns) == rule
 }
 
 test "nobody has two picks" {
   twice = picked([("bo", :left), ("bo", each(Action.left, Action.hold))])
-  expect rule_against(picked([("bo", :left)]), "bo", twice) == "nobody has two picks"
+  expect rule_against_step(picked([("bo", :left)]), "bo", twice) == "nobody has two picks"
 }
 
 test "only the crew has picks, so the explorer can't make one, and nobody leaves one behind" {
   rule = "only the crew has picks"
-  expect rule_against(picked([]), "cy", picked([("cy", :left)])) == rule
+  expect rule_against_step(picked([]), "cy", picked([("cy", :left)])) == rule
 
   are_forgotten = each(true, false)
   refusal = broken_rule(on_rope(picked([("ann", :hold), ("bo", :left)])), "bo", current => {
@@ -347,7 +356,7 @@ fn rule_against_move(shaft: [Ledge], earlier: [Action], taken: Action, move: Mov
   var was = signalled(after_actions(Descent { ..straight_down(), shaft }, earlier))
   was.pick(Pick { member_id: "ann", choice: taken }, 2)
   signal = was.pull?.signal else panic("one of two isn't a majority")
-  rule_against(was, "bo", Descent {
+  rule_against_step(was, "bo", Descent {
     ..was,
     turns: was.turns + [Turn { signal, taken, move }],
     pull: none,
@@ -376,39 +385,42 @@ test "the lamp's last turn is lit, and the next can't be saved as if it were" {
   expect rule_against_move(shaft, holds, :lower, lit) == rule
 }
 
-// Whether Bo may lower the explorer after these picks, in a crew of four.
-fn may_lower(choices: [(Str, Action)], waited: Duration, dropped: Duration? = none) -> Bool {
+const needs_hands = "the rope moves only on a majority, or on a leading pick after 20 seconds"
+
+// Bo lowers the explorer after these picks, in a crew of four.
+fn rule_against_lowering(
+  choices: [(Str, Action)],
+  waited: Duration,
+  dropped: Duration? = none,
+) -> Text? {
   was = picked(choices)
   var before = on_rope(if dropped is some(time) { dropped_after(time, was) } else { was })
   _ = before.parties.update("moles", moles => moles.member_ids.extend(["di", "ed"]))
   lowered = Private("cy", after_actions(straight_down(), [:lower]))
-  refusal =
-    broken_rule(before, "bo", current => current.underway.put("moles", lowered), waited: waited)
-  rule = "the rope moves only on a majority, or on a leading pick after 20 seconds"
-  expect refusal is none or refusal == rule
-  refusal is none
+  broken_rule(before, "bo", current => current.underway.put("moles", lowered), waited: waited)
 }
 
 test "the rope moves only on a majority, or on a leading pick after 20 seconds" {
-  expect may_lower([("ann", :lower), ("di", :lower)], 0s)
-  expect not may_lower([("ann", :lower)], 0s)
-  expect not may_lower([("ann", :lower), ("bo", :lower)], 0s)
-  expect not may_lower([("ann", :hold), ("di", :hold), ("ed", :hold)], each(0s, 20s))
+  expect rule_against_lowering([("ann", :lower), ("di", :lower)], 0s) is none
+  expect rule_against_lowering([("ann", :lower)], 0s) == needs_hands
+  expect rule_against_lowering([("ann", :lower), ("bo", :lower)], 0s) == needs_hands
+  expect rule_against_lowering([("ann", :hold), ("di", :hold), ("ed", :hold)], each(0s, 20s))
+    == needs_hands
 
-  expect may_lower([("ann", :hold), ("bo", :lower)], 20s)
-  expect not may_lower([("ann", :hold), ("bo", :lower)], 19_999ms)
-  expect not may_lower([("ann", :hold), ("di", :hold), ("bo", :lower)], 20s)
-  expect not may_lower([("ann", :lower), ("bo", :hold)], 20s)
-  expect not may_lower([], 20s)
+  expect rule_against_lowering([("ann", :hold), ("bo", :lower)], 20s) is none
+  expect rule_against_lowering([("ann", :hold), ("bo", :lower)], 19_999ms) == needs_hands
+  expect rule_against_lowering([("ann", :hold), ("di", :hold), ("bo", :lower)], 20s) == needs_hands
+  expect rule_against_lowering([("ann", :lower), ("bo", :hold)], 20s) == needs_hands
+  expect rule_against_lowering([], 20s) == needs_hands
 }
 
 test "a haul waits for 20 seconds since the picks were dropped too, but a majority doesn't" {
-  expect may_lower([("bo", :lower)], 45s, dropped: 25s)
-  expect not may_lower([("bo", :lower)], 44_999ms, dropped: 25s)
-  expect may_lower([("ann", :lower), ("di", :lower)], 25s, dropped: 25s)
+  expect rule_against_lowering([("bo", :lower)], 45s, dropped: 25s) is none
+  expect rule_against_lowering([("bo", :lower)], 44_999ms, dropped: 25s) == needs_hands
+  expect rule_against_lowering([("ann", :lower), ("di", :lower)], 25s, dropped: 25s) is none
 
   // The clock may have been set back.
-  expect not may_lower([("bo", :lower)], 19s, dropped: -5s)
+  expect rule_against_lowering([("bo", :lower)], 19s, dropped: -5s) == needs_hands
 }
 
 // Ann makes a change 25 seconds after the signal, which leaves these members and this descent.
@@ -434,15 +446,15 @@ test "a departure drops the picks and starts the wait again, and nothing else re
   }
 
   expect rule_against_roster(was, ["ann", "bo", "cy"], restarted) == rule
-  expect rule_against(restarted, "bo", picked([])) == rule
+  expect rule_against_step(restarted, "bo", picked([])) == rule
 }
 
 test "a signal can't be backdated, when it's sent or later" {
   var backdated = picked([])
   if edit backdated.pull is some(pull) { pull.arrived = Moment.epoch() - 20s }
   rule = "a signal has the time at which it was sent"
-  expect rule_against(straight_down(), "cy", backdated) == rule
-  expect rule_against(picked([]), "bo", backdated) == rule
+  expect rule_against_step(straight_down(), "cy", backdated) == rule
+  expect rule_against_step(picked([]), "bo", backdated) == rule
 }
 
 fn rule_against_ending(was: Descent, user_id: Str, entry: Entry) -> Text? {
@@ -473,7 +485,7 @@ test "a descent that has ended doesn't go on" {
   was.pick(Pick { member_id: "ann", choice: last }, 2)
   ended = after_actions(straight_down(), earlier + [last])
   expect rule_against_ending(was, "bo", entry_for(ended)) is none
-  expect rule_against(was, "bo", ended) == "a descent that has ended doesn't go on"
+  expect rule_against_step(was, "bo", ended) == "a descent that has ended doesn't go on"
 }
 
 test "a logbook entry is the descent that was under way, with its code and its people" {
@@ -523,31 +535,35 @@ test "a descent goes in the logbook only when it ends" {
 }
 
 test "nobody rewrites the logbook" {
+  rule = "nobody rewrites the logbook"
   var before = in_camp()
   before.logbook.put(("moles", 1), entry_for(called_off("bo")))
   forged = Entry { ..entry_for(called_off("bo")), explorer_id: "ann" }
-  expect not is_allowed(before, "ann", current => current.logbook.put(("moles", 1), forged))
-  expect not is_allowed(before, "ann", current => current.logbook.remove(("moles", 1)))
+  expect broken_rule(before, "ann", current => current.logbook.put(("moles", 1), forged)) == rule
+  expect broken_rule(before, "ann", current => current.logbook.remove(("moles", 1))) == rule
 }
 
-fn may_say(before: State, user_id: Str, speaker_id: Str) -> Bool {
+fn rule_against_message(before: State, user_id: Str, speaker_id: Str) -> Text? {
   message = Message { speaker_id, words: "Go left!" }
-  is_allowed(before, user_id, current => current.messages.put(("moles", "1"), message))
+  broken_rule(before, user_id, current => current.messages.put(("moles", "1"), message))
 }
 
 test "people speak only for themselves, in their own party, and not from underground" {
-  expect may_say(in_camp(), "cy", "cy") and may_say(on_rope(), "bo", "bo")
-  expect not may_say(in_camp(), "bo", "cy")
-  expect not may_say(in_camp(), "mal", "mal")
-  expect not may_say(on_rope(), "cy", "cy")
+  rule = "people speak only for themselves, in their own party, and not from underground"
+  expect rule_against_message(in_camp(), "cy", "cy") is none
+  expect rule_against_message(on_rope(), "bo", "bo") is none
+  expect rule_against_message(in_camp(), "bo", "cy") == rule
+  expect rule_against_message(in_camp(), "mal", "mal") == rule
+  expect rule_against_message(on_rope(), "cy", "cy") == rule
 }
 
 test "no message is rewritten, or dropped by someone who is out of earshot" {
+  rule = "no message is rewritten, or dropped by someone who is out of earshot"
   var before = on_rope()
   before.messages.put(("moles", "1"), Message { speaker_id: "ann", words: "Go right!" })
-  expect not may_say(before, "bo", "bo")
-  for (user_id, is_expected) in [("bo", true), ("cy", false), ("mal", false)] {
-    expect is_allowed(before, user_id, current => current.messages.remove(("moles", "1")))
-      == is_expected
-  }
+  expect rule_against_message(before, "bo", "bo") == rule
+
+  user_id = each("bo", "cy", "mal")
+  expect broken_rule(before, user_id, current => current.messages.remove(("moles", "1")))
+    == if user_id == "bo" { none } else { some(rule) }
 }
