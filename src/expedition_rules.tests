@@ -1,11 +1,9 @@
-// As in state.tests, these break each rule on purpose.
+// These break each rule on purpose, with the samples and helpers in state.tests.
 import ../share/cave { Ledge }
 import ../share/flips { all_wild, half_wild, one_of_each }
-import ../share/tugs { written }
-import ./descent { after_actions, Descent, Pull, signalled, straight_down }
+import ./descent { after_actions, Descent, signalled, straight_down }
 import ./expedition { PlayedLeg }
 import ./picks { Pick }
-import ./waterfall { Signal }
 import ./state {
   broken_rule, entry_for, in_camp, on_rope, rule_against_descent, rule_against_party,
 }
@@ -85,32 +83,6 @@ test "a leg begins in its own cave, and keeps its waterfall" {
     == "a descent begins at the top of the planned cave, with four different patterns"
   expect rule_against_descent(on_rope(down(first_leg)), "bo", down(none))
     == "nobody rewrites a descent"
-}
-
-test "a waterfall only flips a tug in a way that its place allows" {
-  (sent, heard, is_allowed) = each(
-    ("....", "....", true),
-    ("....", "-...", false),
-    ("----", ".---", false),
-    ("....", ".-..", true),
-    ("----", "-.--", false),
-    ("....", "..-.", false),
-    ("----", "--.-", true),
-    ("....", "...-", true),
-    ("----", "---.", true),
-  )
-
-  pull = Pull {
-    signal: Signal { sent: written(sent), heard: written(heard) },
-    arrived: Moment.epoch(),
-  }
-
-  expect rule_against_descent(on_rope(down(first_leg)), "cy", Descent { ..down(first_leg), pull })
-    == if is_allowed {
-      none
-    } else {
-      some("a waterfall only flips a tug in a way that its place allows")
-    }
 }
 
 const two_stars = PlayedLeg { descent: 1, explorer_id: "cy", stars: 2 }
