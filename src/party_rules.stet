@@ -1,7 +1,11 @@
-// How a party may change. `State.rules` asks each of these after every change. They spell out what
-// the mutations have helpers for, so that one slip can't change both.
+// How a party, its talk and people's names may change. `State.rules` asks each of these after every
+// change. They spell out what the mutations have helpers for, so that one slip can't change both.
 import ./party { Party }
 import ./state { State }
+
+pub fn only_own_name(before: State, after: State, user_id: Str) -> Bool {
+  after.names.all_changes(before.names, (id, _, _) => id == user_id)
+}
 
 pub fn only_members_change(before: State, after: State, user_id: Str) -> Bool {
   after.parties.all_changes(before.parties, (_, old_party, new_party) => {

@@ -86,11 +86,16 @@ pub State is saved_state.Stored {
   keeps_jobs = true
 
   // This runs after every change, whichever mutation, job or sign-up made it. If a rule is broken,
-  // nothing is saved, and `stet prove` shows that no mutation can break one. state.tests breaks
-  // each on purpose.
+  // nothing is saved, and `stet prove` shows that no mutation can break one.
+  //
+  // A change has to pass every rule, so their order doesn't affect what's saved or answered. It
+  // does decide which one the log names, and so which one a test expects: that's the first that is
+  // broken. A rule that another implies, such as `best_never_falls`, has to come before that one,
+  // or no test could name it.
   fn rules(before: State, after: State, edit tx: saved_state.Tx) {
+    // A new table won't compile until it's listed here.
     State {
-      names,
+      names: _,
       parties: _,
       underway: _,
       logbook: _,
@@ -102,9 +107,11 @@ pub State is saved_state.Stored {
 
     user_id = tx.user_id
 
+    // ---- party_rules.stet
+
     only_own_name = tx.keeps_rule(
       "nobody sets someone else's name",
-      names.all_changes(before.names, (id, _, _) => id == user_id),
+      party_rules.only_own_name(before, after, user_id),
     )
     proved require only_own_name
 
@@ -196,6 +203,14 @@ pub State is saved_state.Stored {
     )
     proved require speakers_are_in_earshot
 
+    talk_is_dropped_in_earshot = tx.keeps_rule(
+      "no message is rewritten, or dropped by someone who is out of earshot",
+      party_rules.talk_is_dropped_in_earshot(before, after, user_id),
+    )
+    proved require talk_is_dropped_in_earshot
+
+    // ---- descent_rules.stet
+
     begins_as_planned = tx.keeps_rule(
       "a descent begins at the top of the planned cave, with four different patterns",
       descent_rules.begins_as_planned(before, after, private_rows.read_as),
@@ -214,11 +229,11 @@ pub State is saved_state.Stored {
     )
     proved require never_rewritten
 
-    talk_is_dropped_in_earshot = tx.keeps_rule(
-      "no message is rewritten, or dropped by someone who is out of earshot",
-      party_rules.talk_is_dropped_in_earshot(before, after, user_id),
+    flips_follow_the_waterfall = tx.keeps_rule(
+      "a waterfall only flips a tug in a way that its place allows",
+      descent_rules.flips_follow_the_waterfall(before, after, private_rows.read_as),
     )
-    proved require talk_is_dropped_in_earshot
+    proved require flips_follow_the_waterfall
 
     only_members_take_part = tx.keeps_rule(
       "nobody outside a party changes its descent",
@@ -302,6 +317,8 @@ pub State is saved_state.Stored {
       tx.keeps_rule("nobody rewrites the logbook", descent_rules.logbook_is_fixed(before, after))
     proved require logbook_is_fixed
 
+    // ---- expedition_rules.stet
+
     only_host_starts_or_abandons = tx.keeps_rule(
       "only the host starts or abandons an expedition, and only in camp",
       expedition_rules.only_host_starts_or_abandons(before, after, user_id),
@@ -329,12 +346,6 @@ pub State is saved_state.Stored {
       expedition_rules.descents_are_legs(before, after, private_rows.read_as),
     )
     proved require descents_are_legs
-
-    flips_follow_the_waterfall = tx.keeps_rule(
-      "a waterfall only flips a tug in a way that its place allows",
-      descent_rules.flips_follow_the_waterfall(before, after, private_rows.read_as),
-    )
-    proved require flips_follow_the_waterfall
 
     legs_are_scored = tx.keeps_rule(
       "a leg that ends earns its stars and brings up the next, and no other descent does",

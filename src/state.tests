@@ -69,3 +69,12 @@ pub fn edit_party(edit current: State, make_edit: fn(edit Party)) {
 pub fn rule_against_descent(before: State, user_id: Str, descent: Descent) -> Text? {
   broken_rule(before, user_id, current => current.underway.put("moles", Private("cy", descent)))
 }
+
+test "a change that breaks several rules is refused in the name of the first" {
+  refusal = broken_rule(in_camp(), "bo", current => {
+    edit_party(edit current, moles => { moles.host_id = "bo" })
+    current.names.put("ann", "Bo")
+  })
+
+  expect refusal == "nobody sets someone else's name"
+}
