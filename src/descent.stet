@@ -53,6 +53,13 @@ pub fn Descent.spot(self) -> Spot { @turns.last()?.move.to else Spot {} }
 
 pub fn Descent.bumps(self) -> Int { @turns.count(turn => turn.move.bump is not none) }
 
+// Every signal that has been sent, in order, whether or not the crew has acted on it.
+pub fn Descent.signals(self) -> List<Signal> {
+  var signals = @turns.map(turn => turn.signal)
+  if @pull is some(waiting) { signals.push(waiting.signal) }
+  signals
+}
+
 pub fn Descent.lamp_left(self) -> Int { max(0, @cave.lamp - @turns.size) }
 
 // Returns none while the descent goes on.

@@ -7,8 +7,9 @@ import ../share/leg { Leg }
 import ../share/tugs { Pattern }
 import ./access
 import ./account
-import ./descent { Descent, Outcome }
+import ./descent { Descent, Outcome, Turn }
 import ./state { Entry, State }
+import ./waterfall { Signal }
 
 pub data Summary {
   number: Int,
@@ -96,35 +97,31 @@ fn summary(db: State, party_id: Str, entry: Entry) -> Summary {
 fn report_on(db: State, party_id: Str, entry: Entry) -> Report {
   claim has_every_signal(result, entry.descent)
 
-  turns = entry.descent.turns.map(turn => ReportedTurn {
-    sent: turn.signal.sent,
-    meant: entry.code.meaning_of(turn.signal.sent),
-    heard: turn.signal.heard,
-    taken: turn.taken,
-    move: turn.move,
-  })
-
-  last_signal = entry.descent.pull.map(pull => ReportedSignal {
-    sent: pull.signal.sent,
-    meant: entry.code.meaning_of(pull.signal.sent),
-    heard: pull.signal.heard,
-  })
-
-  garbled_turns = turns.filter(turn => turn.heard != turn.sent)
-  prove garbled_turns.size
-    == entry.descent.turns.map(turn => (turn.signal.sent, turn.signal.heard)).count(is_garbled)
+  descent = entry.descent
+  signals = descent.signals()
+  turns = descent.turns.map(turn => reported_turn(turn, entry.code))
+  acted_on_garbled = turns.filter(turn => turn.heard != turn.sent)
   Report {
     summary: summary(db, party_id, entry),
     code: entry.code,
     crew: entry.crew_ids.map(id => account.name_in(db, party_id, id)),
-    called_off_by: entry.descent.called_off_by.map(id => account.name_in(db, party_id, id)),
-    shaft: entry.descent.shaft,
+    called_off_by: descent.called_off_by.map(id => account.name_in(db, party_id, id)),
+    shaft: descent.shaft,
     turns,
-    last_signal,
-    signals: turns.size + Int(last_signal is not none),
-    garbled: garbled_turns.size + Int(last_signal is some(last) and last.heard != last.sent),
-    garbled_turns: garbled_turns.size,
-    understood: garbled_turns.count(turn => turn.meant == some(turn.taken)),
-    stars: entry.descent.leg.map(_ => entry.descent.stars()),
+    last_signal: descent.pull.map(pull => reported_signal(pull.signal, entry.code)),
+    signals: signals.size,
+    garbled: signals.count(signal => signal.heard != signal.sent),
+    garbled_turns: acted_on_garbled.size,
+    understood: acted_on_garbled.count(turn => turn.meant == some(turn.taken)),
+    stars: descent.leg.map(_ => descent.stars()),
   }
+}
+
+fn reported_signal(signal: Signal, code: Code) -> ReportedSignal {
+  ReportedSignal { sent: signal.sent, meant: code.meaning_of(signal.sent), heard: signal.heard }
+}
+
+fn reported_turn(turn: Turn, code: Code) -> ReportedTurn {
+  ReportedSignal { sent, meant, heard } = reported_signal(turn.signal, code)
+  ReportedTurn { sent, meant, heard, taken: turn.taken, move: turn.move }
 }
