@@ -2,12 +2,12 @@
 // test the user themselves.
 import calls
 import server/backend { User }
-import server/private_rows { Private }
-import ./descent { Descent }
+import server/private_rows
 import ./invitation
 import ./party { Party }
 import ./sight { Sight }
-import ./state { Entry, State }
+import ./state { State }
+import ./underway
 
 pub spec fn is_member(db: State, user: User, party_id: Str) -> Bool {
   db.parties.row(party_id) is some(party) and party.member_ids.has(user.id)
@@ -42,13 +42,9 @@ pub fn as_host(db: State, user: User, party_id: Str) -> Party {
   party
 }
 
-fn saved_descent(db: State, party_id: Str) -> Private<Descent> {
-  db.underway.get(party_id) else fail calls.invalid("The descent is over.")
-}
-
 pub fn as_explorer(db: State, user: User, party_id: Str) -> Party {
   party = as_member(db, user, party_id)
-  if saved_descent(db, party_id).owner != user.id {
+  if underway.saved_descent(db, party_id).owner != user.id {
     fail calls.forbidden("Only the explorer can tug the rope.")
   }
 
@@ -57,7 +53,7 @@ pub fn as_explorer(db: State, user: User, party_id: Str) -> Party {
 
 pub fn as_crew(db: State, user: User, party_id: Str) -> Party {
   party = as_member(db, user, party_id)
-  if saved_descent(db, party_id).owner == user.id {
+  if underway.saved_descent(db, party_id).owner == user.id {
     fail calls.forbidden("Only the crew can work the rope.")
   }
 
@@ -109,37 +105,4 @@ pub fn sight_of(db: State, user: User, party_id: Str, now: Moment) -> Sight {
   } else {
     :crew(sight.for_crew(descent, user.id, now))
   }
-}
-
-// Changes the descent that a party is on. If that ends it, it moves to the logbook, which is the
-// only way that its secrets get out.
-pub fn change_descent<E>(
-  edit db: State,
-  party_id: Str,
-  now: Moment,
-  change: fn(edit Descent) fails E,
-) {
-  row = saved_descent(db, party_id)
-  var descent = copy (row.read(private_rows.read_as(row.owner)) else panic("that's its owner"))
-  change(edit descent)
-  if descent.outcome() is none {
-    db.underway.put(party_id, Private(row.owner, descent))
-    return
-  }
-
-  party = db.parties.get(party_id) else panic("a party outlasts its descent")
-  db.underway.remove(party_id)
-  if descent.leg is not none {
-    var expedition = db.expeditions.get(party_id) else panic("an expedition outlasts its legs")
-    expedition.finish_leg(descent, row.owner)
-    db.expeditions.put(party_id, expedition)
-  }
-
-  db.logbook.insert((party_id, descent.number), Entry {
-    descent,
-    code: party.plan.code,
-    explorer_id: row.owner,
-    crew_ids: party.crew_ids(),
-    ended: now,
-  })
 }

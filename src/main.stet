@@ -21,12 +21,13 @@ import ./routes
 import ./secrecy
 import ./state { database }
 import ./underground
+import ./underway
 import ./way_down
 
 // Only these can look inside a descent that's under way.
 claim never uses private_rows.read_as except [
   access.sight_of,
-  access.change_descent,
+  underway.change_descent,
   state.State.rules,
 ]
 
@@ -34,7 +35,7 @@ claim never uses private_rows.read_as except [
 // secrecy.stet that its reply gives nothing away, which a new one needs too.
 claim never uses access.sight_of except [underground.look]
 
-claim never uses access.change_descent except [
+claim never uses underway.change_descent except [
   rope.Sending.save,
   rope.pick,
   rope.haul,

@@ -6,6 +6,7 @@ import ./access
 import ./descent { TurnId }
 import ./picks { Pick }
 import ./state { State }
+import ./underway
 import ./waterfall { Surge }
 
 export mutation send(
@@ -24,7 +25,7 @@ pub data Sending { party_id: Text, turn: TurnId, pattern: Pattern, surge: Surge 
 pub Sending is backend.Change {
   fn save(self, user: User, edit db: State, edit tx: Tx) {
     _ = access.as_explorer(db, user, @party_id)
-    access.change_descent(edit db, @party_id, tx.now, descent => {
+    underway.change_descent(edit db, @party_id, tx.now, descent => {
       descent.check_turn(@turn)
       descent.send(@pattern, @surge, tx.now)
     })
@@ -40,7 +41,7 @@ export mutation pick(
   choice: Action,
 ) {
   crew_size = access.as_crew(db, user, party_id).crew_ids().size
-  access.change_descent(edit db, party_id, tx.now, descent => {
+  underway.change_descent(edit db, party_id, tx.now, descent => {
     descent.check_turn(turn)
     descent.pick(Pick { member_id: user.id, choice }, crew_size)
   })
@@ -56,7 +57,7 @@ export mutation haul(
   choice: Action,
 ) {
   _ = access.as_crew(db, user, party_id)
-  access.change_descent(edit db, party_id, tx.now, descent => {
+  underway.change_descent(edit db, party_id, tx.now, descent => {
     descent.check_turn(turn)
     descent.haul(Pick { member_id: user.id, choice }, tx.now)
   })

@@ -7,6 +7,7 @@ import ./invitation
 import ./parties
 import ./party { max_members, Party }
 import ./state { State }
+import ./underway
 
 // What someone is told before they accept. `joined_id` is the party's id, if they're in it already.
 pub data Preview { name: Text, host_name: Text, member_count: Int, joined_id: Text? }
@@ -123,7 +124,7 @@ fn let_go(edit db: State, party_id: Str, saved: Party, member_id: Str, now: Mome
       fail calls.invalid("The explorer is still on the rope. Call off the descent first.")
     }
 
-    access.change_descent(edit db, party_id, now, descent => descent.forget_picks(now))
+    underway.change_descent(edit db, party_id, now, descent => descent.forget_picks(now))
   }
 
   match remaining {

@@ -12,6 +12,7 @@ import ./planning
 import ./shaft
 import ./sight { Sight }
 import ./state { State }
+import ./underway
 import ./waterfall { Lot }
 
 export query look(user: User, db: State, now: Now, party_id: Text) -> Sight {
@@ -67,5 +68,5 @@ pub Beginning is backend.Change {
 
 export mutation call_off(user: User, edit db: State, edit tx: Tx, party_id: Text, number: Int) {
   _ = access.as_member(db, user, party_id)
-  access.change_descent(edit db, party_id, tx.now, descent => descent.call_off(number, user.id))
+  underway.change_descent(edit db, party_id, tx.now, descent => descent.call_off(number, user.id))
 }
