@@ -2,21 +2,12 @@
 import server/backend { Password, Session, User }
 import ./access
 import ./account_mail
+import ./names
 import ./state { database, State }
 
 pub type UserName = state.UserName
 
-pub fn name_of(db: State, user_id: Str) -> Text { db.names.get(user_id) else "" }
-
-// What a party calls someone. If they've gone, that's the name that they had then.
-pub fn name_in(db: State, party_id: Str, user_id: Str) -> Text {
-  if db.parties.get(party_id) is some(party) and party.has(user_id) { return name_of(db, user_id) }
-  db.parting_names.get((party_id, user_id))
-    else db.original_names.get(user_id)
-    else name_of(db, user_id)
-}
-
-export query my_name(user: User, db: State) -> Text { name_of(db, user.id) }
+export query my_name(user: User, db: State) -> Text { names.name_of(db, user.id) }
 
 // The page calls this twice: the first call mails a code, and the second brings it. Without that, a
 // stranger could take someone's address. The function that's passed last runs in the transaction
@@ -56,7 +47,7 @@ export mutation change_name(user: User, edit db: State, name: UserName) {
 
   if db.names.get(user.id) == some(name) { return }
   access.check_may_change_name(db, user)
-  if not db.original_names.has(user.id) { db.original_names.insert(user.id, name_of(db, user.id)) }
+  names.keep_original(edit db, user.id)
   db.names.put(user.id, name)
 }
 

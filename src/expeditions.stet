@@ -3,9 +3,9 @@ import calls
 import server/backend { After, Tx, User }
 import ../share/leg { Leg }
 import ./access
-import ./account
 import ./expedition { Expedition }
 import ./expedition_rules { next_leg }
+import ./names
 import ./planning
 import ./state { State }
 import ./waterfall { Lot }
@@ -25,7 +25,7 @@ pub fn scorecard(db: State, party_id: Str) -> Scorecard? {
   Scorecard {
     scores: latest.played.map(leg => Score {
       descent: leg.descent,
-      explorer: account.name_in(db, party_id, leg.explorer_id),
+      explorer: names.name_in(db, party_id, leg.explorer_id),
       stars: leg.stars,
     }),
     total: latest.total(),

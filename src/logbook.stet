@@ -6,8 +6,8 @@ import ../share/code { Action, Code }
 import ../share/leg { Leg }
 import ../share/tugs { Pattern }
 import ./access
-import ./account
 import ./descent { Descent, Outcome, Turn }
+import ./names
 import ./state { Entry, State }
 import ./waterfall { Signal }
 
@@ -86,7 +86,7 @@ fn summary(db: State, party_id: Str, entry: Entry) -> Summary {
     number: descent.number,
     cave: descent.cave,
     leg: descent.leg,
-    explorer: account.name_in(db, party_id, entry.explorer_id),
+    explorer: names.name_in(db, party_id, entry.explorer_id),
     outcome: descent.outcome() else panic("only a descent that has ended is in the logbook"),
     depth: descent.spot().depth,
     bumps: descent.bumps(),
@@ -104,8 +104,8 @@ fn report_on(db: State, party_id: Str, entry: Entry) -> Report {
   Report {
     summary: summary(db, party_id, entry),
     code: entry.code,
-    crew: entry.crew_ids.map(id => account.name_in(db, party_id, id)),
-    called_off_by: descent.called_off_by.map(id => account.name_in(db, party_id, id)),
+    crew: entry.crew_ids.map(id => names.name_in(db, party_id, id)),
+    called_off_by: descent.called_off_by.map(id => names.name_in(db, party_id, id)),
     shaft: descent.shaft,
     turns,
     last_signal: descent.pull.map(pull => reported_signal(pull.signal, entry.code)),

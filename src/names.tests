@@ -15,7 +15,7 @@ import ./rope
 
 with scenarios
 
-fn name_of(person: TestClient) -> Text { person.send(Server.account.my_name()) }
+fn own_name(person: TestClient) -> Text { person.send(Server.account.my_name()) }
 
 test "a new name outlasts a restart, with no mail, and the same session, address and password" {
   play(() => {
@@ -29,9 +29,9 @@ test "a new name outlasts a restart, with no mail, and the same session, address
 
     kill()
     start([])
-    expect name_of(friends.bo) == "Bodhi" and friends.party() == expected
+    expect own_name(friends.bo) == "Bodhi" and friends.party() == expected
     signing_in = anonymous().post_call(Server.account.sign_in("Bo@example.com", "a-password"))
-    expect name_of(anonymous().with_login(signing_in)) == "Bodhi"
+    expect own_name(anonymous().with_login(signing_in)) == "Bodhi"
   })
 }
 
@@ -47,7 +47,7 @@ test "the server refuses a name that's blank or too long, and a visitor" {
     }
 
     expect anonymous().send(Server.account.change_name("Mal")) fails e and e.kind is :signed_out
-    expect name_of(bo) == "Bo"
+    expect own_name(bo) == "Bo"
   })
 }
 
@@ -56,7 +56,7 @@ test "a name of 40 characters is accepted, and so is the same name again" {
     (bo, name) = (joined("Bo"), "é".repeat(40))
     for _ in 0..2 {
       bo.send(Server.account.change_name(name))
-      expect name_of(bo) == name
+      expect own_name(bo) == name
     }
   })
 }
@@ -75,7 +75,7 @@ test "an explorer can't signal with a new name, whichever of their parties is un
 
     friends.call_off()
     friends.cy.send(rename)
-    expect name_of(friends.cy) == "Swing left!"
+    expect own_name(friends.cy) == "Swing left!"
   })
 }
 
@@ -87,7 +87,7 @@ test "one of the crew changes their name during a descent, and keeps their pick"
     friends.bo.send(pick)
     before = friends.crew_sight()
     friends.bo.send(Server.account.change_name("Cy"))
-    expect name_of(friends.bo) == "Cy" and friends.crew_sight() == before
+    expect own_name(friends.bo) == "Cy" and friends.crew_sight() == before
     friends.ann.send(pick)
     expect friends.turn().number == 2
   })
@@ -185,7 +185,7 @@ test "each party knows a person by their latest name as one of its members" (ste
         }
       }
 
-      expect name_of(bo) == name
+      expect own_name(bo) == name
       for i, friends in both {
         if is_in[i] { known_as[i] = name }
         expect names_for_bo(friends) == List.filled(6, known_as[i])

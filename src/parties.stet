@@ -3,10 +3,10 @@ import calls
 import server/backend { After, Tx, User }
 import ../share/leg { Leg }
 import ./access
-import ./account
 import ./expedition_rules
 import ./expeditions { Scorecard }
 import ./invitation
+import ./names
 import ./party { Party, Plan }
 import ./planning
 import ./state { State }
@@ -40,7 +40,7 @@ export query mine(user: User, db: State) -> List<ListedParty> {
   access.own_parties(db, user).map(((id, saved)) => ListedParty {
     id,
     name: saved.name,
-    member_names: saved.member_ids.map(member_id => account.name_of(db, member_id)),
+    member_names: saved.member_ids.map(member_id => names.name_of(db, member_id)),
     is_underground: db.underway.has(id),
   })
 }
@@ -65,7 +65,7 @@ export query one(user: User, db: State, party_id: Text) -> ShownParty {
     invitation: saved.invitation,
     members: saved.member_ids.map(id => Member {
       id,
-      name: account.name_of(db, id),
+      name: names.name_of(db, id),
       is_host: id == saved.host_id,
       is_me: id == user.id,
     }),

@@ -5,7 +5,7 @@ import ../share/cave { Cave }
 import ../share/code { Action }
 import ../share/tugs { Place, Tug }
 import ./access
-import ./account
+import ./names
 import ./party { Party }
 import ./state { State }
 
@@ -46,7 +46,7 @@ export mutation choose_cave(user: User, edit db: State, party_id: Text, chosen: 
 // Returns why the party's next descent can't begin yet, or none if it can.
 pub fn hitch(db: State, party_id: Str, party: Party) -> Text? {
   if db.expeditions.get(party_id)?.resting_id() is some(id) and party.is_explorer(id) {
-    return "{account.name_in(db, party_id, id)} explored the last leg, so it's someone else's turn."
+    return "{names.name_in(db, party_id, id)} explored the last leg, so it's someone else's turn."
   }
 
   party.hitch()

@@ -2,8 +2,8 @@
 import calls
 import server/backend { After, Tx, User }
 import ./access
-import ./account
 import ./invitation
+import ./names
 import ./parties
 import ./party { max_members, Party }
 import ./state { State }
@@ -19,14 +19,14 @@ export query preview(user: User, db: State, code: Text) -> Preview {
       db.parties.row(party_id) is some(party)
         and party.invitation == invitation.tidied(code)
         and (result.name, result.member_count) == (party.name, party.member_ids.size)
-        and result.host_name == account.name_of(db, party.host_id)
+        and result.host_name == names.name_of(db, party.host_id)
     }
   }
 
   (id, saved) = access.as_invited(db, code)
   Preview {
     name: saved.name,
-    host_name: account.name_of(db, saved.host_id),
+    host_name: names.name_of(db, saved.host_id),
     member_count: saved.member_ids.size,
     joined_id: if saved.has(user.id) { id } else { none },
   }
@@ -129,7 +129,7 @@ fn let_go(edit db: State, party_id: Str, saved: Party, member_id: Str, now: Mome
 
   match remaining {
     some(rest) => {
-      db.parting_names.put((party_id, member_id), account.name_of(db, member_id))
+      names.keep_parting(edit db, party_id, member_id)
       db.parties.put(party_id, rest)
     }
     none => delete_party(edit db, party_id)

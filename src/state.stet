@@ -64,8 +64,7 @@ pub type State {
   // The name that someone had when they last left a party, by the party's id and their own.
   pub parting_names: store.Table<(Text, Text), Text> = store.Table(),
 
-  // Earlier releases saved no parting names. So this has the name that each person had before their
-  // first change since then, by user id, for the parties that they had already left.
+  // The name that someone had before their first change, by user id. `names.name_in` says why.
   pub original_names: store.Table<Text, Text> = store.Table(),
 }
 

@@ -1,7 +1,7 @@
 // What a party says to one another, in camp and at the top of the rope.
 import server/backend { Tx, User }
 import ./access
-import ./account
+import ./names
 import ./state { Message, State }
 
 pub type Words = state.Words
@@ -18,7 +18,7 @@ export query list(user: User, db: State, party_id: Text) -> List<Remark> {
   _ = access.in_earshot(db, user, party_id)
   db.messages.all().under(party_id).to_list().map(((key, message)) => Remark {
     id: key.1,
-    speaker: account.name_in(db, party_id, message.speaker_id),
+    speaker: names.name_in(db, party_id, message.speaker_id),
     words: message.words,
     is_mine: message.speaker_id == user.id,
   })
