@@ -53,19 +53,6 @@ pub fn Party.without_member(self, user_id: Str) -> Party? {
   Party { ..self, host_id, member_ids, plan: Plan { ..@plan, explorer_id } }
 }
 
-// Returns why a descent can't begin yet, or none if it can.
-pub fn Party.hitch(self) -> Text? {
-  if @member_ids.size < 2 {
-    return "Invite at least one friend, so that there's someone to hold the rope."
-  }
-
-  if @plan.code.twins() is some((first, second)) {
-    return "{first.label} and {second.label} have the same pattern."
-  }
-
-  if @can_work_a_rope() { none } else { "Nobody has been named as the explorer yet." }
-}
-
 // Whether the party has an explorer, and at least one other person.
 pub fn Party.can_work_a_rope(self) -> Bool {
   @plan.explorer_id is some(explorer_id)

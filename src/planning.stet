@@ -49,7 +49,15 @@ pub fn hitch(db: State, party_id: Str, party: Party) -> Text? {
     return "{names.name_in(db, party_id, id)} explored the last leg, so it's someone else's turn."
   }
 
-  party.hitch()
+  if party.member_ids.size < 2 {
+    return "Invite at least one friend, so that there's someone to hold the rope."
+  }
+
+  if party.plan.code.twins() is some((first, second)) {
+    return "{first.label} and {second.label} have the same pattern."
+  }
+
+  if party.can_work_a_rope() { none } else { "Nobody has been named as the explorer yet." }
 }
 
 pub fn check_in_camp(db: State, party_id: Str) {
