@@ -7,6 +7,7 @@ import ../../src/underground
 import ./camp_screen { CampScreen }
 import ./crew_screen { CrewScreen }
 import ./explorer_screen { ExplorerScreen }
+import ./hidden_tab { RefreshWhileHidden }
 import ./layout { Shell }
 import ./party_title { PartyTitle }
 
@@ -28,6 +29,7 @@ view PartyScreen(id: Text) at "/parties/{id}" in Shell {
     }
   }
 
+  <RefreshWhileHidden/>
   <PartyTitle usual={@party.name} sight={@sight}/>
   match @sight {
     :in_camp if @followed is some(number) => <main class="flow">

@@ -1,18 +1,7 @@
 // The title of a tab on any of a party's screens, which says when it's this person's move.
-import tab
 import ../../src/sight { Sight }
 
 pub view PartyTitle(usual: Str, sight: Sight) {
-  // Following changes rests in a hidden tab, which is where the title and the sound are needed.
-  task keep_up {
-    run while not tab.visible
-
-    loop {
-      await sleep(3s)
-      Server.refresh()
-    }
-  }
-
   <title>{summons(sight) else usual}</title>
 }
 

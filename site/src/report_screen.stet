@@ -3,6 +3,7 @@ import icons { Icon }
 import ../../share/code { Action }
 import ../../src/logbook { Report }
 import ../../src/underground
+import ./hidden_tab { RefreshWhileHidden }
 import ./layout { Shell }
 import ./narration
 import ./party_title { PartyTitle }
@@ -19,6 +20,7 @@ view ReportScreen(id: Text, number: Int) at "/parties/{id}/descents/{number}" in
   var replayed: Int? = none
   live turns_shown = @replayed else @report.turns.size
 
+  <RefreshWhileHidden/>
   <PartyTitle usual="Descent {number}" sight={@sight}/>
   <main class="flow">
     if @sight is not :in_camp {
