@@ -105,6 +105,7 @@ test "the host names the explorer and chooses the cave, while the others watch" 
     wait(1s)
     expect bo.texts(css("[aria-pressed=true] strong")) == ["Cy", "Thunder Well"]
     expect bo.texts(css(".explorers small")) == ["Rope crew", "Rope crew", "Explorer"]
+    expect bo.texts(css(".member-name + small")) == ["host", "you", "explorer"]
     expect bo.is_disabled("Bo explores") and bo.is_disabled("The Maelstrom")
   })
 }

@@ -9,6 +9,7 @@ import ../../src/sight { CrewSight, CrewTurn }
 import ./action_picker { ActionPicker }
 import ./descent_header { CallOffButton, DescentHeader }
 import ./narration
+import ./roles
 import ./roster_card { RosterCard }
 import ./signs { ActionName, Marks }
 import ./sound
@@ -17,8 +18,7 @@ import ./talk_card { TalkCard }
 import ./waterfall_picture { WaterfallCard }
 
 pub view CrewScreen(party: ShownParty, seen: CrewSight) {
-  live explorer =
-    party.members.first_where(it => party.plan.explorer_id == some(it.id))?.name else "The explorer"
+  live explorer = roles.explorer_name(party) else "The explorer"
 
   <main class="flow">
     <DescentHeader party={party} progress={seen.progress} duty="You're on the rope crew"/>

@@ -5,6 +5,7 @@ import ../../share/cave { Cave }
 import ../../src/parties { ShownParty }
 import ../../src/planning
 import ../../src/underground
+import ./roles
 
 pub view DescentCard(party: ShownParty) {
   <section class="card stack" aria-label="The descent">
@@ -29,7 +30,7 @@ pub view DescentCard(party: ShownParty) {
 view ExplorerChoice(party: ShownParty) {
   <div class="explorers" role="group" aria-label="Explorer">
     for member in party.members {
-      is_explorer = party.plan.explorer_id == some(member.id)
+      is_explorer = roles.is_explorer(party, member)
       <button
         class="plain choice"
         aria-label="{member.name} explores"

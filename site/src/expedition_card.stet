@@ -5,6 +5,7 @@ import ../../share/leg { Leg, most_stars, Stage }
 import ../../src/expeditions { Scorecard }
 import ../../src/parties { ShownParty }
 import ./ending { Ending }
+import ./roles
 import ./signs { StarRow }
 
 pub view ExpeditionCard(party: ShownParty) {
@@ -47,7 +48,7 @@ pub view ExpeditionCard(party: ShownParty) {
 }
 
 view Legs(party: ShownParty, scorecard: Scorecard) {
-  live named = party.members.first_where(member => party.plan.explorer_id == some(member.id))?.name
+  live named = roles.explorer_name(party)
 
   <ol class="legs">
     for i, stage in Stage.all key i {

@@ -7,6 +7,7 @@ import widgets/dialog
 import widgets/toasts
 import ../../src/parties { Member, ShownParty }
 import ../../src/roster
+import ./roles
 
 pub view RosterCard(party: ShownParty) {
   <section class="card stack" aria-label="The party">
@@ -47,7 +48,7 @@ view MemberRow(party: ShownParty, member: Member) {
 fn standing(party: ShownParty, member: Member) -> Text {
   var words = List<Text>()
   if member.is_host { words.push("host") }
-  if party.plan.explorer_id == some(member.id) { words.push("explorer") }
+  if roles.is_explorer(party, member) { words.push("explorer") }
   if member.is_me { words.push("you") }
   words.join(" · ")
 }
