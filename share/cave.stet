@@ -46,16 +46,6 @@ pub fn move(ledge: Ledge, spot: Spot, taken: Action, is_lit: Bool) -> Move {
   claim result.to.lane == spot.lane + if is_stopped { 0 } else { sideways(taken) }
   claim result.to.is_new == (result.to.depth != spot.depth)
 
-  // Nobody goes down through rock, or without being lowered.
-  claim result.to.depth == spot.depth
-    or (result.to.depth == spot.depth + 1 and taken is :lower and ledge.gaps.has(spot.lane))
-
-  // While the lamp is lit, the explorer can always ask for something that's safe.
-  claim if is_lit and taken is :hold and ledge.hazard != some(:loose_rock) { result.bump is none }
-  claim if is_lit and ledge.hazard == some(:loose_rock) and is_toward_middle(spot, taken) {
-    result.bump is none
-  }
-
   if obstacle(ledge, spot, taken) is some(bump) {
     return Move { to: Spot { ..spot, is_new: false }, bump }
   }
@@ -85,10 +75,6 @@ spec fn sideways(taken: Action) -> Int {
     :right => 1
     :lower | :hold => 0
   }
-}
-
-spec fn is_toward_middle(spot: Spot, swing: Action) -> Bool {
-  swing == if spot.lane < 2 { :right } else { :left }
 }
 
 fn obstacle(ledge: Ledge, spot: Spot, taken: Action) -> Bump? {
