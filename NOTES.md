@@ -56,14 +56,13 @@ Nobody is in charge of the whole site. Friends play in a *party*, which has one 
 - A person can be in up to 30 parties. A name can have up to 40 characters, and needn't differ from another's.
 - "Your account" changes a name, with no password and no mail, and friends see it without reloading. A name that's refused stays in the field, with the reason beside it.
 - A message can have up to 300 characters. The talk keeps its latest 100 messages, and the logbook lists its latest 200 descents.
-- An invitation has 12 letters and digits, or 8 if an earlier release made it, and doesn't expire. It's replaced when the host removes someone, or presses "New invitation", which asks first.
+- An invitation has 12 letters and digits, or 8 if an earlier release made it, and doesn't expire. It's replaced when the host removes someone, or presses "New invitation", which asks first. Until then, someone who left can come back by it, even with a new name.
 - The Invitation field takes a bare invitation or a whole link. It ignores whatever comes before "/join/", a closing slash, and anything from the next "?" or "#" on. Case, plain spaces and plain hyphens don't matter.
 - A full party doesn't show its invitation. Its host can still make a new one, which shows once there's room.
 - Someone who joins during a descent joins the crew. The explorer and the last of the crew can't leave until it ends.
 - If the host leaves, the member who has been there longest takes over. When the last one leaves, the party is deleted with its talk, its logbook and its expedition. They're warned first, and a departure is refused if someone has come or gone so that its warning, or the lack of one, is no longer true.
 
 ### In camp
-- A new party's four patterns are all the same, so that the code is theirs to invent. A descent can't begin until all four differ.
 - The forecast, its map and the crew's hints count only the flips that the waterfall can make. The verdict says whether the code survives every flip, and otherwise, if no flip misleads, whether another such code has fewer doubtful ones. It never names a code.
 - A descent doesn't begin if the code, the explorer, the cave, the leg or its waterfall has changed since the host saw it. Leg 1 of another expedition is another leg, even if it drew the same waterfall.
 - One person can begin up to 120 descents in any hour, across all of their parties. A try that's refused for another reason counts too, and a restart forgets the count.
@@ -75,7 +74,6 @@ Nobody is in charge of the whole site. Friends play in a *party*, which has one 
 
 ### On the rope
 - The explorer may send any four tugs, whether or not they're in the code. A waterfall garbles them as often as its cave says, and chooses evenly among the tugs that it can flip.
-- Bats bump an explorer who doesn't hold, and loose rock bumps one who does. The lamp lasts only so many turns, and every turn in the dark is a bump. Bumps are the only way to lose.
 - A pattern or a pick that arrives after its turn is refused, and never counts for a later one.
 - A descent that's called off goes in the logbook with the name of whoever did so. If a signal was waiting, the report shows it after the turns, and says that the rope never moved on it. It counts in both numbers of "Signals garbled", and in neither of "Understood anyway", which shows only if the crew acted on a garbled signal.
 - A tab at the rope, or on any of the party's reports, says in its title when it's that person's move, and otherwise has its own title. A hidden one is up to 3 seconds late, or more if the browser slows it down. Only a tab at the rope moves to the report when the descent ends.
