@@ -26,7 +26,7 @@ Nobody is in charge of the whole site. Friends play in a *party*, which has one 
 8. A received pattern always has four tugs, and differs from the sent one in at most one place. A waterfall only makes a flip that the party was shown it could make before the code locked.
 9. The signal that the crew is shown or played is the one that arrived this turn. A sound that the browser won't play in its own turn is never played later.
 10. A pattern can't be taken back, and leads to at most one action, which the crew picked. The shaft and the lamp alone decide what that action does.
-11. The rope moves as soon as more than half of the crew pick the same action. Anyone whose pick has as many hands as any other may *haul* on it, but nobody hauls, or is offered a haul, until 20 seconds after the signal arrived. If one of the crew leaves or is removed meanwhile, every pick is dropped and the 20 seconds start again, even if nobody had picked. Nothing else restarts them.
+11. The rope moves as soon as more than half of the crew pick the same action. Anyone whose pick has as many hands as any other may *haul* on it, but nobody hauls, or is offered a haul, until 20 seconds after the signal arrived. If one of the crew leaves or is removed while a pattern is waiting, every pick is dropped and the 20 seconds start again, even if nobody had picked. Nothing else restarts them.
 12. The party wins by reaching the bottom with fewer than three bumps. The third bump ends the descent, even at the bottom.
 13. Nobody rewrites a descent, either on the way down or in the logbook, which has only descents that really took place.
 
